@@ -1,0 +1,113 @@
+// A merge sort that counts the pairs that it reverses, and reports a sample of them.
+//
+// It sorts words, each of which has a key in its high bits and its starting position in its low
+// bits. So no two words are equal, and those with the same key stay in order.
+
+import ./sampler { Sampler }
+
+// Runs of up to this many words are sorted without merging.
+const block_size = 32
+
+// Sorts `words`, whose positions (`word & position_mask`) have to start as 0, 1, 2 and so on. Each
+// pair that was out of order is offered to the sampler once, and `report` gets the positions of
+// those that it picks.
+pub fn sort(
+  edit words: [u64],
+  edit scratch: [u64],
+  position_mask: u64,
+  edit sampler: Sampler,
+  report: fn(Int, Int),
+) {
+  require scratch.size >= words.size
+
+  for start in 0..words.size by block_size {
+    end = min(start + block_size, words.size)
+    insertion_sort(edit words[start..end], edit sampler, (a, b) => {
+      report(Int(a & position_mask), Int(b & position_mask))
+    })
+  }
+
+  var width = block_size
+  while width < words.size {
+    var middle = width
+    while middle < words.size {
+      (start, end) = overlap(words, middle - width, middle, min(middle + width, words.size))
+      edit runs = scratch[..end - start]
+      runs.copy_from(words[start..end])
+      left = runs[..middle - start]
+      reversed = merge(left, runs[middle - start..], edit words[start..end])
+      if sampler.wants_any(reversed) {
+        offer_merged(left, words[start..end], middle, position_mask, edit sampler, report)
+      } else {
+        sampler.skip(reversed)
+      }
+
+      middle += 2 * width
+    }
+
+    width *= 2
+  }
+}
+
+fn insertion_sort(edit words: [u64], edit sampler: Sampler, report: fn(u64, u64)) {
+  for from in 1..words.size {
+    word = words[from]
+    var to = from
+    while to > 0 and words[to - 1] > word {
+      words[to] = words[to - 1]
+      to -= 1
+    }
+
+    words[to] = word
+    sampler.offer(from - to, passed => report(words[to + 1 + passed], word))
+  }
+}
+
+// Returns the part of two neighboring runs that a merge would move. It's small when the words are
+// nearly sorted, as they are for most of a search.
+fn overlap(words: [u64], start: Int, middle: Int, end: Int) -> (Int, Int) {
+  (last_left, first_right) = (words[middle - 1], words[middle])
+  (
+    start + words[start..middle].partition_point(word => word < first_right),
+    middle + words[middle..end].partition_point(word => word < last_left),
+  )
+}
+
+// Merges two sorted runs, and returns the number of pairs that it reversed.
+fn merge(left: [u64], right: [u64], edit out: [u64]) -> Int {
+  require out.size == left.size + right.size
+
+  var i = 0, j = 0, reversed = 0
+  while i < left.size and j < right.size {
+    is_right = right[j] < left[i]
+    out[i + j] = min(left[i], right[j])
+    reversed += Int(is_right) * (left.size - i)
+    i += Int(not is_right)
+    j += Int(is_right)
+  }
+
+  out[i + j..].copy_from(if i < left.size { left[i..] } else { right[j..] })
+  reversed
+}
+
+// Offers the pairs that a merge reversed. The right run's positions start at `middle`, and each of
+// its words has passed the left words that come after it in `merged`.
+fn offer_merged(
+  left: [u64],
+  merged: [u64],
+  middle: Int,
+  position_mask: u64,
+  edit sampler: Sampler,
+  report: fn(Int, Int),
+) {
+  var taken = 0
+  for word in merged {
+    position = Int(word & position_mask)
+    is_right = position >= middle
+    sampler.offer(Int(is_right) * (left.size - taken), passed => {
+      report(Int(left[taken + passed] & position_mask), position)
+    })
+
+    taken += Int(not is_right)
+  }
+}
