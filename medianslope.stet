@@ -3,14 +3,22 @@
 
 pub module
 
+import ./engine/fraction
+import ./engine/search { Search }
 import ./engine/series { Series }
 import ./engine/slope
 
 // A price at a time. Each is a whole number of any unit, such as cents and milliseconds.
 pub type Observation = slope.Observation
 
+// An exact slope, in units of price per unit of time.
+pub type Fraction = fraction.Fraction
+
 // Not many more than this would have too many pairs to count in an Int.
 pub const max_observations = series.max_observations
+
+// A search holds up to one slope for each observation, or this many if that's more.
+const min_room = 256
 
 // The slopes between all pairs of some observations. It stores only the observations.
 pub type Slopes { series: Series }
@@ -29,4 +37,29 @@ pub fn Slopes.count(self) -> Int { @series.slope_count }
 pub fn Slopes.same_time_pairs(self) -> Int {
   size = i128(@series.points.size)
   Int(size * (size - 1) / 2) - @count()
+}
+
+// Returns the middle slope, or the mean of the middle two. It's none if there are no slopes. The
+// seed affects only the running time.
+pub fn Slopes.median(self, seed: Int = 0) -> Fraction? {
+  count = @count()
+  if count == 0 { return none }
+
+  var finder = @search(seed)
+  lower = fraction.of_slope(finder.find((count - 1) / 2))
+  if count % 2 == 1 { return lower }
+  fraction.mean(lower, fraction.of_slope(finder.find(count / 2)))
+}
+
+// Returns the slope that would be at index `rank` if they were all sorted, lowest first. It's none
+// if `rank` is outside `0..count()`. The seed affects only the running time.
+pub fn Slopes.at_rank(self, rank: Int, seed: Int = 0) -> Fraction? {
+  if rank < 0 or rank >= @count() { return none }
+
+  var finder = @search(seed)
+  fraction.of_slope(finder.find(rank))
+}
+
+fn Slopes.search(self, seed: Int) -> Search {
+  Search.new(@series, max(@series.points.size, min_room), seed)
 }

@@ -1,3 +1,6 @@
+import random
+import ./plain
+
 fn observed(quotes: [(Int, Int)]) -> List<Observation> {
   quotes.map(((time, price)) => Observation { time, price })
 }
@@ -13,4 +16,89 @@ test counts {
   [(1, 5), (2, 5)]                         => (1, 0)
   [(1, 5), (1, 6), (1, 5)]                 => (0, 3)
   [(2, 5), (1, 6), (2, 7), (1, 6), (3, 0)] => (8, 2)
+}
+
+fn median_text(quotes: [(Int, Int)]) -> Text? {
+  Slopes.new(observed(quotes)).median().map(median => "{median}")
+}
+
+test median_text {
+  []                       => none
+  [(1, 5)]                 => none
+  [(1, 5), (1, 6)]         => none
+  [(4, 1), (0, 7)]         => "-3/2"
+  [(0, 0), (1, 1), (3, 2)] => "2/3"
+  [(0, 0), (2, 1), (2, 2)] => "3/4"
+  [(0, 10), (1, 12), (2, 9999), (3, 16), (4, 18)] => "2"
+}
+
+test "the steepest and shallowest slopes of Ints are exact" {
+  (least, most) = (Int.min_value(), Int.max_value())
+  expect median_text([(0, most), (1, least)]) == "-18446744073709551615"
+  expect median_text([(least, 0), (most, 1)]) == "1/18446744073709551615"
+}
+
+test "there's no slope outside the ranks" {
+  slopes = Slopes.new(observed([(0, 0), (1, 1), (3, 2)]))
+  expect slopes.at_rank(each(Int.min_value(), -1, 3, Int.max_value())) is none
+}
+
+// Compares the counts, the median and a spread of ranks with those of the plain version.
+fn expect_plain_answers(quotes: [(Int, Int)], seed: Int) {
+  expected = plain.all_pairs(quotes)
+  slopes = Slopes.new(observed(quotes))
+  expect slopes.count() == expected.sorted.size
+  expect slopes.same_time_pairs() == expected.same_time
+  expect slopes.median(seed).map(median => "{median}") == expected.median()
+  if expected.sorted.is_empty() { return }
+
+  for eighth in 0..=8 {
+    rank = (expected.sorted.size - 1) * eighth / 8
+    expect slopes.at_rank(rank, seed).map(found => "{found}") == expected.at_rank(rank)
+  }
+}
+
+test "it agrees with sorting every slope" (quotes: List<(Int, Int)>, seed: Int) {
+  expect_plain_answers(quotes, seed)
+}
+
+type Market = scattered | wild | few_prices | few_times | straight | nearly_straight | huge | ends
+
+fn quote(market: Market, at: Int, edit rng: random.Rng) -> (Int, Int) {
+  ends = [Int.min_value(), Int.min_value() + 1, -1, 0, Int.max_value() - 1, Int.max_value()]
+  match market {
+    :scattered => (rng.below(1000), rng.below(1000))
+    :wild => (at, if rng.below(8) == 0 { ends[rng.below(6)] } else { 3 * at + rng.below(20) })
+    :few_prices => (at, rng.below(2))
+    :few_times => (rng.below(3), rng.below(30))
+    :straight => (3 * at, -7 * at)
+    :nearly_straight => ((at << 56) + rng.below(3), (at << 55) + rng.below(3))
+    :huge => (Int.wrap(rng.next()), Int.wrap(rng.next()))
+    :ends => (ends[rng.below(6)], ends[rng.below(6)])
+  }
+}
+
+test "it agrees in each kind of market, with too many slopes to list at once" (seed: Int) {
+  set_time_limit(120s)
+  market = each(Market.all)
+  var rng = random.new(seed)
+  size = 30 + rng.below(50)
+  expect_plain_answers(List.filled_by(size, at => quote(market, at, edit rng)), seed)
+}
+
+test "the middle two slopes can each be in a large tie" (seed: Int) {
+  // Half of the slopes are 0, and the other half are 1.
+  quotes = List.filled(30, (0, 0)) + List.filled(20, (1, 0)) + List.filled(20, (1, 1))
+  expect Slopes.new(observed(quotes)).median(seed).map(median => "{median}") == "1/2"
+}
+
+test "neither the seed nor the order of the quotes changes an answer" (market: Market, seed: Int) {
+  var rng = random.new(seed)
+  var quotes = List.filled_by(120, at => quote(market, at, edit rng))
+  slopes = Slopes.new(observed(quotes))
+  rng.shuffle(edit quotes)
+  shuffled = Slopes.new(observed(quotes))
+  rank = rng.below(slopes.count())
+  expect shuffled.median(seed) == slopes.median()
+  expect shuffled.at_rank(rank, seed) == slopes.at_rank(rank)
 }

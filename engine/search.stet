@@ -37,9 +37,10 @@ pub fn Search.new(series: Series, room: Room, seed: Int) -> Search {
   search
 }
 
-// Returns the slope that has `rank` slopes before it in sorted order. It has to be in the range.
+// Returns the slope that has `rank` slopes before it in sorted order. A new search can find any
+// rank. After that it can find the next one up, which usually takes no more narrowing.
 pub fn Search.find(edit self, rank: Int) -> Slope {
-  require @range().has(rank)
+  require @low.ranks.start <= rank < @high.ranks.end
 
   // This ends whatever the luck. A probe takes at least one slope out of the range, and a leap
   // either does so too, or crosses the whole range and so brings back a sample to probe.
@@ -52,7 +53,7 @@ pub fn Search.find(edit self, rank: Int) -> Slope {
 }
 
 // Returns the slope of a rank, if that takes no more narrowing.
-pub fn Search.known(edit self, rank: Int) -> Slope? {
+fn Search.known(edit self, rank: Int) -> Slope? {
   if @low.ranks.has(rank) { return @low.slope }
   if @high.ranks.has(rank) { return @high.slope }
   range = @range()
