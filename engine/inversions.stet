@@ -3,6 +3,7 @@
 // It sorts words, each of which has a key in its high bits and its starting position in its low
 // bits. So no two words are equal, and those with the same key stay in order.
 
+import hint
 import ./sampler { Sampler }
 
 // Runs of up to this many words are sorted without merging.
@@ -73,21 +74,36 @@ fn overlap(words: [u64], start: Int, middle: Int, end: Int) -> (Int, Int) {
   )
 }
 
-// Merges two sorted runs, and returns the number of pairs that it reversed.
+// Merges two sorted runs, and returns the number of pairs that it reversed. Each step has to wait
+// for the one before it, so it works from both ends at once, which the processor overlaps.
 fn merge(left: [u64], right: [u64], edit out: [u64]) -> Int {
   require out.size == left.size + right.size
 
-  var i = 0, j = 0, reversed = 0
-  while i < left.size and j < right.size {
-    is_right = right[j] < left[i]
-    out[i + j] = min(left[i], right[j])
-    reversed += Int(is_right) * (left.size - i)
-    i += Int(not is_right)
-    j += Int(is_right)
+  hint.no_inline()
+
+  // What's still to merge is left[i..i_end] and right[j..j_end]. `kept` counts the pairs of a right
+  // word that has been placed and a lower left word.
+  var i = 0, j = 0, i_end = left.size, j_end = right.size, kept = 0
+  while i < i_end and j < j_end {
+    // In this many steps, the ends can't pass each other, and neither can leave its run.
+    steps = min(i_end - i, j_end - j)
+    for _ in 0..steps {
+      (a, b) = (left[i], right[j])
+      out[i + j] = min(a, b)
+      kept += i & -Int(b < a)
+      j += Int(b < a)
+      i += Int(b >= a)
+
+      (c, d) = (left[i_end - 1], right[j_end - 1])
+      out[i_end + j_end - 1] = max(c, d)
+      kept += i_end & -Int(c < d)
+      j_end -= Int(c < d)
+      i_end -= Int(c >= d)
+    }
   }
 
-  out[i + j..].copy_from(if i < left.size { left[i..] } else { right[j..] })
-  reversed
+  out[i + j..i_end + j_end].copy_from(if i < i_end { left[i..i_end] } else { right[j..j_end] })
+  left.size * right.size - kept - i * (j_end - j)
 }
 
 // Offers the pairs that a merge reversed. The right run's positions start at `middle`, and each of
