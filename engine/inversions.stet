@@ -23,7 +23,7 @@ pub fn sort(
 
   for start in 0..words.size by block_size {
     end = min(start + block_size, words.size)
-    insertion_sort(edit words[start..end], edit sampler, (a, b) => {
+    sort_block(edit words[start..end], edit sampler, (a, b) => {
       report(Int(a & position_mask), Int(b & position_mask))
     })
   }
@@ -48,6 +48,38 @@ pub fn sort(
 
     width *= 2
   }
+}
+
+fn sort_block(edit words: [u64], edit sampler: Sampler, report: fn(u64, u64)) {
+  if words.size == block_size {
+    var ranked = [u64(0); block_size]
+    reversed = rank_sort(words, edit ranked)
+    if not sampler.wants_any(reversed) {
+      sampler.skip(reversed)
+      words.copy_from(ranked)
+      return
+    }
+  }
+
+  insertion_sort(edit words, edit sampler, report)
+}
+
+// Places each word by the number that are lower, and returns the number of pairs that it reversed.
+// With vectors, comparing every pair is faster than branching, but it can't say which they were.
+simd fn rank_sort(words: [u64], edit ranked: [u64; block_size]) -> Int {
+  require words.size == block_size
+
+  var row = [u64(0); block_size], ranks = [0; block_size], passed = [0; block_size]
+  for k in 0..block_size { row[k] = words[k] }
+  for at, word in words {
+    for k in 0..block_size {
+      ranks[k] += Int(word < row[k])
+      passed[k] += Int((word < row[k]) & (at > k))
+    }
+  }
+
+  for k in 0..block_size { ranked[ranks[k]] = words[k] }
+  passed.sum()
 }
 
 fn insertion_sort(edit words: [u64], edit sampler: Sampler, report: fn(u64, u64)) {
