@@ -6,6 +6,9 @@ import ./slope { Observation, Slope }
 // The number of pairs has to fit in an Int, with room for a sampler to look past the last one.
 pub const max_observations = 4_000_000_000
 
+// The positions of two points.
+pub type Pair = (u32, u32)
+
 // The points are sorted by time and then by price.
 pub type Series { pub readonly points: List<Observation>, pub readonly slope_count: Int }
 
@@ -27,12 +30,25 @@ pub fn Series.new(observations: [Observation]) -> Series {
 
 // Offers the sampler every pair that has a slope, and adds the slopes that it picks to `sample`.
 pub fn Series.sample(self, edit sampler: Sampler, edit sample: List<Slope>) {
-  var later = 0
+  var later = 0, picked = List<Pair>()
   for at, point in @points {
     if at == later { later = end_of_time(@points, at) }
-    sampler.offer(@points.size - later, place => {
-      sample.push(Slope.between(point, @points[later + place]))
-    })
+    sampler.offer(@points.size - later, place => picked.push((u32(at), u32(later + place))))
+  }
+
+  add_slopes(@points, picked, edit sample)
+}
+
+// Adds the slope of each pair. Sampled points are far apart in memory, so it's faster to collect
+// their positions first, and fetch them ahead here.
+pub fn add_slopes(points: [Observation], pairs: [Pair], edit slopes: List<Slope>) {
+  for at, (a, b) in pairs {
+    if pairs.get(at + 32) is some(soon) {
+      points.prefetch(soon.0)
+      points.prefetch(soon.1)
+    }
+
+    slopes.push(Slope.between(points[a], points[b]))
   }
 }
 

@@ -7,7 +7,7 @@
 import ./inversions
 import ./ruler { Bounds, Ruler }
 import ./sampler { Sampler }
-import ./series { Series, count_slopes }
+import ./series { Pair, Series, add_slopes, count_slopes }
 import ./slope { Observation, Slope, straight_down }
 
 // The numbers in `start..end`.
@@ -29,6 +29,7 @@ pub type Sweep {
   spare: List<Observation>,
   words: List<u64>,
   scratch: List<u64>,
+  picked: List<Pair>,
 }
 
 // Starts below every slope, where the order of height is that of time.
@@ -44,6 +45,7 @@ pub fn Sweep.new(series: Series) -> Sweep {
     spare: List.filled(size, Observation { time: 0, price: 0 }),
     words: List.filled(size, u64(0)),
     scratch: List.filled(size, u64(0)),
+    picked: [],
   }
 }
 
@@ -105,10 +107,12 @@ fn Sweep.sort(
     before[position] = point
   }
 
+  @picked.clear()
   inversions.sort(edit words, edit @scratch, position_mask, edit sampler, (a, b) => {
-    sample.push(Slope.between(before[a], before[b]))
+    @picked.push((u32(a), u32(b)))
   })
 
+  add_slopes(before, @picked, edit sample)
   for at, word in words { points[at] = before[Int(word & position_mask)] }
 
   var start = part.start
