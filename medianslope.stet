@@ -42,6 +42,8 @@ pub fn Slopes.same_time_pairs(self) -> Int {
 // Returns the middle slope, or the mean of the middle two. It's none if there are no slopes. The
 // seed affects only the running time.
 pub fn Slopes.median(self, seed: Int = 0) -> Fraction? {
+  claim (result is none) == (@count() == 0)
+
   count = @count()
   if count == 0 { return none }
 
@@ -54,6 +56,8 @@ pub fn Slopes.median(self, seed: Int = 0) -> Fraction? {
 // Returns the slope that would be at index `rank` if they were all sorted, lowest first. It's none
 // if `rank` is outside `0..count()`. The seed affects only the running time.
 pub fn Slopes.at_rank(self, rank: Int, seed: Int = 0) -> Fraction? {
+  claim (result is not none) == (0 <= rank < @count())
+
   if rank < 0 or rank >= @count() { return none }
 
   var finder = @search(seed)

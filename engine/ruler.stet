@@ -49,6 +49,10 @@ pub inline fn Ruler.read(self, point: Observation, shift: Int) -> u64 {
 
 // Returns a height, times the slope's run to make it whole, as its top bit and the other 128.
 inline fn height(slope: Slope, bottom: Observation, point: Observation) -> (Bool, U128) {
+  claim Int(result.0) * pow256(16) + result.1.value()
+    == (point.price - bottom.price).abs() * slope.run
+      + (point.time - bottom.time).abs() * slope.rise
+
   by_price = u128.mul_wide(distance(point.price, bottom.price), slope.run)
   by_time = u128.mul_wide(distance(point.time, bottom.time), slope.rise)
   sum = by_price.wrapping_add(by_time)

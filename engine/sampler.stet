@@ -4,7 +4,7 @@ import random
 
 // Picks one pair at random from each `gap` in a row, so a gap of 1 picks them all. It stops when it
 // has no room left, and goes on counting.
-pub type Sampler {
+pub unique type Sampler {
   pub readonly seen: Int = 0,
   pub readonly room: Size,
   gap: Gap,

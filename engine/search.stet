@@ -22,7 +22,7 @@ pub type Search {
   sample: List<Slope>,
   room: Room,
   rng: random.Rng,
-}
+} where sample.size <= room
 
 pub fn Search.new(series: Series, room: Room, seed: Int) -> Search {
   require series.slope_count > 0

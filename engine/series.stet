@@ -31,7 +31,7 @@ pub fn Series.new(observations: [Observation]) -> Series {
 // Offers the sampler every pair that has a slope, and adds the slopes that it picks to `sample`.
 pub fn Series.sample(self, edit sampler: Sampler, edit sample: List<Slope>) {
   var later = 0, picked = List<Pair>()
-  for at, point in @points {
+  for at in 0..@points.size {
     if at == later { later = end_of_time(@points, at) }
     sampler.offer(@points.size - later, place => picked.push((u32(at), u32(later + place))))
   }
@@ -69,6 +69,9 @@ fn is_in_time_order(points: [Observation]) -> Bool {
 
 // Returns the position of the first point after `start` that has another time.
 fn end_of_time(points: [Observation], start: Int) -> Int {
+  require 0 <= start < points.size
+  claim start < result <= points.size
+
   var end = start + 1
   while end < points.size and points[end].time == points[start].time { end += 1 }
   end

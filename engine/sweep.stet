@@ -7,7 +7,7 @@
 import ./inversions
 import ./ruler { Bounds, Ruler }
 import ./sampler { Sampler }
-import ./series { Pair, Series, add_slopes, count_slopes }
+import ./series { Pair, Series, add_slopes, count_slopes, max_observations }
 import ./slope { Observation, Slope, straight_down }
 
 // The numbers in `start..end`.
@@ -94,6 +94,9 @@ fn Sweep.sort(
   edit sampler: Sampler,
   edit sample: List<Slope>,
 ) {
+  require 1 <= part.size() <= max_observations
+  decreases bits
+
   position_bits = (part.size() - 1).bit_width()
   position_mask = (u64(1) << position_bits) - 1
   bits_left = max(bits - (64 - position_bits), 0)
@@ -124,6 +127,7 @@ fn Sweep.sort(
       if bits_left == 0 {
         @ties.push(group)
       } else {
+        // allow(deep-input): each level uses up at least 32 of a height's 129 bits.
         @sort(group, ruler, bits_left, edit sampler, edit sample)
       }
     }
