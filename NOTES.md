@@ -11,3 +11,7 @@
 4. Memory grows with my observations, and never with their pairs, however unlucky the seed is.
 5. No quote is too wild: any time and any price get an exact answer, with no overflow or rounding.
 6. A search always ends, even if most of the slopes are equal.
+
+## Other rules
+- A repeated observation counts each time: its pairs with other times all give slopes, and its pair with its own copy is left out as a same-time pair.
+- A fraction that's a whole number prints without a denominator, as `5` and not `5/1`.
