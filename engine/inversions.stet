@@ -3,7 +3,6 @@
 // It sorts words, each of which has a key in its high bits and its starting position in its low
 // bits. So no two words are equal, and those with the same key stay in order.
 
-import hint
 import ./sampler { Sampler }
 
 // Runs of up to this many words are sorted without merging.
@@ -110,8 +109,6 @@ fn overlap(words: [u64], start: Int, middle: Int, end: Int) -> (Int, Int) {
 // for the one before it, so it works from both ends at once, which the processor overlaps.
 fn merge(left: [u64], right: [u64], edit out: [u64]) -> Int {
   require out.size == left.size + right.size
-
-  hint.no_inline()
 
   // What's still to merge is left[i..i_end] and right[j..j_end]. `kept` counts the pairs of a right
   // word that has been placed and a lower left word.
