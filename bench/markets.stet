@@ -2,8 +2,10 @@
 
 import medianslope { Observation }
 import random
+import ./quotes { trading_day }
 
 pub type Market =
+  | ticks            // A day of quotes like those in TICKET.md.
   | walk             // A random walk in cents, at uneven milliseconds.
   | wild             // The same, with one wild quote in a hundred.
   | noisy            // A trend with noise, at nanosecond timestamps.
@@ -15,11 +17,13 @@ pub type Market =
 
 pub fn Market.observations(self, count: Size) -> List<Observation> {
   var rng = random.new(1), clock = 0, level = 1_000_000, quotes = List<Observation>()
+  if self is :ticks { return trading_day(count, edit rng) }
+
   for at in 0..count {
     clock += rng.below(50)
     level += rng.between(-3, 3)
     (time, price) = match self {
-      :walk => (clock, level)
+      :ticks | :walk => (clock, level)
       :wild => (clock, if rng.below(100) == 0 { rng.below(1 << rng.between(1, 60)) } else { level })
       :noisy => (1_800_000_000_000_000_000 + clock * 999_983, at + rng.below(1_000_000))
       :daily => (rng.below(365), level + rng.below(500))
