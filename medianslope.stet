@@ -34,10 +34,7 @@ pub fn Slopes.new(observations: [Observation]) -> Slopes {
 pub fn Slopes.count(self) -> Int { @series.slope_count }
 
 // Returns the number of pairs that are left out because they were observed at the same time.
-pub fn Slopes.same_time_pairs(self) -> Int {
-  size = i128(@series.points.size)
-  Int(size * (size - 1) / 2) - @count()
-}
+pub fn Slopes.same_time_pairs(self) -> Int { @series.pair_count() - @count() }
 
 // Returns the middle slope, or the mean of the middle two. It's none if there are no slopes. The
 // seed affects only the running time.

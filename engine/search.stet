@@ -33,7 +33,7 @@ pub fn Search.new(series: Series, room: Room, seed: Int) -> Search {
   var search = Search { low: sweep.at, high, sweep, sample: [], room, rng: random.new(seed) }
   var sampler = search.sampler_for(count)
   search.sample.reserve(min(room, count))
-  series.sample(edit sampler, edit search.sample)
+  search.sweep.sample_all(edit sampler, edit search.sample)
   search
 }
 

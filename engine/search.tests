@@ -10,8 +10,9 @@ test "it finds every rank, and keeps within even a tiny room" (room: Tiny, side:
     price: rng.below(side),
   }))
 
-  slopes = series.points.flat_map(a => {
-    series.points.filter(b => a.time < b.time).map(b => Slope.between(a, b))
+  points = series.observations()
+  slopes = points.flat_map(a => {
+    points.filter(b => a.time < b.time).map(b => Slope.between(a, b))
   })
 
   for rank in 0..slopes.size {

@@ -7,8 +7,11 @@
 import ./inversions
 import ./ruler { Bounds, Ruler }
 import ./sampler { Sampler }
-import ./series { Pair, Series, add_slopes, count_slopes, max_observations }
+import ./series { Series, end_of_time, max_observations }
 import ./slope { Observation, Slope, straight_down }
+
+// The positions of two points.
+type Pair = (u32, u32)
 
 // The numbers in `start..end`.
 pub data Span { start: Int, end: Int }
@@ -39,14 +42,27 @@ pub fn Sweep.new(series: Series) -> Sweep {
   size = series.points.size
   Sweep {
     at: Trial { slope: straight_down, ranks: Span { start: 0, end: 0 } },
-    order: series.points,
+    order: series.observations(),
     ties: [],
-    bounds: Bounds.of(series.points),
+    bounds: series.bounds,
     spare: List.filled(size, Observation { time: 0, price: 0 }),
     words: List.filled(size, u64(0)),
     scratch: List.filled(size, u64(0)),
     picked: [],
   }
+}
+
+// Offers the sampler every pair that has a slope, and adds the slopes that it picks to `sample`.
+pub fn Sweep.sample_all(self, edit sampler: Sampler, edit sample: List<Slope>) {
+  require @at.slope == straight_down
+
+  var later = 0, picked = List<Pair>()
+  for at in 0..@order.size {
+    if at == later { later = end_of_time(@order, at) }
+    sampler.offer(@order.size - later, place => picked.push((u32(at), u32(later + place))))
+  }
+
+  add_slopes(@order, picked, edit sample)
 }
 
 // Moves to another trial slope. The slopes that lie strictly between the two are offered to
@@ -134,4 +150,28 @@ fn Sweep.sort(
 
     start = end
   }
+}
+
+// Adds the slope of each pair. Sampled points are far apart in memory, so it's faster to collect
+// their positions first, and fetch them ahead here.
+fn add_slopes(points: [Observation], pairs: [Pair], edit slopes: List<Slope>) {
+  for at, (a, b) in pairs {
+    if pairs.get(at + 32) is some(soon) {
+      points.prefetch(soon.0)
+      points.prefetch(soon.1)
+    }
+
+    slopes.push(Slope.between(points[a], points[b]))
+  }
+}
+
+// Counts the pairs whose times differ. Points of the same time have to be next to each other.
+fn count_slopes(points: [Observation]) -> Int {
+  var count = 0, at_other_times = 0
+  for at in 1..points.size {
+    if points[at].time != points[at - 1].time { at_other_times = at }
+    count += at_other_times
+  }
+
+  count
 }

@@ -45,3 +45,15 @@ test "it ranks each trial, and lists the slopes that it crosses" (count: Count, 
 test "it does so for any observations" (points: [Observation; 6], seed: u64) {
   expect_exact_moves(points, seed)
 }
+
+type Small = Int where -2 <= it <= 2
+
+test "at the start, it offers each pair of different times once" (quotes: List<(Small, Small)>) {
+  if quotes.is_empty() { return }
+
+  series = Series.new(quotes.map(((time, price)) => Observation { time, price }))
+  slopes = all_slopes(series.observations())
+  var sampler = Sampler.new(gap: 1, room: slopes.size + 1, seed: 0), listed = List<Slope>()
+  Sweep.new(series).sample_all(edit sampler, edit listed)
+  expect listed == slopes
+}
