@@ -13,6 +13,13 @@ pub data Ordering { order: List<u32>, reversed: Int }
 pub type KeyBits = Int where 0 <= it <= 32
 pub type BlockSize = Int where network.tile_size <= it <= 4096 and it.is_power_of_two()
 
+// Returns the most bits that `count` keys can have at no extra cost. Few of such keys need be tied.
+pub fn best_key_bits(count: Size) -> KeyBits {
+  claim result >= 16
+
+  if count <= 8192 { 32 - network.position_bits(count) } else { min(count.bit_width() + 9, 32) }
+}
+
 // Sorts keys that are below 2^bits. Only tests need to choose the size of a block.
 pub fn sort(take keys: List<u32>, bits: KeyBits, block_size: BlockSize = 4096) -> Ordering {
   require keys.size <= 1 << 32

@@ -54,6 +54,16 @@ pub fn Series.pair_count(self) -> Int {
   Int(size * (size - 1) / 2)
 }
 
+pub fn Series.price_range(self) -> u64 { distance(@bounds.least.price, @bounds.most.price) }
+
+// Returns the units of time in a unit of coarse time.
+pub fn Series.time_unit(self) -> F64 { F64(1 << @time_shift) }
+
+// Returns a bound on every time, in coarse units.
+pub fn Series.coarse_duration(self) -> F64 {
+  F64((distance(@bounds.least.time, @bounds.most.time) >> @time_shift) + 1)
+}
+
 // Returns how far a point's time and price are above the lowest ones.
 pub inline fn Series.offsets(self, at: Int) -> (u64, u64) {
   (low_time, low_price) = match @fine {

@@ -1,0 +1,149 @@
+// Orders the points by their height above a trial slope, quickly and to within a known error.
+//
+// Only falling slopes are tried, and rising ones are found by turning the prices upside down. A
+// pair is *steeper* than a trial if it falls faster, which is when its later point is the lower.
+// Points of one price, which are common, then stay in order of time however close they are.
+
+import ./ordering { KeyBits, Ordering }
+import ./series { Point, Series, coarse_price, coarse_time }
+import ./sweep { Span }
+
+pub table Side | sign: F64 {
+  falling      | 1.0
+  rising       | -1.0
+}
+
+// The points have to hold all of their prices, though not of their times.
+pub fn can_tilt(series: Series) -> Bool { series.price_shift == 0 and series.slope_count > 0 }
+
+// Returns the pairs of one time that an exact order reverses, though they have no slope.
+pub fn reversed_without_slope(series: Series, side: Side) -> Int {
+  if side is :falling { 0 } else { series.pair_count() - series.slope_count - series.twin_count }
+}
+
+// Returns the exact ranks of the slopes that are 0.
+pub fn level_ranks(series: Series) -> Span {
+  require can_tilt(series)
+
+  prices = series.points.map(point => u32(coarse_price(point)))
+  by_price = ordering.sort(take prices, series.price_range().bit_width())
+  var equal = 0, streak = 0, last = u64.max_value()
+  for at in by_price.order {
+    price = coarse_price(series.points[at])
+    streak = (streak + 1) * Int(price == last)
+    equal += streak
+    last = price
+  }
+
+  Span { start: by_price.reversed, end: by_price.reversed + equal - series.twin_count }
+}
+
+// A line to measure from. It falls by `drop` in a unit of coarse time, and starts at `start`.
+pub data Line { sign: F64, drop: F64, start: F64 }
+
+pub inline fn Line.height(self, point: Point) -> F64 {
+  @drop * to_float(coarse_time(point)) + (@sign * to_float(coarse_price(point)) - @start)
+}
+
+// Converts a number that's below 2^52, in a way that any vector processor can.
+pub inline fn to_float(number: u64) -> F64 {
+  F64.from_bits(number | 0x4330_0000_0000_0000) - 4_503_599_627_370_496.0
+}
+
+// Returns a bound on the error of a height, for a line that passes among the points. That's from
+// the bits that a coarse time lacks, and from rounding.
+pub fn height_error(series: Series, drop: F64) -> F64 {
+  lacking = if series.time_shift > 0 { drop } else { 0.0 }
+  lacking + (F64(series.price_range()) + drop * series.coarse_duration()) / F64(1 << 49)
+}
+
+// Gives each height a key. Keys are evenly spaced for heights within about `spread` of the line,
+// and beyond that like floats, so that wild quotes leave most of the keys for the others.
+pub type Tilt {
+  pub readonly line: Line,
+  pub readonly spread: F32,
+  lowest_step: u32,
+  shift: Int where 0 <= it <= 16,
+  bits: KeyBits,
+}
+
+// The steepness of any falling pair is within these.
+pub const least_steepness = 1.0 / F64(u64.max_value())
+pub const most_steepness = F64(1 << 32)
+
+// `steepness` is in units of price per unit of time.
+pub fn Tilt.new(series: Series, side: Side, steepness: F64) -> Tilt {
+  require can_tilt(series), least_steepness <= steepness <= most_steepness
+
+  var line = Line { sign: side.sign, drop: steepness * series.time_unit(), start: 0.0 }
+  (low, middle, high) = quartiles(series.points, point => line.height(point))
+  line.start = middle
+  spread = F32(max((high - low) / 4.0, height_error(series, line.drop)))
+
+  // These are beyond any point's height.
+  by_price = side.sign * F64(series.price_range())
+  margin = 2.0 * height_error(series, line.drop)
+  least = min(by_price, 0.0) - middle - margin
+  most = max(by_price, 0.0) + line.drop * series.coarse_duration() - middle + margin
+
+  lowest_step = step_of(F32(least), spread)
+  step_bits = (step_of(F32(most), spread) - lowest_step).bit_width()
+  shift = max(step_bits - ordering.best_key_bits(series.points.size), 0)
+  Tilt { line, spread, lowest_step, shift, bits: step_bits - shift }
+}
+
+// If a point comes after one of height h, it's at most `blur() * (h.abs() + spread)` lower.
+pub fn Tilt.blur(self) -> F64 { F64((1 << @shift) + 2) / F64(1 << 22) }
+
+pub fn Tilt.sort(self, points: [Point]) -> Ordering {
+  var keys = List.filled(points.size.round_up(128), u32(0))
+  keys.truncate(points.size)
+  keys.parallel_chunks(1 << 14, (start, edit chunk) => {
+    @find_keys(points[start..start + chunk.size], edit chunk)
+  })
+
+  ordering.sort(take keys, @bits)
+}
+
+simd fn Tilt.find_keys(self, points: [Point], edit keys: [u32]) {
+  require keys.size == points.size
+
+  var at = 0
+  while at + 16 <= points.size {
+    var heights = [F32(0); 16]
+    for k in 0..16 { heights[k] = F32(@line.height(points[at + k])) }
+    for k in 0..16 { keys[at + k] = @key(heights[k]) }
+    at += 16
+  }
+
+  for rest in at..points.size { keys[rest] = @key(F32(@line.height(points[rest]))) }
+}
+
+inline fn Tilt.key(self, height: F32) -> u32 { (step_of(height, @spread) - @lowest_step) >> @shift }
+
+// Counts the floats from `spread` to `spread + height.abs()`, up or down from the middle of a u32.
+inline fn step_of(height: F32, spread: F32) -> u32 {
+  steps = (height.abs() + spread).bits() - spread.bits()
+  if height < 0.0 { (1 << 31) - steps } else { (1 << 31) + steps }
+}
+
+// Returns the quartiles of a measure, over 16 of the points.
+pub inline fn quartiles(points: [Point], measure: fn(Point) -> F64) -> (F64, F64, F64) {
+  require points.size > 0
+
+  var values = [0.0; 16]
+  for k in 0..16 { values[k] = measure(points[(2 * k + 1) * points.size / 32]) }
+  quartiles_of(values)
+}
+
+simd fn quartiles_of(values: [F64; 16]) -> (F64, F64, F64) {
+  var ranks = [0; 16], sorted = [0.0; 16]
+  for at, value in values {
+    for k in 0..16 {
+      ranks[k] += Int((value < values[k]) | ((value == values[k]) & (at < k)))
+    }
+  }
+
+  for k in 0..16 { sorted[ranks[k]] = values[k] }
+  (sorted[3], sorted[8], sorted[12])
+}
