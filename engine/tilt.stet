@@ -60,6 +60,7 @@ pub fn height_error(series: Series, drop: F64) -> F64 {
 // Gives each height a key. Keys are evenly spaced for heights within about `spread` of the line,
 // and beyond that like floats, so that wild quotes leave most of the keys for the others.
 pub type Tilt {
+  pub readonly side: Side,
   pub readonly line: Line,
   pub readonly spread: F32,
   lowest_step: u32,
@@ -89,7 +90,7 @@ pub fn Tilt.new(series: Series, side: Side, steepness: F64) -> Tilt {
   lowest_step = step_of(F32(least), spread)
   step_bits = (step_of(F32(most), spread) - lowest_step).bit_width()
   shift = max(step_bits - ordering.best_key_bits(series.points.size), 0)
-  Tilt { line, spread, lowest_step, shift, bits: step_bits - shift }
+  Tilt { side, line, spread, lowest_step, shift, bits: step_bits - shift }
 }
 
 // If a point comes after one of height h, it's at most `blur() * (h.abs() + spread)` lower.

@@ -1,0 +1,76 @@
+import random
+import ../markets { Market }
+import ./slope { Observation }
+import ./tilt { Side }
+
+fn steepness(slope: Slope, side: Side) -> F64 {
+  (if slope.is_falling { side.sign } else { -side.sign }) * F64(slope.rise) / F64(slope.run)
+}
+
+fn steepest_first(points: [Observation], side: Side) -> List<Slope> {
+  var slopes =
+    points.flat_map(a => points.filter(b => a.time < b.time).map(b => Slope.between(a, b)))
+  slopes.sort_with(Slope.is_below)
+  if side is :rising { slopes.reverse() }
+  slopes
+}
+
+fn is_same(a: Slope, b: Slope) -> Bool { not a.is_below(b) and not b.is_below(a) }
+
+test "it finds the slopes in a window, and never gives a wrong one" (side: Side, seed: Int) {
+  set_time_limit(120s)
+  var rng = random.new(seed)
+  points = each(Market.all).observations(20 + rng.below(25), edit rng)
+  series = Series.new(points)
+  slopes = steepest_first(points, side)
+  falling = slopes.count(slope => steepness(slope, side) > 0.0)
+  if falling == 0 { return }
+
+  // The trial and the window's middle are slopes themselves, so some points are exactly level.
+  (from, rank) = (rng.below(falling), rng.below(falling))
+  tilt = Tilt.new(series, side, steepness(slopes[if rng.chance(0.3) { rank } else { from }], side))
+  middle = steepness(slopes[rank], side)
+  window = Window { middle, radius: middle / F64(1 << rng.between(1, 36)) }
+  listing = Listing.new(series, tilt, tilt.sort(series.points), window)
+
+  expect listing.find(series, rank, rank) is not none
+  for first in max(listing.steeper - 1, 0)..min(
+    listing.steeper + listing.size() + 1,
+    slopes.size - 1,
+  ) {
+    is_inside = slopes[first..first + 2].all(
+      slope => (steepness(slope, side) - middle).abs() <= window.radius
+    )
+    found = listing.find(series, first, first + 1)
+    expect (found is not none) == is_inside
+    if found is some((a, b)) {
+      expect is_same(a, slopes[first]) and is_same(b, slopes[first + 1])
+    }
+  }
+}
+
+test "it looks as far ahead as it has to, from one stretch or part into the next" {
+  set_time_limit(120s)
+
+  // Two level lines pass through each other at a slope of -2. The other points are far below.
+  (start, count) = (each(stretch_size - 50, part_size - 50), 90)
+  level = List.filled_by(start, at => Observation { time: 0, price: -9 * at - 1000 })
+  lines = List.filled_by(count, at => Observation { time: 1000 + at, price: 0 })
+    + List.filled_by(count, at => Observation { time: 9000 + at, price: -16_000 })
+
+  series = Series.new(
+    level.map(point => Observation { time: point.time, price: point.price - 100_000 }) + lines
+  )
+  tilt = Tilt.new(series, :falling, 2.1)
+  window = Window { middle: 2.0, radius: 0.00001 }
+  listing = Listing.new(series, tilt, tilt.sort(series.points), window)
+  expect listing.steeper == count * (count - 1) / 2
+  expect listing.size() == count
+}
+
+test "it gives up on points that are all in line" {
+  series = Series.new(List.filled_by(each(100, 5000), time => Observation { time, price: -time }))
+  tilt = Tilt.new(series, :falling, 1.0)
+  window = Window { middle: 1.0, radius: 0.1 }
+  expect Listing.new(series, tilt, tilt.sort(series.points), window) fails TooCrowded {}
+}
