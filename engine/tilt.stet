@@ -13,12 +13,21 @@ pub table Side | sign: F64 {
   rising       | -1.0
 }
 
-// The points have to hold all of their prices, though not of their times.
-pub fn can_tilt(series: Series) -> Bool { series.price_shift == 0 and series.slope_count > 0 }
+// The points have to hold all of their prices, though not of their times. Past a billion of
+// them, too many would share each key.
+pub fn can_tilt(series: Series) -> Bool {
+  series.price_shift == 0 and 0 < series.points.size <= 1 << 30
+}
 
 // Returns the pairs of one time that an exact order reverses, though they have no slope.
 pub fn reversed_without_slope(series: Series, side: Side) -> Int {
   if side is :falling { 0 } else { series.pair_count() - series.slope_count - series.twin_count }
+}
+
+// Returns about the number of pairs that are steeper than a trial.
+pub fn count_steeper(series: Series, side: Side, steepness: F64) -> Int {
+  reversed = Tilt.new(series, side, steepness).sort(series.points).reversed
+  reversed - reversed_without_slope(series, side)
 }
 
 // Returns the exact ranks of the slopes that are 0.

@@ -27,10 +27,9 @@ test "an order is off by no more than its blur" (market: Market, side: Side, see
   }
 }
 
-test "it reverses the steeper pairs, and upside down those of one time too" {
+test "it counts the steeper pairs, and leaves out those of one time" {
   quotes = [(0, 50), (1, 47), (1, 49), (1, 49), (2, 55), (4, 40)]
   series = Series.new(quotes.map(((time, price)) => Observation { time, price }))
   (side, steeper) = each((Side.falling, 5), (Side.rising, 4))
-  reversed = Tilt.new(series, side, 2.4).sort(series.points).reversed
-  expect reversed - reversed_without_slope(series, side) == steeper
+  expect count_steeper(series, side, 2.4) == steeper
 }
