@@ -109,17 +109,18 @@ simd fn Tame.sample(self, series: Series, first: Int, end: Int, steps: Int) -> S
       (stop, passed) = (stop + 1, passed + 1)
     }
 
-    // Choose the price that keeps the sample's running total nearest to that of all the points.
+    // Choose the point that keeps the sample's total price nearest to that of all the points.
     owed += points[start..stop].sum(point => Int(coarse_price(point)))
-    var price = price_at(points, middle)
-    for other in [price_at(points, start), price_at(points, stop - 1)] {
-      is_nearer = (owed - other * size).abs() < (owed - price * size).abs()
-      price += (other - price) * Int(is_nearer)
+    var chosen = middle, miss = owed - price_at(points, middle) * size
+    for other in [start, stop - 1] {
+      other_miss = owed - price_at(points, other) * size
+      is_nearer = Int(other_miss.abs() < miss.abs())
+      chosen += (other - chosen) * is_nearer
+      miss += (other_miss - miss) * is_nearer
     }
 
-    owed -= price * size
-    time = series.observation(middle).time
-    sample.points.push(Observation { time, price })
+    owed = miss
+    sample.points.push(series.observation(chosen))
     (a, b) = (points[middle], points[middle - (size + 1) / 3])
     sample.moves += Int((coarse_time(a) != coarse_time(b)) & (coarse_price(a) != coarse_price(b)))
     start = stop

@@ -59,11 +59,11 @@ pub inline fn to_float(number: u64) -> F64 {
   F64.from_bits(number | 0x4330_0000_0000_0000) - 4_503_599_627_370_496.0
 }
 
-// Returns a bound on the error of a height, for a line that passes among the points. That's from
-// the bits that a coarse time lacks, and from rounding.
+// Returns a bound on the error of the gap between two heights, for a line that passes among the
+// points. That's from the bits that a coarse time lacks, and from a few roundings of F64s.
 pub fn height_error(series: Series, drop: F64) -> F64 {
   lacking = if series.time_shift > 0 { drop } else { 0.0 }
-  lacking + (F64(series.price_range()) + drop * series.coarse_duration()) / F64(1 << 49)
+  lacking + (F64(series.price_range()) + drop * series.coarse_duration()) / F64(1 << 47)
 }
 
 // Gives each height a key. Keys are evenly spaced for heights within about `spread` of the line,

@@ -133,7 +133,7 @@ fn Gauge.new(series: Series, tilt: Tilt, window: Window) -> Gauge {
   (middle, radius) = (window.middle * series.time_unit(), window.radius * series.time_unit())
   turn = middle - line.drop
   error = height_error(series, max(line.drop, middle + radius))
-  doubt = 8.0 * error + rounding * (turn.abs() + radius) * duration
+  doubt = 1.25 * error + rounding * (turn.abs() + radius) * duration
   Gauge { window, line, turn, radius, duration, doubt, blur: tilt.blur(), spread: F64(tilt.spread) }
 }
 
@@ -152,7 +152,7 @@ fn list_part(series: Series, gauge: Gauge, order: [u32], count: Int) -> Part {
     if stretch.compare(size, start + reached.size == order.size, gauge, edit marks)
         is some(change) {
       marked = marks.sum(mark => mark.bits.count_ones())
-      if part.close.size + marked > 2 * count + 1024 { fail TooCrowded {} }
+      if part.close.size + marked > count + part_size { fail TooCrowded {} }
       part.change += change
       list_marked(series, gauge, reached, marks, edit part)
       start += size

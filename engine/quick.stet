@@ -1,0 +1,167 @@
+// The quick search, which usually sorts all the points just once.
+//
+// Samples of growing size narrow down a trial slope. A merge sort under it counts the slopes below
+// it, and a window of the slopes around the wanted rank is then listed. An answer is exact, but
+// this gives none if its floats can't tell the slopes apart, as when very many are equal.
+
+import ./aim { Aim }
+import ./series { Series }
+import ./sketch { Sketch }
+import ./slope { Slope }
+import ./sweep { Span }
+import ./tilt { Side, Tilt, can_tilt, count_steeper, level_ranks, reversed_without_slope }
+import ./window { Listing, TooCrowded, Window }
+
+// Each sketch is of the one before. `near_level` has the ranks whose slopes may well be 0.
+pub type Guide { sketches: List<Sketch>, near_level: Span }
+
+// The thorough search is faster for fewer points than this.
+const fewest_points = 24
+
+// It's none if the quick search doesn't suit the series.
+pub fn Guide.new(series: Series) -> Guide? {
+  if series.points.size < fewest_points or series.slope_count == 0 or not can_tilt(series) {
+    return none
+  }
+
+  var sketches = List<Sketch>()
+  while sketch_of(if sketches.last() is some(last) { last.series } else { series })
+      is some(sketch) {
+    sketches.push(sketch)
+  }
+
+  near_level = if sketches.first() is some(sketch) {
+    level = level_ranks(sketch.series)
+    margin = 4.0 * F64(series.points.size) * sketch.weight.sqrt() / 8.0
+      + sketch.weight * F64(level.size()) / 16.0
+    (falling, rising) = (F64(level.start), F64(sketch.series.slope_count - level.end))
+    Span {
+      start: (sketch.weight * falling + sketch.hidden(:falling) - margin).to_int_clamped(0),
+      end: series.slope_count
+        - (sketch.weight * rising + sketch.hidden(:rising) - margin).to_int_clamped(0),
+    }
+  } else {
+    Span { start: 0, end: series.slope_count }
+  }
+
+  Guide { sketches, near_level }
+}
+
+fn sketch_of(series: Series) -> Sketch? {
+  size = series.points.size
+  if size < 400 { return none }
+
+  sketch = Sketch.new(series, if size > 8192 { 16 } else { 8 })
+  if sketch.series.slope_count > 0 { sketch } else { none }
+}
+
+// Returns the slopes of two ranks that are equal or next to each other.
+pub fn Guide.find(self, series: Series, first: Int, last: Int, seed: Int) -> (Slope, Slope)? {
+  require 0 <= first <= last < series.slope_count
+
+  var tried: Side? = none
+  if not @near_level.has(first) {
+    side: Side = if first < @near_level.start { :falling } else { :rising }
+    if @find_on(side, series, first, last, seed) is some(found) { return found }
+    tried = side
+  }
+
+  level = level_ranks(series)
+  if level.has(first) and level.has(last) {
+    zero = Slope { is_falling: false, rise: 0, run: 1 }
+    return (zero, zero)
+  }
+
+  side: Side = if last < level.start {
+    :falling
+  } else if first >= level.end {
+    :rising
+  } else {
+    return none
+  }
+
+  if side == tried { none } else { @find_on(side, series, first, last, seed) }
+}
+
+fn Guide.find_on(
+  self,
+  side: Side,
+  series: Series,
+  first: Int,
+  last: Int,
+  seed: Int,
+) -> (Slope, Slope)? {
+  top = series.slope_count - 1
+  ranks = if side is :falling {
+    Span { start: first, end: last + 1 }
+  } else {
+    Span { start: top - last, end: top - first + 1 }
+  }
+
+  aim = try aim_for(series, @sketches, side, F64(ranks.start), seed)
+  (steeper, other) = try close_in(series, side, ranks, aim)
+  if side is :falling { (steeper, other) } else { (other, steeper) }
+}
+
+// Guesses the steepness that has `target` steeper pairs, from the series' sketches if it has any.
+fn aim_for(series: Series, sketches: [Sketch], side: Side, target: F64, seed: Int) -> Aim? {
+  sketch = sketches.first() else return Aim.from_sample(series, side, target, seed)
+  size = sketch.series.points.size
+  var rest = target - sketch.hidden(side)
+  guess_of_wild = F64(sketch.wild?.slope_count else 0) / 2.0
+  if rest <= guess_of_wild { return none }
+
+  // allow(may-not-terminate): each call has one sketch fewer.
+  var aim =
+    try aim_for(sketch.series, sketches[1..], side, (rest - guess_of_wild) / sketch.weight, seed)
+  if sketch.wild is some(wild) { rest -= F64(count_steeper(wild, side, aim.steepness)) }
+
+  // There's no use in getting much nearer than the sketch is to the series.
+  tolerance = 0.3 * F64(series.points.size) / sketch.weight
+  var best = aim, least_miss = F64.infinity()
+  for _ in 0..8 {
+    shortfall = rest / sketch.weight - F64(count_steeper(sketch.series, side, aim.steepness))
+    aim.correct(shortfall, F64(size) / 128.0)
+    if shortfall.abs() < least_miss { (best, least_miss) = (aim, shortfall.abs()) }
+    if shortfall.abs() * aim.doubt <= tolerance { break }
+  }
+
+  best.scaled_up(sketch.weight, size)
+}
+
+// Returns the slopes at the two ends of `ranks`, which count from the steepest.
+fn close_in(series: Series, side: Side, ranks: Span, guess: Aim) -> (Slope, Slope)? {
+  size = F64(series.points.size)
+  var aim = guess, caution = 1.0
+  for _ in 0..10 {
+    tilt = Tilt.new(series, side, aim.steepness)
+    sorted = tilt.sort(series.points)
+    var shortfall = F64(ranks.start - (sorted.reversed - reversed_without_slope(series, side)))
+    aim.correct(shortfall, size / 128.0)
+
+    // Another sort costs less than a long way to the window, or a wide one.
+    for attempt in 0..3 {
+      margin = margin_for(shortfall, aim, size)
+      if shortfall.abs() > 4.0 * size or margin > size / 2.0 + 64.0 { break }
+
+      middle = aim.steepness
+      radius = (caution * margin / aim.density).clamp(middle / F64(1 << 36), middle)
+      listing = Listing.new(series, tilt, sorted, Window { middle, radius }) catch TooCrowded(_) {
+        if attempt == 0 { return none }
+        break
+      }
+
+      if listing.find(series, ranks.start, ranks.end - 1) is some(found) { return found }
+      shortfall = F64(ranks.start - listing.steeper - listing.size() / 2)
+      aim.correct(shortfall, size / 128.0)
+      caution *= 2.0
+    }
+  }
+
+  none
+}
+
+// Returns the number of pairs to list on each side of the guess, after a trial that missed.
+fn margin_for(shortfall: F64, aim: Aim, size: F64) -> F64 {
+  1.5 * aim.doubt * shortfall.abs() + 3.0 * shortfall.abs().sqrt() + size / 128.0 + 8.0
+}

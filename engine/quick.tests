@@ -1,0 +1,49 @@
+import random
+import ../markets { Market }
+import ./search { Search }
+
+fn is_same(a: Slope, b: Slope) -> Bool { not a.is_below(b) and not b.is_below(a) }
+
+// Checks the quick search against the thorough one, and returns whether it gave an answer.
+fn agrees(series: Series, guide: Guide, rank: Int, seed: Int) -> Bool {
+  (lower, upper) = guide.find(series, rank, rank + 1, seed) else return false
+  var search = Search.new(series, series.points.size, seed)
+  expect is_same(lower, search.find(rank)) and is_same(upper, search.find(rank + 1))
+  true
+}
+
+test "any answer that it gives is the thorough search's" (market: Market, seed: Int) {
+  set_time_limit(120s)
+  var rng = random.new(seed)
+  series = Series.new(market.observations(24 + rng.below(1 << rng.between(4, 10)), edit rng))
+  guide = Guide.new(series) else return
+  _ = agrees(series, guide, rng.below(series.slope_count - 1), seed)
+}
+
+test "it answers for the quartiles of ordinary markets, with sketches and without" {
+  set_time_limit(120s)
+  market = each(Market.ticks, Market.bursts, Market.scattered, Market.steep, Market.centuries)
+  var rng = random.new(1)
+  series = Series.new(market.observations(each(150, 900, 3300), edit rng))
+  guide = Guide.new(series) else panic("these markets suit it")
+  for quarter in 1..4 {
+    expect agrees(series, guide, series.slope_count * quarter / 4, 0)
+  }
+}
+
+test "it's exact on each side of the level slopes, even if the guide misleads it" {
+  set_time_limit(120s)
+  var rng = random.new(2)
+  series = Series.new(Market.ticks.observations(450, edit rng))
+  level = level_ranks(series)
+  var guide = Guide.new(series) else panic("this market suits it")
+  wrong = each(0, series.slope_count)
+  guide.near_level = each(guide.near_level, Span { start: wrong, end: wrong })
+  for rank in [level.start - 2, level.start - 1, level.end - 1, level.end] {
+    _ = agrees(series, guide, rank, 0)
+  }
+
+  for rank in [level.start / 2, level.start, level.end - 2, (level.end + series.slope_count) / 2] {
+    expect agrees(series, guide, rank, 0)
+  }
+}
