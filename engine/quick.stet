@@ -139,10 +139,9 @@ fn close_in(series: Series, side: Side, ranks: Span, guess: Aim) -> (Slope, Slop
     var shortfall = F64(ranks.start - (sorted.reversed - reversed_without_slope(series, side)))
     aim.correct(shortfall, size / 128.0)
 
-    // Another sort costs less than a long way to the window, or a wide one.
     for attempt in 0..3 {
       margin = margin_for(shortfall, aim, size)
-      if shortfall.abs() > 4.0 * size or margin > size / 2.0 + 64.0 { break }
+      if is_worth_sorting(shortfall, margin, size) { break }
 
       middle = aim.steepness
       radius = (caution * margin / aim.density).clamp(middle / F64(1 << 36), middle)
@@ -164,4 +163,11 @@ fn close_in(series: Series, side: Side, ranks: Span, guess: Aim) -> (Slope, Slop
 // Returns the number of pairs to list on each side of the guess, after a trial that missed.
 fn margin_for(shortfall: F64, aim: Aim, size: F64) -> F64 {
   1.5 * aim.doubt * shortfall.abs() + 3.0 * shortfall.abs().sqrt() + size / 128.0 + 8.0
+}
+
+// Says whether another sort would cost less than the way to a window and the pairs in it. The costs
+// are measured ones, in about nanoseconds.
+fn is_worth_sorting(shortfall: F64, margin: F64, size: F64) -> Bool {
+  sorting = size * (if size <= 8192.0 { 4.0 } else { 10.0 }) + 1000.0
+  2.5 * shortfall.abs() + 30.0 * margin > sorting
 }

@@ -257,7 +257,7 @@ simd fn Stretch.compare(
   // more.
   fall = max(gauge.radius - gauge.turn, 0.0) * gauge.duration
   slack = F32(fall + 2.0 * gauge.doubt + gauge.blur * (@base.abs() + gauge.spread))
-  lift = F32(max(gauge.turn + gauge.radius, 0.0))
+  lift = F32(gauge.turn + gauge.radius)
 
   var changes = [0.0; 16], at = 0
   while at < count {
