@@ -72,7 +72,7 @@ simd fn order_of(drops: [F32]) -> List<u32> {
   bits = ordering.best_key_bits(drops.size)
   shift = max((most - least).bit_width() - (bits - 1), 0)
   keys = drops.map(drop => ((max(drop.bits(), least) - least) >> shift) + u32(drop > 0.0))
-  ordering.sort(take keys, bits).order
+  ordering.sort(take keys, bits).order()
 }
 
 // Takes the aim from a sketch of `size` points to the series that it stands for.

@@ -4,7 +4,11 @@ fn expect_plain_results(keys: [u32], bits: KeyBits) {
   var reversed = 0
   for at, key in keys { reversed += keys[..at].count(earlier => earlier > key) }
   order = List.filled_by(keys.size, at => u32(at)).sorted_by(at => keys[at])
-  expect sort(keys, bits, block_size: 128) == Ordering { order, reversed }
+  found = sort(keys, bits, block_size: 128)
+  var part = List<u32>()
+  found.read(keys.size / 3, keys.size / 2 + 9, edit part)
+  expect part == order[keys.size / 3..].first_items(keys.size / 2 + 9)
+  expect found.reversed == reversed and found.order() == order
 }
 
 test "it sorts stably, and counts the pairs that were out of order" (keys: List<u32>) {

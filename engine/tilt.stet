@@ -4,6 +4,7 @@
 // pair is *steeper* than a trial if it falls faster, which is when its later point is the lower.
 // Points of one price, which are common, then stay in order of time however close they are.
 
+import ./network
 import ./ordering { KeyBits, Ordering }
 import ./series { Point, Series, coarse_price, coarse_time }
 import ./sweep { Span }
@@ -34,14 +35,18 @@ pub fn count_steeper(series: Series, side: Side, steepness: F64) -> Int {
 pub fn level_ranks(series: Series) -> Span {
   require can_tilt(series)
 
-  prices = series.points.map(point => u32(coarse_price(point)))
-  by_price = ordering.sort(take prices, series.price_range().bit_width())
+  by_price = ordering.sort_by(series.points, series.price_range().bit_width(), part => {
+    part.map(point => u32(coarse_price(point)))
+  })
+
   var equal = 0, streak = 0, last = u64.max_value()
-  for at in by_price.order {
-    price = coarse_price(series.points[at])
-    streak = (streak + 1) * Int(price == last)
-    equal += streak
-    last = price
+  for band in by_price.bands {
+    for at in band {
+      price = coarse_price(series.points[at])
+      streak = (streak + 1) * Int(price == last)
+      equal += streak
+      last = price
+    }
   }
 
   Span { start: by_price.reversed, end: by_price.reversed + equal - series.twin_count }
@@ -106,16 +111,18 @@ pub fn Tilt.new(series: Series, side: Side, steepness: F64) -> Tilt {
 pub fn Tilt.blur(self) -> F64 { F64((1 << @shift) + 2) / F64(1 << 22) }
 
 pub fn Tilt.sort(self, points: [Point]) -> Ordering {
-  var keys = List.filled(points.size.round_up(128), u32(0))
-  keys.truncate(points.size)
-  keys.parallel_chunks(1 << 14, (start, edit chunk) => {
-    @find_keys(points[start..start + chunk.size], edit chunk)
-  })
-
-  ordering.sort(take keys, @bits)
+  ordering.sort_by(points, @bits, part => @keys_of(part))
 }
 
-simd fn Tilt.find_keys(self, points: [Point], edit keys: [u32]) {
+simd fn Tilt.keys_of(self, points: [Point]) -> List<u32> {
+  // The sort pads them to this size.
+  var keys = List.filled(network.padded_size(points.size), u32(0))
+  keys.truncate(points.size)
+  @find_keys(points, edit keys)
+  keys
+}
+
+inline fn Tilt.find_keys(self, points: [Point], edit keys: [u32]) {
   require keys.size == points.size
 
   var at = 0

@@ -19,7 +19,7 @@ test "an order is off by no more than its blur" (market: Market, side: Side, see
   var rng = random.new(seed)
   series = Series.new(market.observations(200, edit rng))
   tilt = Tilt.new(series, side, F64(1 << rng.below(62)) / F64(1 << 62) * F64(1 << rng.below(30)))
-  heights = tilt.sort(series.points).order.map(at => tilt.line.height(series.points[at]))
+  heights = tilt.sort(series.points).order().map(at => tilt.line.height(series.points[at]))
   var lowest_later = F64.infinity()
   for height in reverse heights {
     expect lowest_later >= height - tilt.blur() * (height.abs() + F64(tilt.spread))

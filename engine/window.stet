@@ -39,10 +39,10 @@ pub fn Listing.new(series: Series, tilt: Tilt, sorted: Ordering, window: Window)
   require window.middle / F64(1 << 36) <= window.radius <= window.middle
 
   gauge = Gauge.new(series, tilt, window)
-  size = sorted.order.size
+  size = series.points.size
   var parts = parallel.filled_by(size.ceil_div(part_size), number => {
     start = number * part_size
-    list_part(series, gauge, sorted.order[start..], min(part_size, size - start))
+    list_part(series, gauge, sorted, start, min(start + part_size, size))
   })
 
   steeper =
@@ -140,21 +140,21 @@ fn Gauge.new(series: Series, tilt: Tilt, window: Window) -> Gauge {
 // `change` is what to add to the pairs that the order reversed, to get the steeper unlisted ones.
 data Part { change: Int, close: List<Close> }
 
-// Compares each of the first `count` points in `order` with its neighbors.
-fn list_part(series: Series, gauge: Gauge, order: [u32], count: Int) -> Part {
-  var part = Part { change: 0, close: [] }, start = 0, reach = 64
-  var stretch = Stretch {}, marks = List<Mark>()
-  while start < count {
-    size = min(stretch_size, count - start)
-    reached = order[start..].first_items(size + reach)
-    stretch.measure(series.points, reached, gauge)
+// Compares each point in `first..end` of the order with its neighbors.
+fn list_part(series: Series, gauge: Gauge, sorted: Ordering, first: Size, end: Size) -> Part {
+  var part = Part { change: 0, close: [] }, start = first, reach = 64
+  var stretch = Stretch {}, order = List<u32>(), marks = List<Mark>()
+  while start < end {
+    size = min(stretch_size, end - start)
+    sorted.read(start, size + reach, edit order)
+    stretch.measure(series.points, order, gauge)
     marks.clear()
-    if stretch.compare(size, start + reached.size == order.size, gauge, edit marks)
-        is some(change) {
+    is_last = start + order.size == series.points.size
+    if stretch.compare(size, is_last, gauge, edit marks) is some(change) {
       marked = marks.sum(mark => mark.bits.count_ones())
-      if part.close.size + marked > count + part_size { fail TooCrowded {} }
+      if part.close.size + marked > end - first + part_size { fail TooCrowded {} }
       part.change += change
-      list_marked(series, gauge, reached, marks, edit part)
+      list_marked(series, gauge, order, marks, edit part)
       start += size
     } else {
       if reach >= max_reach { fail TooCrowded {} }
