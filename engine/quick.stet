@@ -5,12 +5,13 @@
 // this gives none if its floats can't tell the slopes apart, as when very many are equal.
 
 import ./aim { Aim }
+import ./neighbors { Window }
 import ./series { Series }
 import ./sketch { Sketch }
 import ./slope { Slope }
 import ./sweep { Span }
 import ./tilt { Side, Tilt, can_tilt, count_steeper, level_ranks, reversed_without_slope }
-import ./window { Listing, TooCrowded, Window }
+import ./window { Listing, TooCrowded }
 
 // Each sketch is of the one before. `near_level` has the ranks whose slopes may well be 0.
 pub type Guide { sketches: List<Sketch>, near_level: Span }

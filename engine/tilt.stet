@@ -7,11 +7,16 @@
 import ./network
 import ./ordering { KeyBits, Ordering }
 import ./series { Point, Series, coarse_price, coarse_time }
+import ./slope { Slope }
 import ./sweep { Span }
 
 pub table Side | sign: F64 {
   falling      | 1.0
   rising       | -1.0
+}
+
+pub fn Side.steepness(self, slope: Slope) -> F64 {
+  (if slope.is_falling { @sign } else { -@sign }) * F64(slope.rise) / F64(slope.run)
 }
 
 // The points have to hold all of their prices, though not of their times. Past a billion of
@@ -56,7 +61,8 @@ pub fn level_ranks(series: Series) -> Span {
 pub data Line { sign: F64, drop: F64, start: F64 }
 
 pub inline fn Line.height(self, point: Point) -> F64 {
-  @drop * to_float(coarse_time(point)) + (@sign * to_float(coarse_price(point)) - @start)
+  by_price = to_float(coarse_price(point)).mul_add(@sign, -@start)
+  to_float(coarse_time(point)).mul_add(@drop, by_price)
 }
 
 // Converts a number that's below 2^52, in a way that any vector processor can.
@@ -138,10 +144,10 @@ inline fn Tilt.find_keys(self, points: [Point], edit keys: [u32]) {
 
 inline fn Tilt.key(self, height: F32) -> u32 { (step_of(height, @spread) - @lowest_step) >> @shift }
 
-// Counts the floats from `spread` to `spread + height.abs()`, up or down from the middle of a u32.
+// Counts the floats from 2 up to a scaled height, and goes that far up or down from the bits of 2.
 inline fn step_of(height: F32, spread: F32) -> u32 {
-  steps = (height.abs() + spread).bits() - spread.bits()
-  if height < 0.0 { (1 << 31) - steps } else { (1 << 31) + steps }
+  bits = height.abs().mul_add(2.0 / spread, 2.0).bits()
+  if height < 0.0 { bits ^ 0x7fff_ffff } else { bits }
 }
 
 // Returns the quartiles of a measure, over 16 of the points.

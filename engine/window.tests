@@ -1,11 +1,6 @@
 import random
 import ../markets { Market }
 import ./slope { Observation }
-import ./tilt { Side }
-
-fn steepness(slope: Slope, side: Side) -> F64 {
-  (if slope.is_falling { side.sign } else { -side.sign }) * F64(slope.rise) / F64(slope.run)
-}
 
 fn steepest_first(points: [Observation], side: Side) -> List<Slope> {
   var slopes =
@@ -23,13 +18,13 @@ test "it finds the slopes in a window, and never gives a wrong one" (side: Side,
   points = each(Market.all).observations(20 + rng.below(25), edit rng)
   series = Series.new(points)
   slopes = steepest_first(points, side)
-  falling = slopes.count(slope => steepness(slope, side) > 0.0)
+  falling = slopes.count(slope => side.steepness(slope) > 0.0)
   if falling == 0 { return }
 
   // The trial and the window's middle are slopes themselves, so some points are exactly level.
   (from, rank) = (rng.below(falling), rng.below(falling))
-  tilt = Tilt.new(series, side, steepness(slopes[if rng.chance(0.3) { rank } else { from }], side))
-  middle = steepness(slopes[rank], side)
+  tilt = Tilt.new(series, side, side.steepness(slopes[if rng.chance(0.3) { rank } else { from }]))
+  middle = side.steepness(slopes[rank])
   window = Window { middle, radius: middle / F64(1 << rng.between(1, 36)) }
   listing = Listing.new(series, tilt, tilt.sort(series.points), window)
 
@@ -38,9 +33,8 @@ test "it finds the slopes in a window, and never gives a wrong one" (side: Side,
     listing.steeper + listing.size() + 1,
     slopes.size - 1,
   ) {
-    is_inside = slopes[first..first + 2].all(
-      slope => (steepness(slope, side) - middle).abs() <= window.radius
-    )
+    is_inside =
+      slopes[first..first + 2].all(slope => (side.steepness(slope) - middle).abs() <= window.radius)
     found = listing.find(series, first, first + 1)
     expect (found is not none) == is_inside
     if found is some((a, b)) {
