@@ -63,20 +63,32 @@ pub fn sort_by<T: Plain>(
   }
 
   // A block's words may have no room for the lowest bits of a key, so only its band sorts by those.
-  dropped = max(bits + network.position_bits(block_size) - 32, 0)
+  shift = network.position_bits(block_size)
+  dropped = max(bits + shift - 32, 0)
 
   // Each block records where each band starts, so the limit keeps that to a part of its size.
-  sample_size = samples_per_band * min(items.size.ceil_div(block_size / 2), block_size / 8)
+  sample_size = samples_per_band * min(items.size.ceil_div(block_size * 3 / 4), block_size / 8)
   stride = items.size / sample_size
   edges =
     choose_edges(keys_of(List.filled_by(sample_size, at => items[at * stride])), bits, dropped)
 
   blocks = parallel.filled_by(items.size.ceil_div(block_size), number => {
-    Block.sort(keys_of(items[number * block_size..].first_items(block_size)), dropped, edges)
+    Block.sort(keys_of(items[number * block_size..].first_items(block_size)), shift, dropped, edges)
   })
 
-  var bands =
-    parallel.filled_by(edges.size - 1, number => merge_band(blocks, edges, number, block_size))
+  var bands = parallel.filled_by(edges.size - 1, number => {
+    edge = u32(edges[number])
+    band_bits = (edges[number + 1] - edge - 1).bit_width()
+    var band = Band.join(blocks, number, edge, shift)
+    if band_bits + shift > 32 {
+      band.keys = keys_of(band.positions.map(at => items[at]))
+      for edit key in band.keys { key -= edge }
+    }
+
+    band.sort(band_bits, block_size)
+    band
+  })
+
   reversed = blocks.sum(block => block.reversed) + bands.sum(band => band.reversed)
   var orders = List<List<u32>>(), starts = List<Int>(), placed = 0
   for band in take bands {
@@ -92,27 +104,29 @@ fn is_short(count: Size, bits: KeyBits, block_size: BlockSize) -> Bool {
   count <= 4 * block_size and bits + network.position_bits(count) <= 32
 }
 
-fn sort_short(take keys: List<u32>) -> Ordering {
-  reversed = sort_words(edit keys, 0)
-  Ordering { bands: [keys], reversed }
-}
-
-// Sorts by all but the lowest `dropped` bits, and replaces the keys with their positions in order.
-simd fn sort_words(edit keys: List<u32>, dropped: Int) -> Int {
-  require keys.size <= network.max_size, 0 <= dropped < 32
+simd fn sort_short(take keys: List<u32>) -> Ordering {
+  require keys.size <= network.max_size
 
   count = keys.size
   shift = network.position_bits(count)
+  reversed = sort_words(edit keys, 0, shift)
+  unlabel(edit keys, shift)
+  keys.truncate(count)
+  Ordering { bands: [keys], reversed }
+}
+
+// Turns keys into padded words, and sorts them by all but the lowest `dropped` bits.
+inline fn sort_words(edit keys: List<u32>, dropped: Int, shift: Int) -> Int {
+  require keys.size <= network.max_size, 0 <= dropped < 32, 0 <= shift <= 16
+
+  count = keys.size
   keys.grow_to(network.padded_size(count), 0)
   label(edit keys, dropped, shift)
   network.pad(edit keys, count, shift)
-  reversed = network.sort(edit keys)
-  unlabel(edit keys, shift)
-  keys.truncate(count)
-  reversed
+  network.sort(edit keys)
 }
 
-// Turns keys into words, by shifting them up to make room for their positions.
+// Shifts keys up by `shift` bits to make room for their positions, and loses any that don't fit.
 inline fn label(edit keys: [u32], dropped: Int, shift: Int) {
   require keys.size <= network.max_size, 0 <= dropped < 32, 0 <= shift < 32
 
@@ -136,15 +150,15 @@ inline fn unlabel(edit words: [u32], shift: Int) {
   }
 }
 
-// Replaces each place with what the table has there. Four at a time saves a third of the steps.
-inline fn look_up(edit places: [u32], table: [u32]) {
+// Replaces each word with what the table has at its position. It's faster to do four in a step.
+inline fn look_up(edit words: [u32], position_mask: u32, table: [u32]) {
   var at = 0
-  while at + 4 <= places.size {
-    for k in 0..4 { places[at + k] = table[places[at + k]] }
+  while at + 4 <= words.size {
+    for k in 0..4 { words[at + k] = table[words[at + k] & position_mask] }
     at += 4
   }
 
-  for edit place in places[at..] { place = table[place] }
+  for edit word in words[at..] { word = table[word & position_mask] }
 }
 
 // The keys' range is always cut into this many equal parts, so that each band is narrower than it.
@@ -171,106 +185,84 @@ fn choose_edges(take sample: List<u32>, bits: KeyBits, dropped: Int) -> List<Int
   edges
 }
 
-// Keys that are sorted, apart from their dropped bits, and where each of them started. Both lists
-// end in a row of padding.
+// Words that are sorted by their keys, apart from the dropped bits. Each has as many of its key's
+// *low* bits as fit, since its band says what the others are. They end in a row of padding.
 type Block {
-  keys: List<u32>,
-  positions: List<u16>,
+  words: List<u32>,
   // The number of keys that are below each edge.
   cuts: List<u16>,
   reversed: Int,
 }
 
-simd fn Block.sort(given: [u32], dropped: Int, edges: [Int]) -> Block {
-  var keys = List<u32>()
-  keys.reserve_exact(network.padded_size(given.size) + 16)
-  keys.extend(given)
-  reversed = sort_words(edit keys, dropped)
+simd fn Block.sort(take keys: List<u32>, shift: Int, dropped: Int, edges: [Int]) -> Block {
+  require keys.size <= 4096, 0 <= shift <= 16, 0 <= dropped <= 16
 
-  var positions = List.filled(given.size + 16, u16(0))
-  narrow(keys, edit positions[..keys.size])
-  look_up(edit keys, given)
-  cuts = find_cuts(keys, edges)
-  keys.grow_by(16, u32.max_value())
-  Block { keys, positions, cuts, reversed }
+  count = keys.size
+  var words = List<u32>()
+  words.reserve_exact(network.padded_size(count) + 16)
+  words.extend(keys)
+  reversed = sort_words(edit words, dropped, shift)
+  cuts = find_cuts(words[..count], edges, dropped, shift)
+  if dropped > 0 {
+    keys.grow_to(words.size, 0)
+    label(edit keys, 0, shift)
+    look_up(edit words, (u32(1) << shift) - 1, keys)
+  }
+
+  words.grow_by(16, 0)
+  Block { words, cuts, reversed }
 }
 
-inline fn narrow(positions: [u32], edit narrowed: [u16]) {
-  require narrowed.size == positions.size
+inline fn find_cuts(words: [u32], edges: [Int], dropped: Int, shift: Int) -> List<u16> {
+  require 0 <= shift <= 16, 0 <= dropped <= 16
 
-  for at, position in positions { narrowed[at] = u16(position) }
-}
-
-inline fn find_cuts(keys: [u32], edges: [Int]) -> List<u16> {
   var at = 0
   edges.map(edge => {
-    if at < keys.size and keys[at] < edge {
-      while at + 64 < keys.size and keys[at + 64] < edge { at += 64 }
-      highest = u32(edge - 1)
-      at += keys[at..].first_items(64).count(key => key <= highest)
+    limit = edge >> dropped << shift
+    if at < words.size and words[at] < limit {
+      while at + 64 < words.size and words[at + 64] < limit { at += 64 }
+      highest = u32(limit - 1)
+      at += words[at..].first_items(64).count(word => word <= highest)
     }
 
     u16(at)
   })
 }
 
-// `reversed` counts the pairs that start in two blocks or have one key in a block's word, and whose
-// lower key is in this band.
-data Band { positions: List<u32>, reversed: Int }
+// The keys between two edges, measured from the first, and their positions among all the blocks.
+// `reversed` counts the pairs that weren't reversed in a block, and whose lower key is here.
+data Band { keys: List<u32>, positions: List<u32>, reversed: Int }
 
-fn merge_band(blocks: [Block], edges: [Int], number: Int, block_size: BlockSize) -> Band {
-  (pieces, count, passed) = find_pieces(blocks, number, block_size)
-  if count == 0 { return Band { positions: [], reversed: 0 } }
+// Takes a band's keys from each block in turn. They're wrong if they don't fit in a block's word.
+simd fn Band.join(blocks: [Block], number: Size, edge: u32, shift: Int) -> Band {
+  require 0 <= shift <= 16
 
-  (keys, positions) = join(blocks, pieces, count, u32(edges[number]), block_size)
-  merged = sort(take keys, (edges[number + 1] - edges[number] - 1).bit_width(), block_size)
-  reversed = passed + merged.reversed
-  var order = merged.order()
-  look_up(edit order, positions)
-  Band { positions: order, reversed }
-}
-
-// The keys in `start..end` of a block.
-data Piece { block: u32, start: u16, end: u16 }
-
-// Returns a band's pieces, the number of keys in them, and the number of their pairs with keys that
-// are in both an earlier block and a higher band.
-fn find_pieces(blocks: [Block], number: Size, block_size: BlockSize) -> (List<Piece>, Int, Int) {
-  var pieces = List<Piece>(), count = 0, higher = 0, passed = 0
+  // `higher` counts the keys that are in both an earlier block and a higher band.
+  var pieces = List<Piece>(), count = 0, higher = 0, reversed = 0
   pieces.reserve(blocks.size)
   for at, block in blocks {
     (start, end) = (block.cuts[number], block.cuts[number + 1])
     if start < end {
       pieces.push(Piece { block: u32(at), start, end })
+      blocks[at].words.prefetch(start)
       count += end - start
-      passed += (end - start) * higher
+      reversed += (end - start) * higher
     }
 
-    higher += block_size - end
+    higher += (1 << shift) - end
   }
 
-  (pieces, count, passed)
-}
-
-// Returns the pieces' keys, measured from `edge`, and their positions among all the blocks.
-simd fn join(
-  blocks: [Block],
-  pieces: [Piece],
-  count: Size,
-  edge: u32,
-  block_size: BlockSize,
-) -> (List<u32>, List<u32>) {
   // Whole rows are copied, so each piece overwrites what the last one copied too much.
   room = network.padded_size(count) + 16
   var keys = List.filled(room, u32(0)), positions = List.filled(room, u32(0)), filled: Size = 0
   for piece in pieces {
-    (block, size) = (blocks[piece.block], Int(piece.end - piece.start))
-    (from, rounded) = (Int(piece.start), (size + 15) / 16 * 16)
-    copy_rows(
-      block.keys[from..from + rounded],
-      block.positions[from..from + rounded],
+    (from, size) = (Int(piece.start), Int(piece.end - piece.start))
+    rounded = (size + 15) / 16 * 16
+    split_words(
+      blocks[piece.block].words[from..from + rounded],
+      shift,
       edge,
-      piece.block * u32(block_size),
+      piece.block << shift,
       edit keys[filled..filled + rounded],
       edit positions[filled..filled + rounded],
     )
@@ -279,24 +271,42 @@ simd fn join(
   }
 
   keys.truncate(count)
-  (keys, positions)
+  positions.truncate(count)
+  Band { keys, positions, reversed }
 }
 
-// `first` is a multiple of the size of a block, which is a power of two.
-inline fn copy_rows(
-  keys: [u32],
-  positions: [u16],
+// The words in `start..end` of a block.
+data Piece { block: u32, start: u16, end: u16 }
+
+inline fn split_words(
+  words: [u32],
+  shift: Int,
   edge: u32,
-  first: u32,
-  edit to_keys: [u32],
-  edit to_positions: [u32],
+  block_start: u32,
+  edit keys: [u32],
+  edit positions: [u32],
 ) {
-  require positions.size == keys.size, to_keys.size == keys.size, to_positions.size == keys.size
+  require keys.size == words.size, positions.size == words.size, 0 <= shift <= 16
 
   var at = 0
-  while at + 16 <= keys.size {
-    for k in 0..16 { to_keys[at + k] = keys[at + k] - edge }
-    for k in 0..16 { to_positions[at + k] = first | positions[at + k] }
+  while at + 16 <= words.size {
+    // A word lacks its key's high bits, so the subtraction is meant to wrap.
+    for k in 0..16 { keys[at + k] = (words[at + k] -% (edge <<% shift)) >> shift }
+    for k in 0..16 {
+      positions[at + k] = block_start | (words[at + k] & ((u32(1) << shift) - 1))
+    }
+
     at += 16
   }
+}
+
+// Puts the positions in order, and uses up the keys.
+fn Band.sort(edit self, bits: KeyBits, block_size: BlockSize) {
+  if @keys.is_empty() { return }
+
+  sorted = sort(@keys.take(), bits, block_size)
+  @reversed += sorted.reversed
+  var order = sorted.order()
+  look_up(edit order, u32.max_value(), @positions)
+  @positions = order
 }
