@@ -105,6 +105,12 @@ fn gather(points: [Point], positions: [u32], edit found: [Point]) {
 
   var at = 0
   while at + 4 <= positions.size {
+    // Neighbors often share a line of the cache, so it's enough to fetch every other one ahead.
+    if at + 164 <= positions.size {
+      points.prefetch(positions[at + 160])
+      points.prefetch(positions[at + 162])
+    }
+
     for k in 0..4 { found[at + k] = points[positions[at + k]] }
     at += 4
   }

@@ -24,6 +24,11 @@ pub fn Ordering.read(self, start: Size, count: Size, edit out: List<u32>) {
     out.extend(@bands[band][start + out.size - @starts[band]..].first_items(count - out.size))
     band += 1
   }
+
+  // The next call is likely to go on from here.
+  if @bands.get(band) is some(next) {
+    for row in 0..min(next.size, count) by 16 { next.prefetch(row) }
+  }
 }
 
 pub fn Ordering.order(take self) -> List<u32> {
@@ -244,7 +249,7 @@ simd fn Band.join(blocks: [Block], number: Size, edge: u32, shift: Int) -> Band 
     (start, end) = (block.cuts[number], block.cuts[number + 1])
     if start < end {
       pieces.push(Piece { block: u32(at), start, end })
-      blocks[at].words.prefetch(start)
+      for row in Int(start)..Int(end) by 16 { block.words.prefetch(row) }
       count += end - start
       reversed += (end - start) * higher
     }

@@ -17,6 +17,11 @@ pub type Point = u64
 pub inline fn coarse_time(point: Point) -> u64 { point >> 32 }
 pub inline fn coarse_price(point: Point) -> u64 { point & 0xffff_ffff }
 
+// Starts to fetch 64 points that are a little way after `at`.
+pub inline fn fetch_ahead(points: [Point], at: Int) {
+  for line in 0..8 { points.prefetch(at + 256 + 8 * line) }
+}
+
 // The number of low bits that a Point leaves out.
 pub type Shift = Int where 0 <= it <= 32
 
@@ -76,6 +81,14 @@ pub inline fn Series.offsets(self, at: Int) -> (u64, u64) {
     (coarse_time(point) <<% @time_shift) | low_time,
     (coarse_price(point) <<% @price_shift) | low_price,
   )
+}
+
+// Starts to fetch the bits of a point that a Point leaves out.
+pub inline fn Series.prefetch_fine(self, at: Int) {
+  match @fine {
+    :times(times) => times.prefetch(at)
+    :both(both) => both.prefetch(at)
+  }
 }
 
 pub fn Series.observation(self, at: Int) -> Observation {

@@ -6,7 +6,7 @@
 
 import masks
 import parallel
-import ./series { Point, Series, coarse_price, coarse_time }
+import ./series { Point, Series, coarse_price, coarse_time, fetch_ahead }
 import ./slope { Observation }
 import ./tilt { Side, can_tilt, quartiles, to_float }
 
@@ -98,6 +98,9 @@ simd fn Tame.sample(self, series: Series, first: Int, end: Int, steps: Int) -> S
   var sample = Sample { points: [], moves: 0 }, owed = 0
   sample.points.reserve(end - first)
   for _ in first..end {
+    points.prefetch(start + 512)
+    points.prefetch(start + 520)
+    series.prefetch_fine(start + 512)
     leftover += longer_steps
     size = stride + Int(leftover >= steps)
     if leftover >= steps { leftover -= steps }
@@ -134,6 +137,7 @@ inline fn price_at(points: [Point], at: Int) -> Int { Int(coarse_price(points[at
 simd fn find_wild(points: [Point], start: Size, lowest: u64, highest: u64) -> List<u32> {
   var wild = List<u32>(), at = 0
   while at + 64 <= points.size {
+    fetch_ahead(points, at)
     var found = masks.bitmask_x64(k => is_outside(points[at + k], lowest, highest))
     while found != 0 {
       wild.push(u32(start + at + masks.first_set_bit(found)))

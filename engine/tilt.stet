@@ -133,6 +133,8 @@ inline fn Tilt.find_keys(self, points: [Point], edit keys: [u32]) {
 
   var at = 0
   while at + 16 <= points.size {
+    points.prefetch(at + 256)
+    points.prefetch(at + 264)
     var heights = [F32(0); 16]
     for k in 0..16 { heights[k] = F32(@line.height(points[at + k])) }
     for k in 0..16 { keys[at + k] = @key(heights[k]) }

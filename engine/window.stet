@@ -80,6 +80,11 @@ simd fn Part.judge(edit self, series: Series, side: Side, window: Window) {
   scale = F64(max_depth + 1) / (2.0 * window.radius)
   var depths = List.filled(@pairs.size, 0.0), kept: Size = 0, change = 0
   for at in 0..@pairs.size {
+    if @pairs.get(at + 16) is some(soon) {
+      series.prefetch_fine(soon.0)
+      series.prefetch_fine(soon.1)
+    }
+
     (a, b) = @pairs[at]
     ((start, from), (end, to)) = (series.offsets(min(a, b)), series.offsets(max(a, b)))
     drop = sign * (to_float(from) - to_float(to))
