@@ -44,14 +44,15 @@ pub fn Series.new(observations: [Observation]) -> Series {
   require observations.size <= max_observations
   claim result.points.size == observations.size
 
-  (bounds, is_in_time_order) = survey(observations)
-
   // Packed points can be sorted by price only if they hold the whole of it.
-  if is_in_time_order and shift_for(bounds.least.price, bounds.most.price) == 0 {
-    pack(observations, bounds)
-  } else {
-    pack(in_order(observations, is_in_time_order), bounds)
+  survey = Survey.of(observations)
+  if survey.is_in_time_order
+      and shift_for(survey.bounds.least.price, survey.bounds.most.price) == 0 {
+    return pack(observations, take survey)
   }
+
+  sorted = in_order(observations, survey.is_in_time_order)
+  pack(sorted, Survey.of(sorted))
 }
 
 pub fn Series.pair_count(self) -> Int {
@@ -102,35 +103,68 @@ pub fn Series.observations(self) -> List<Observation> {
 
 fn shift_for(least: Int, most: Int) -> Shift { max(distance(least, most).bit_width() - 32, 0) }
 
-// Returns the observations' bounds, and whether they're in order of time.
-fn survey(observations: [Observation]) -> (Bounds, Bool) {
-  if observations.is_empty() {
-    return (Bounds.of([Observation { time: 0, price: 0 }]), true)
-  }
-
-  parts = parallel.filled_by(observations.size.ceil_div(chunk_size), chunk => {
-    // It takes one more, to compare with the next chunk.
-    survey_part(observations[chunk * chunk_size..].first_items(chunk_size + 1))
-  })
-
-  if not parts.all(part => part.1) { return (Bounds.of(observations), false) }
-  (Bounds.of(parts.flat_map(part => [part.0.least, part.0.most])), true)
+// What one pass over the observations finds. The rest is right only if they're in order of time.
+data Survey {
+  is_in_time_order: Bool,
+  bounds: Bounds,
+  // The low bits of each time, measured from the first.
+  low_times: List<u16>,
+  // A bit for each observation, which says whether it has the time of the one before.
+  repeats: List<u64>,
 }
 
-// The bounds of time are right only if it's in order.
-simd fn survey_part(part: [Observation]) -> (Bounds, Bool) {
-  require part.size > 0
+fn Survey.of(observations: [Observation]) -> Survey {
+  size = observations.size
+  var low_times = List.filled(size, u16(0)), repeats = List.filled(size.ceil_div(64), u64(0))
+  var chunks = List.filled(size.ceil_div(chunk_size), (0, 0, true))
+  parallel.each_index(chunks.size, number => {
+    chunks[number] = survey_chunk(
+      observations,
+      number * chunk_size,
+      edit low_times.chunk_up_to(number, chunk_size),
+      edit repeats.chunk_up_to(number, chunk_size / 64),
+    )
+  })
 
-  var least = part[0], most = part[part.size - 1], steps_back = 0
-  var lowest = least.price, highest = least.price
-  for at in 1..part.size {
-    lowest = min(lowest, part[at].price)
-    highest = max(highest, part[at].price)
-    steps_back |= Int(part[at].time < part[at - 1].time)
+  bounds = Bounds {
+    least: Observation {
+      time: observations.first()?.time else 0,
+      price: chunks.map(chunk => chunk.0).min() else 0,
+    },
+    most: Observation {
+      time: observations.last()?.time else 0,
+      price: chunks.map(chunk => chunk.1).max() else 0,
+    },
   }
 
-  (least.price, most.price) = (lowest, highest)
-  (Bounds { least, most }, steps_back == 0)
+  Survey { is_in_time_order: chunks.all(chunk => chunk.2), bounds, low_times, repeats }
+}
+
+// Looks at as many observations from `first` as there are `low_times`. Returns their lowest and
+// highest prices, and whether they're in order of time.
+simd fn survey_chunk(
+  all: [Observation],
+  first: Size,
+  edit low_times: [u16],
+  edit repeats: [u64],
+) -> (Int, Int, Bool) {
+  earliest = all[0].time
+  var lowest = Int.max_value(), highest = Int.min_value(), steps_back: u64 = 0
+  for number, edit repeat in repeats {
+    start = first + 64 * number
+    for line in 0..16 { all.prefetch(start + 128 + 4 * line) }
+    edit low = low_times.chunk_up_to(number, 64)
+    for k, point in all[start..start + low.size] {
+      lowest = min(lowest, point.price)
+      highest = max(highest, point.price)
+      low[k] = u16.wrap(above(earliest, point.time))
+    }
+
+    repeat = compare_neighbors(all, start, (a, b) => a.time == b.time)
+    steps_back |= compare_neighbors(all, start, (a, b) => a.time > b.time)
+  }
+
+  (lowest, highest, steps_back == 0)
 }
 
 fn in_order(observations: [Observation], is_in_time_order: Bool) -> List<Observation> {
@@ -157,34 +191,37 @@ pub fn end_of_time(points: [Observation], start: Int) -> Int {
   end
 }
 
-fn pack(observations: [Observation], bounds: Bounds) -> Series {
+fn pack(observations: [Observation], take survey: Survey) -> Series {
   claim result.points.size == observations.size
 
+  Survey { bounds, low_times, repeats, .. } = take survey
   (size, least) = (observations.size, bounds.least)
   time_shift = shift_for(least.time, bounds.most.time)
   price_shift = shift_for(least.price, bounds.most.price)
 
   // Each part has all of a time's points, so that it can sort and count them by itself.
-  chunks = size.ceil_div(chunk_size)
-  var starts: List<Int> = [0], points = List.filled(size, u64(0))
-  for chunk in 1..=chunks {
-    starts.push(
-      end_of_time(observations, max(min(chunk * chunk_size, size), starts[chunk - 1]) - 1)
-    )
+  var starts: List<Int> = [0]
+  for number, repeat in repeats {
+    if 64 * number - starts[starts.size - 1] >= chunk_size and repeat & 1 == 0 {
+      starts.push(64 * number)
+    }
   }
 
+  starts.push(size)
+  var points = List.filled(size, u64(0))
   counts = parallel.map_parts(edit points, starts, (number, edit part) => {
-    given = observations[starts[number]..starts[number + 1]]
-    pack_part(given, least, time_shift, price_shift, edit part)
+    pack_points(
+      observations[starts[number]..starts[number + 1]],
+      least,
+      time_shift,
+      price_shift,
+      edit part,
+    )
+    settle(edit part, repeats[starts[number] / 64..starts[number + 1].ceil_div(64)])
   })
 
   fine: Fine = if time_shift <= 16 and price_shift == 0 {
-    var times = List.filled(size, u16(0))
-    times.parallel_chunks(chunk_size, (start, edit chunk) => {
-      pack_low_times(observations[start..start + chunk.size], least.time, edit chunk)
-    })
-
-    :times(times)
+    :times(low_times)
   } else {
     :both(observations.map(point => {
       low_price = above(least.price, point.price) & ((u64(1) << price_shift) - 1)
@@ -200,43 +237,55 @@ fn pack(observations: [Observation], bounds: Bounds) -> Series {
 // The difference always fits a u64, though it may not fit an Int on the way.
 inline fn above(least: Int, number: Int) -> u64 { u64.wrap(number -% least) }
 
-simd fn pack_low_times(given: [Observation], earliest: Int, edit times: [u16]) {
-  require times.size == given.size
-
-  for at, point in given { times[at] = u16.wrap(above(earliest, point.time)) }
-}
-
-// Packs the points and sorts each time's by price. Returns the pairs of one time, and the twins.
-simd fn pack_part(
+simd fn pack_points(
   given: [Observation],
   least: Observation,
   time_shift: Shift,
   price_shift: Shift,
   edit points: [Point],
-) -> (Int, Int) {
+) {
   require points.size == given.size
 
-  // Each has a bit for each point but the first, which says if it has the time of the one before.
-  var repeats = List<u64>(), same_time = Streaks {}, twins = Streaks {}
-  for at, point in given {
-    time = above(least.time, point.time) >> time_shift
-    points[at] = (time <<% 32) | (above(least.price, point.price) >> price_shift)
+  var at = 0
+  while at + 16 <= given.size {
+    for line in 0..4 { given.prefetch(at + 128 + 4 * line) }
+    for k in 0..16 {
+      points[at + k] = point_of(given[at + k], least, time_shift, price_shift)
+    }
+
+    at += 16
   }
 
-  for start in 1..given.size by 64 {
-    repeat = compare_neighbors(given, start, (a, b) => a.time == b.time)
-    var falls = repeat & compare_neighbors(points, start, (a, b) => a > b)
+  for rest in at..given.size {
+    points[rest] = point_of(given[rest], least, time_shift, price_shift)
+  }
+}
+
+inline fn point_of(
+  given: Observation,
+  least: Observation,
+  time_shift: Shift,
+  price_shift: Shift,
+) -> Point {
+  time = above(least.time, given.time) >> time_shift
+  (time <<% 32) | (above(least.price, given.price) >> price_shift)
+}
+
+// Sorts each time's points by price. Returns the number of pairs of one time, and of twins.
+simd fn settle(edit points: [Point], repeats: [u64]) -> (Int, Int) {
+  var same_time = Streaks {}, twins = Streaks {}
+  for number, repeat in repeats {
+    var falls = repeat & compare_neighbors(points, 64 * number, (a, b) => a > b)
     while falls != 0 {
-      sort_time_at(given, start + masks.first_set_bit(falls), edit points)
+      sort_time_at(edit points, repeats, 64 * number + masks.first_set_bit(falls))
       falls = masks.clear_first_set_bit(falls)
     }
 
     same_time.add(repeat)
-    repeats.push(repeat)
   }
 
   for number, repeat in repeats {
-    twins.add(repeat & compare_neighbors(points, 1 + 64 * number, (a, b) => a == b))
+    twins.add(repeat & compare_neighbors(points, 64 * number, (a, b) => a == b))
   }
 
   (same_time.pairs, twins.pairs)
@@ -244,14 +293,14 @@ simd fn pack_part(
 
 // Returns a bit for each of up to 64 items from `start`, from a test of it and the one before.
 inline fn compare_neighbors<T: Plain>(items: [T], start: Int, test: fn(T, T) -> Bool) -> u64 {
-  require 1 <= start <= items.size
+  require 0 <= start <= items.size
 
-  if start + 64 <= items.size {
+  if 0 < start <= items.size - 64 {
     return masks.bitmask_x64(k => test(items[start + k - 1], items[start + k]))
   }
 
   var mask: u64 = 0
-  for k in 0..items.size - start {
+  for k in Int(start == 0)..min(items.size - start, 64) {
     mask |= u64(test(items[start + k - 1], items[start + k])) << k
   }
 
@@ -259,13 +308,16 @@ inline fn compare_neighbors<T: Plain>(items: [T], start: Int, test: fn(T, T) -> 
 }
 
 // Sorts all the points that have the time of the one at `at`, unless that's been done.
-fn sort_time_at(given: [Observation], at: Int, edit points: [Point]) {
+fn sort_time_at(edit points: [Point], repeats: [u64], at: Size) {
   if points[at - 1] <= points[at] { return }
 
-  var start = at - 1
-  while start > 0 and given[start - 1].time == given[at].time { start -= 1 }
-  points[start..end_of_time(given, at)].sort()
+  var start = at - 1, end = at + 1
+  while is_set(repeats, start) { start -= 1 }
+  while end < points.size and is_set(repeats, end) { end += 1 }
+  if end - start == 2 { points.swap(start, at) } else { points[start..end].sort() }
 }
+
+fn is_set(bits: [u64], at: Size) -> Bool { (bits[at / 64] >> (at % 64)) & 1 == 1 }
 
 // Counts the pairs within groups of items, from a bit for each item that joins the one before it.
 type Streaks { pairs: Int = 0, length: Int = 0 }

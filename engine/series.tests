@@ -55,5 +55,5 @@ test "it does so for times that are shared between chunks" {
 test "it notices a step back in time between two chunks" {
   var given = List.filled_by(chunk_size + 2, time => Observation { time, price: 0 })
   given.swap(chunk_size - 1, chunk_size)
-  expect not survey(given).1
+  expect not Survey.of(given).is_in_time_order
 }
