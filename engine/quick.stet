@@ -17,7 +17,7 @@ import ./window { Listing, TooCrowded }
 pub type Guide { sketches: List<Sketch>, near_level: Span }
 
 // The thorough search is faster for fewer points than this.
-const fewest_points = 24
+const fewest_points = 16
 
 // It's none if the quick search doesn't suit the series.
 pub fn Guide.new(series: Series) -> Guide? {

@@ -15,7 +15,8 @@ fn agrees(series: Series, guide: Guide, rank: Int, seed: Int) -> Bool {
 test "any answer that it gives is the thorough search's" (market: Market, seed: Int) {
   set_time_limit(120s)
   var rng = random.new(seed)
-  series = Series.new(market.observations(24 + rng.below(1 << rng.between(4, 10)), edit rng))
+  series =
+    Series.new(market.observations(fewest_points + rng.below(1 << rng.between(4, 10)), edit rng))
   guide = Guide.new(series) else return
   _ = agrees(series, guide, rng.below(series.slope_count - 1), seed)
 }

@@ -32,7 +32,7 @@ type Part {
 const max_depth = 4095
 
 // A core takes this many points at a time, and lists at most twice as many pairs.
-const part_size = 1 << 14
+const part_size = 1 << 15
 
 // Heights are measured afresh for each stretch of this many points, so that F32s can hold them.
 const stretch_size = 1024

@@ -63,7 +63,7 @@ test "it looks as far ahead as it has to, from one stretch or part into the next
 }
 
 test "it gives up on points that are all in line" {
-  series = Series.new(List.filled_by(each(200, 5000), time => Observation { time, price: -time }))
+  series = Series.new(List.filled_by(each(300, 5000), time => Observation { time, price: -time }))
   tilt = Tilt.new(series, :falling, 1.0)
   window = Window { middle: 1.0, radius: 0.1 }
   expect Listing.new(series, tilt, tilt.sort(series.points), window) fails TooCrowded {}
