@@ -18,7 +18,7 @@ pub type Fraction = fraction.Fraction
 // Not many more than this would have too many pairs to count in an Int.
 pub const max_observations = series.max_observations
 
-// A search holds up to one slope for each observation, or this many if that's more.
+// The thorough search holds up to one slope for each observation, or this many if that's more.
 const min_room = 256
 
 // The slopes between all pairs of some observations. It stores only the observations, and a sample.

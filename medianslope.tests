@@ -1,4 +1,5 @@
 import random
+import ./markets
 import ./plain
 
 fn observed(quotes: [(Int, Int)]) -> List<Observation> {
@@ -84,6 +85,21 @@ test "it agrees in each kind of market, with too many slopes to list at once" (s
   var rng = random.new(seed)
   size = 30 + rng.below(50)
   expect_plain_answers(List.filled_by(size, at => quote(market, at, edit rng)), seed)
+}
+
+fn quotes_of(market: markets.Market, count: Size, seed: Int) -> List<(Int, Int)> {
+  var rng = random.new(seed)
+  market.observations(count, edit rng).map(point => (point.time, point.price))
+}
+
+test "it agrees in the markets that the quick search is for" (seed: Int) {
+  set_time_limit(120s)
+  expect_plain_answers(quotes_of(each(markets.Market.all), 16 + seed.floor_mod(50), seed), seed)
+}
+
+test "it agrees for a quiet instrument, which has enough quotes to be sketched" {
+  set_time_limit(120s)
+  expect_plain_answers(quotes_of(each(markets.Market.ticks, markets.Market.bursts), 420, 1), 0)
 }
 
 test "the middle two slopes can each be in a large tie" (seed: Int) {

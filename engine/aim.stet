@@ -1,6 +1,5 @@
 // A guess at the steepness that has a given number of steeper pairs, which improves as it's tried.
 
-import arrays
 import random
 import ./ordering
 import ./series { Series, coarse_price, coarse_time }
@@ -30,15 +29,13 @@ pub fn Aim.from_sample(series: Series, side: Side, target: F64, seed: Int) -> Ai
   pairs_each = F64(series.pair_count()) / F64(sample_size)
   if falling < 2 { return none }
 
+  // The steepest is last in this order.
   ranked = order_of(drops)
-
-  // The steepest is last.
   place = (target / pairs_each).to_int_clamped(0, falling - 1)
   (first, last) = (max(place - 8, 0), min(place + 8, falling - 1))
-  [steep, guess, shallow] = arrays.map([first, place, last], at => {
-    F64(drops[ranked[sample_size - 1 - at]]) / series.time_unit()
-  })
-
+  found =
+    [first, place, last].map(at => F64(drops[ranked[sample_size - 1 - at]]) / series.time_unit())
+  (steep, guess, shallow) = (found[0], found[1], found[2])
   if steep <= shallow { return none }
   density = pairs_each * F64(last - first) / (steep - shallow)
   Aim { steepness: guess.clamp(least_steepness, most_steepness), density, doubt: 0.3 }

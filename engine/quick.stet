@@ -31,21 +31,27 @@ pub fn Guide.new(series: Series) -> Guide? {
     sketches.push(sketch)
   }
 
+  all_ranks = Span { start: 0, end: series.slope_count }
   near_level = if sketches.first() is some(sketch) {
-    level = level_ranks(sketch.series)
-    margin = 4.0 * F64(series.points.size) * sketch.weight.sqrt() / 8.0
-      + sketch.weight * F64(level.size()) / 16.0
-    (falling, rising) = (F64(level.start), F64(sketch.series.slope_count - level.end))
-    Span {
-      start: (sketch.weight * falling + sketch.hidden(:falling) - margin).to_int_clamped(0),
-      end: series.slope_count
-        - (sketch.weight * rising + sketch.hidden(:rising) - margin).to_int_clamped(0),
-    }
+    guess_level(series, sketch)
   } else {
-    Span { start: 0, end: series.slope_count }
+    all_ranks
   }
 
   Guide { sketches, near_level }
+}
+
+// Scales up the ranks of the sketch's level slopes, and widens them by its likely error.
+fn guess_level(series: Series, sketch: Sketch) -> Span {
+  level = level_ranks(sketch.series)
+  margin =
+    F64(series.points.size) * sketch.weight.sqrt() / 2.0 + sketch.weight * F64(level.size()) / 16.0
+  falling = sketch.weight * F64(level.start) + sketch.hidden(:falling)
+  rising = sketch.weight * F64(sketch.series.slope_count - level.end) + sketch.hidden(:rising)
+  Span {
+    start: (falling - margin).to_int_clamped(0),
+    end: series.slope_count - (rising - margin).to_int_clamped(0),
+  }
 }
 
 fn sketch_of(series: Series) -> Sketch? {
@@ -60,6 +66,8 @@ fn sketch_of(series: Series) -> Sketch? {
 pub fn Guide.find(self, series: Series, first: Int, last: Int, seed: Int) -> (Slope, Slope)? {
   require 0 <= first <= last < series.slope_count
 
+  // Slopes of 0 are often too many to list, so they're counted, unless the rank seems far from
+  // them.
   var tried: Side? = none
   if not @near_level.has(first) {
     side: Side = if first < @near_level.start { :falling } else { :rising }
@@ -133,6 +141,9 @@ fn aim_for(series: Series, sketches: [Sketch], side: Side, target: F64, seed: In
 // Returns the slopes at the two ends of `ranks`, which count from the steepest.
 fn close_in(series: Series, side: Side, ranks: Span, guess: Aim) -> (Slope, Slope)? {
   size = F64(series.points.size)
+
+  // The first sort or the second nearly always does it. Each window that misses makes the next
+  // wider.
   var aim = guess, caution = 1.0
   for _ in 0..10 {
     tilt = Tilt.new(series, side, aim.steepness)

@@ -1,4 +1,5 @@
-// Finds the slope of a given rank, by narrowing a range of slopes until it can be listed.
+// The thorough search, which finds the slope of any rank in any series, by narrowing a range of
+// slopes until it can be listed.
 //
 // Chance only chooses the trial slopes. Their ranks are counted exactly, and an answer is either a
 // trial that has the rank, or comes from a complete list of the range.
