@@ -1,4 +1,4 @@
-// Made-up markets of any size, for timing and for test/million.stet.
+// Made-up markets of any size, for timing and for checks/million.stet.
 
 import medianslope { Observation }
 import random

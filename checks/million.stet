@@ -22,7 +22,7 @@ fn fault_in(points: [Observation]) -> Text? {
   if slopes.same_time_pairs() != same_time or slopes.count() != count { return "a wrong count" }
 
   var found = List<Fraction>()
-  for rank in [(count - 1) / 2, count / 2, 0, count / 10, count - 1] {
+  for rank in [(count - 1) / 2, count / 2, 0, count / 10, count / 4, count - count / 4, count - 1] {
     slope = slopes.at_rank(rank, seed: rank) else return "no slope at rank {rank}"
     if not has_rank(points, count, slope, rank) { return "{slope} doesn't have rank {rank}" }
     found.push(slope)
