@@ -38,7 +38,7 @@ steepest: 90077/3
 
 Times and prices can be any Ints, in units of your choice. For a Decimal price, pass its `units`. An answer is a `Fraction` in lowest terms. It prints, compares by `==`, and has `to_float()`, and a `numerator` and a positive `denominator` that are `big.Integer`s.
 
-The seed affects only the running time. If someone could craft observations to slow you down, pass a seed that they can't guess. They can then at worst force the thorough search, described below.
+The seed affects only the running time. If someone could craft observations to slow you down, pass a seed that they can't guess. They can then at worst use up the quick search's few tries, and force the thorough one (see below).
 
 A call on more than a few thousand observations uses any idle cores. Set `STET_CORES=1` to keep a program to one.
 
