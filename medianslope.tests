@@ -118,3 +118,11 @@ test "neither the seed nor the order of the quotes changes an answer" (market: M
   expect shuffled.median(seed) == slopes.median()
   expect shuffled.at_rank(rank, seed) == slopes.at_rank(rank)
 }
+
+test "a slope of 0 isn't mistaken for one that's nearly 0" {
+  set_time_limit(120s)
+  var rng = random.new(each(0..40))
+  points = markets.spiked(edit rng)
+  falling = points.sum(a => points.count(b => a.time < b.time and a.price > b.price))
+  expect Slopes.new(points).at_rank(falling).map(found => "{found}") == "0"
+}

@@ -164,9 +164,16 @@ simd fn Part.add_slopes(self, series: Series, least: u16, most: u16, edit slopes
 }
 
 // A slope from outside the window may have unlisted ones on either side, so its rank isn't known.
+// The sign is tested by itself, because the subtraction can round a slope that's just past 0 into a
+// window that ends there, and slopes of 0 aren't listed.
 fn Listing.select(self, edit slopes: [Slope], place: Int) -> Slope? {
   index = if @side is :falling { place } else { slopes.size - 1 - place }
   sorted.select_nth(edit slopes, index, Slope.is_below)
   found = slopes[index]
-  if (@side.steepness(found) - @window.middle).abs() <= @window.radius { found } else { none }
+  steepness = @side.steepness(found)
+  if steepness >= 0.0 and (steepness - @window.middle).abs() <= @window.radius {
+    found
+  } else {
+    none
+  }
 }

@@ -68,3 +68,13 @@ test "it gives up on points that are all in line" {
   window = Window { middle: 1.0, radius: 0.1 }
   expect Listing.new(series, tilt, tilt.sort(series.points), window) fails TooCrowded {}
 }
+
+test "a window that reaches 0 doesn't rank a slope that's just past it" {
+  // One slope is 0 and isn't listed. The two that are 2^-60 or so are too near 0 for an F64 to
+  // tell.
+  quotes = [(0, 0), (1, 0), (1 << 60, 1)]
+  series = Series.new(quotes.map(((time, price)) => Observation { time, price }))
+  tilt = Tilt.new(series, :falling, 1.0)
+  listing = Listing.new(series, tilt, tilt.sort(series.points), Window { middle: 1.0, radius: 1.0 })
+  expect listing.find(series, 0, 0) is none
+}
