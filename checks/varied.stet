@@ -1,11 +1,14 @@
-// Compares the quick search with the thorough one, on random markets of many sizes and scales. It
-// runs far more of them than a test can, and with real vector instructions.
+// Compares the quick search with the thorough one, and the package's answers with a recount, on
+// random markets of many sizes and scales. It runs far more of them than a test can, and with real
+// vector instructions.
 
+import medianslope { Slopes }
 import random
 import ../engine/quick { Guide }
 import ../engine/search { Search }
 import ../engine/series { Series }
 import ../engine/slope { Observation, Slope }
+import ./recount { count_below, has_rank, same_time_pairs }
 
 // Its argument is the number of markets to try.
 fn main() -> u8 {
@@ -14,7 +17,13 @@ fn main() -> u8 {
   for seed in 0..markets {
     var rng = random.new(seed)
     size_bits = if rng.chance(0.02) { rng.between(13, 17) } else { rng.between(3, 12) }
-    series = Series.new(any_market(16 + rng.below(1 << size_bits), edit rng))
+    points = any_market(16 + rng.below(1 << size_bits), edit rng)
+    if not passes_recount(points, seed) or not passes_recount(any_spiked_market(seed), seed) {
+      Console.print("market {seed} has an answer that a recount disagrees with")
+      return 1
+    }
+
+    series = Series.new(points)
     guide = Guide.new(series) else continue
     if series.slope_count < 2 { continue }
 
@@ -32,6 +41,25 @@ fn main() -> u8 {
   // A quick search that always gave up would be right, but slow.
   Console.print("the quick search answered {answered} of {asked}")
   if answered * 10 >= asked * 8 { 0 } else { 1 }
+}
+
+// Tries one rank, which is often beside the slopes of 0, where the quick search changes its method.
+fn passes_recount(points: [Observation], seed: Int) -> Bool {
+  (slopes, same_time) = (Slopes.new(points), same_time_pairs(points))
+  count = points.size * (points.size - 1) / 2 - same_time
+  if slopes.count() != count or slopes.same_time_pairs() != same_time { return false }
+  if count == 0 { return true }
+
+  var rng = random.new(~seed)
+  near = match rng.below(3) {
+    0 => count_below(points, 0, 1)
+    1 => count
+      - count_below(points.map(point => Observation { ..point, price: -point.price }), 0, 1)
+    else => rng.below(count)
+  }
+
+  rank = (near + rng.between(-2, 1)).clamp(0, count - 1)
+  slopes.at_rank(rank, seed) is some(slope) and has_rank(points, count, slope, rank)
 }
 
 fn is_same(a: Slope, b: Slope) -> Bool { not a.is_below(b) and not b.is_below(a) }
@@ -65,4 +93,21 @@ fn any_market(count: Size, edit rng: random.Rng) -> List<Observation> {
   if rng.chance(0.05) { points[0].time = Int.min_value() }
   if rng.chance(0.1) { rng.shuffle(edit points) }
   points
+}
+
+// A price that rests at 0 between regular spikes, which mislead a sketch. The last quote is so much
+// later that its slopes are nearly 0.
+fn any_spiked_market(seed: Int) -> List<Observation> {
+  var rng = random.new(seed)
+  (period, width, until) = (8 * rng.between(1, 3), rng.between(1, 3), rng.between(20, 400))
+  (phase, bits, sign) = (rng.below(8), rng.between(16, 31), 2 * rng.below(2) - 1)
+  early = List.filled_by(399, time => {
+    is_spike = ((time + phase) % period < width and time < until) or (time % 25 == 12 and time < 99)
+    Observation {
+      time,
+      price: if is_spike { sign * (1 << rng.between(bits - 4, bits)) } else { 0 },
+    }
+  })
+
+  early + [Observation { time: 1 << rng.between(36, 52), price: sign }]
 }
