@@ -3,3 +3,4 @@
 set -e
 stet build checks/varied.stet -o tmp/varied
 tmp/varied
+STET_CORES=1 tmp/varied
