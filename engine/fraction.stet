@@ -1,11 +1,16 @@
 // The exact fractions that callers get as answers.
 
 import big { Integer }
+import ./divisors { is_coprime }
 import ./slope { Slope }
 
 // A fraction in lowest terms, with a positive denominator. Its parts are big integers, because
 // those of the mean of two slopes can take 129 bits.
 pub type Fraction { pub readonly numerator: Integer, pub readonly denominator: Integer }
+  claim @denominator.value() > 0 and is_coprime(@numerator.value().abs(), @denominator.value())
+
+pub spec fn Fraction.rise(self) -> Int { @numerator.value() }
+pub spec fn Fraction.run(self) -> Int { @denominator.value() }
 
 pub Fraction is Equal
 
@@ -23,22 +28,39 @@ pub fn Fraction.to_float(self) -> F64 {
 
 pub fn of_slope(slope: Slope) -> Fraction {
   require slope.run > 0
+  claim result.rise() * slope.run == slope.signed_rise() * result.run()
 
   rise = if slope.is_falling { -i128(slope.rise) } else { i128(slope.rise) }
   in_lowest_terms(Integer.from_i128(rise), Integer.from_i128(slope.run))
 }
 
 pub fn mean(a: Fraction, b: Fraction) -> Fraction {
+  claim result.rise() * (2 * a.run() * b.run())
+    == (a.rise() * b.run() + b.rise() * a.run()) * result.run()
+
   numerator = a.numerator.mul(b.denominator).add(b.numerator.mul(a.denominator))
   in_lowest_terms(numerator, a.denominator.mul(b.denominator).mul_int(2))
 }
 
 fn in_lowest_terms(numerator: Integer, denominator: Integer) -> Fraction {
-  common = numerator.magnitude.gcd(denominator.magnitude).to_integer()
-  Fraction { numerator: quotient(numerator, common), denominator: quotient(denominator, common) }
+  proved require denominator.value() > 0
+  claim result.rise() * denominator.value() == numerator.value() * result.run()
+
+  (top, bottom) = divisors.reduce(numerator.magnitude, denominator.magnitude)
+  Fraction {
+    numerator: Integer.from_sign_and_magnitude(numerator.negative, top),
+    denominator: bottom.to_integer(),
+  }
 }
 
-fn quotient(multiple: Integer, factor: Integer) -> Integer {
-  division = multiple.div_rem_truncated(factor) else panic("a denominator's factor isn't zero")
-  division.quotient
+// So `==` compares fractions by their values.
+pub proof fn equals_by_value(a: Fraction, b: Fraction) {
+  require a.rise() * b.run() == b.rise() * a.run()
+  claim a == b
+
+  prove (a.rise() < 0) == (b.rise() < 0)
+
+  divisors.lowest_terms_are_unique(a.rise().abs(), a.run(), b.rise().abs(), b.run())
+  a.numerator.equals_by_value(b.numerator)
+  a.denominator.equals_by_value(b.denominator)
 }
