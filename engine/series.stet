@@ -1,7 +1,10 @@
 // Observations in order of time, packed so that a pass over them reads half as much memory.
 
+part proofs/series
+
 import masks
 import parallel
+import ./pairs
 import ./ruler { Bounds }
 import ./slope { Observation, distance }
 
@@ -114,10 +117,25 @@ data Survey {
 }
 
 fn Survey.of(observations: [Observation]) -> Survey {
+  claim result.describes(observations)
+  claim if result.is_in_time_order { is_by_time(observations) }
+
   size = observations.size
   var low_times = List.filled(size, u16(0)), repeats = List.filled(size.ceil_div(64), u64(0))
   var chunks = List.filled(size.ceil_div(chunk_size), (0, 0, true))
   parallel.each_index(chunks.size, number => {
+    invariant every at in 0..min(number * chunk_size, size) {
+      low_times[at] == low_time(observations, at)
+    }
+
+    invariant every word in 0..min(number * (chunk_size / 64), repeats.size) {
+      marks_word(observations, word * 64, repeats[word])
+    }
+
+    invariant every at in 0..min(number * chunk_size, size) {
+      is_summed_up(observations, at, chunks[at / chunk_size])
+    }
+
     chunks[number] = survey_chunk(
       observations,
       number * chunk_size,
@@ -137,6 +155,7 @@ fn Survey.of(observations: [Observation]) -> Survey {
     },
   }
 
+  proof if chunks.all(chunk => chunk.2) { no_steps_back(observations) }
   Survey { is_in_time_order: chunks.all(chunk => chunk.2), bounds, low_times, repeats }
 }
 
@@ -148,13 +167,30 @@ simd fn survey_chunk(
   edit low_times: [u16],
   edit repeats: [u64],
 ) -> (Int, Int, Bool) {
+  proved require first + low_times.size <= all.size, repeats.size == (low_times.size + 63) / 64
+  claim every at in 0..low_times.size { low_times[at] == low_time(all, first + at) }
+  claim every word in 0..repeats.size { marks_word(all, first + 64 * word, repeats[word]) }
+  claim every at in first..first + low_times.size { is_summed_up(all, at, result) }
+
   earliest = all[0].time
   var lowest = Int.max_value(), highest = Int.min_value(), steps_back: u64 = 0
   for number, edit repeat in repeats {
+    invariant every at in 0..min(64 * number, low_times.size) {
+      low_times[at] == low_time(all, first + at)
+    }
+
+    invariant every word in 0..number { marks_word(all, first + 64 * word, repeats[word]) }
+    invariant every at in first..first + min(64 * number, low_times.size) {
+      is_summed_up(all, at, (lowest, highest, steps_back == 0))
+    }
+
     start = first + 64 * number
     for line in 0..16 { all.prefetch(start + 128 + 4 * line) }
     edit low = low_times.chunk_up_to(number, 64)
     for k, point in all[start..start + low.size] {
+      invariant every at in first..start + k { lowest <= all[at].price <= highest }
+      invariant every at in 0..k { low[at] == low_time(all, start + at) }
+
       lowest = min(lowest, point.price)
       highest = max(highest, point.price)
       low[k] = u16.wrap(above(earliest, point.time))
@@ -168,13 +204,24 @@ simd fn survey_chunk(
 }
 
 fn in_order(observations: [Observation], is_in_time_order: Bool) -> List<Observation> {
-  claim result.size == observations.size
+  proved require not is_in_time_order or is_by_time(observations)
+  claim result.size == observations.size and is_permutation(result, observations)
+  claim is_by_time(result) and is_by_price_within_times(result)
 
   var points = copy observations, start = 0
   if not is_in_time_order { points.sort_by_int(point => point.time) }
   while start < points.size {
+    invariant points.size == observations.size and is_permutation(points, observations)
+    invariant is_by_time(points) and not is_repeat(points, start)
+    invariant every at in 1..start {
+      not is_repeat(points, at) or points[at - 1].price <= points[at].price
+    }
+
     end = end_of_time(points, start)
+    spec before = points
     if end - start > 1 { points[start..end].sort_by_int(point => point.price) }
+    proof pairs.reordered_whole(points, before, start, end)
+    prove every at in 0..points.size { points[at].time == before[at].time }
     start = end
   }
 
@@ -185,6 +232,8 @@ fn in_order(observations: [Observation], is_in_time_order: Bool) -> List<Observa
 pub fn end_of_time(points: [Observation], start: Int) -> Int {
   require 0 <= start < points.size
   claim start < result <= points.size
+  claim every at in start..result { points[at].time == points[start].time }
+  claim result == points.size or points[result].time != points[start].time
 
   var end = start + 1
   while end < points.size and points[end].time == points[start].time { end += 1 }
@@ -294,6 +343,10 @@ simd fn settle(edit points: [Point], repeats: [u64]) -> (Int, Int) {
 // Returns a bit for each of up to 64 items from `start`, from a test of it and the one before.
 inline fn compare_neighbors<T: Plain>(items: [T], start: Int, test: fn(T, T) -> Bool) -> u64 {
   require 0 <= start <= items.size
+  claim every k in 0..64 {
+    has_bit(result, k)
+      == (0 < start + k < items.size and test(items[start + k - 1], items[start + k]))
+  }
 
   if 0 < start <= items.size - 64 {
     return masks.bitmask_x64(k => test(items[start + k - 1], items[start + k]))
@@ -301,6 +354,13 @@ inline fn compare_neighbors<T: Plain>(items: [T], start: Int, test: fn(T, T) -> 
 
   var mask: u64 = 0
   for k in Int(start == 0)..min(items.size - start, 64) {
+    invariant every bit in 0..64 {
+      has_bit(mask, bit)
+        == (bit < k
+          and 0 < start + bit < items.size
+          and test(items[start + bit - 1], items[start + bit]))
+    }
+
     mask |= u64(test(items[start + k - 1], items[start + k])) << k
   }
 

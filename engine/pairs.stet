@@ -1,0 +1,214 @@
+// Counts of the pairs in a list, for claims to use. Nothing here is compiled.
+
+// The number of pairs that pass a test, which gets the earlier item first.
+pub spec fn count_pairs<T: Exact>(items: [T], test: fn(T, T) -> Bool) -> Int {
+  claim 0 <= 2 * result <= items.size * (items.size - 1)
+
+  last = items.last() else return 0
+  earlier = items[..items.size - 1]
+  count_pairs(earlier, test) + earlier.count(item => test(item, last))
+}
+
+// The same, for pairs of an item from one list and an item from another.
+pub spec fn count_across<T: Exact>(left: [T], right: [T], test: fn(T, T) -> Bool) -> Int {
+  claim result >= 0
+
+  right.sum(b => left.count(a => test(a, b)))
+}
+
+pub proof fn extended<T: Exact>(items: [T], at: Int, test: fn(T, T) -> Bool) {
+  require 0 <= at < items.size
+  claim count_pairs(items[..at + 1], test)
+    == count_pairs(items[..at], test) + items[..at].count(item => test(item, items[at]))
+}
+
+pub proof fn joined<T: Exact>(left: [T], right: [T], test: fn(T, T) -> Bool) {
+  decreases right.size
+  claim count_pairs(left + right, test)
+    == count_pairs(left, test) + count_pairs(right, test) + count_across(left, right, test)
+
+  if right.last() is some(last) {
+    earlier = right[..right.size - 1]
+    joined(left, earlier, test)
+    prove identical((left + right)[..left.size + right.size - 1], left + earlier)
+    count_join(left, earlier, item => test(item, last))
+  }
+}
+
+pub proof fn by_columns<T: Exact>(left: [T], right: [T], test: fn(T, T) -> Bool) {
+  claim count_across(left, right, test) == left.sum(a => right.count(b => test(a, b)))
+}
+
+pub proof fn across_reordered<T: Exact>(
+  left: [T],
+  right: [T],
+  new_left: [T],
+  new_right: [T],
+  test: fn(T, T) -> Bool,
+) {
+  require is_permutation(new_left, left), is_permutation(new_right, right)
+  claim count_across(new_left, new_right, test) == count_across(left, right, test)
+
+  permutation_sum(new_right, right, b => new_left.count(a => test(a, b)))
+  by_columns(new_left, right, test)
+  by_columns(left, right, test)
+  permutation_sum(new_left, left, a => right.count(b => test(a, b)))
+}
+
+// `after` is `before`, with the items in `start..end` in another order.
+pub spec fn is_reordered<T: Exact>(after: [T], before: [T], start: Int, end: Int) -> Bool {
+  0 <= start <= end <= before.size
+    and after.size == before.size
+    and identical(after[..start], before[..start])
+    and identical(after[end..], before[end..])
+    and is_permutation(after[start..end], before[start..end])
+}
+
+pub proof fn reordered_whole<T: Exact>(after: [T], before: [T], start: Int, end: Int) {
+  require is_reordered(after, before, start, end)
+  claim is_permutation(after, before)
+
+  prove identical(after, before[..start] + after[start..end] + before[end..])
+  prove identical(before, before[..start] + before[start..end] + before[end..])
+}
+
+// Reordering a part of a list changes only the pairs within that part.
+pub proof fn reordered<T: Exact>(
+  after: [T],
+  before: [T],
+  start: Int,
+  end: Int,
+  test: fn(T, T) -> Bool,
+) {
+  require is_reordered(after, before, start, end)
+  claim count_pairs(after, test) - count_pairs(after[start..end], test)
+    == count_pairs(before, test) - count_pairs(before[start..end], test)
+
+  (head, new, was, tail) = (before[..start], after[start..end], before[start..end], before[end..])
+  prove identical(after, head + new + tail) and identical(before, head + was + tail)
+  joined(head + new, tail, test)
+  joined(head + was, tail, test)
+  joined(head, new, test)
+  joined(head, was, test)
+  across_reordered(head, was, head, new, test)
+  across_reordered(head + was, tail, head + new, tail, test)
+}
+
+pub proof fn none_pass<T: Exact>(items: [T], test: fn(T, T) -> Bool) {
+  require every j in 0..items.size {
+    every i in 0..j { not test(items[i], items[j]) }
+  }
+
+  decreases items.size
+  claim count_pairs(items, test) == 0
+
+  if items.size > 0 { none_pass(items[..items.size - 1], test) }
+}
+
+// The pairs that pass `whole` are shared out between two other tests.
+pub proof fn shared_out<T: Exact>(
+  items: [T],
+  whole: fn(T, T) -> Bool,
+  one: fn(T, T) -> Bool,
+  other: fn(T, T) -> Bool,
+) {
+  require every j in 0..items.size {
+    every i in 0..j {
+      Int(whole(items[i], items[j]))
+        == Int(one(items[i], items[j])) + Int(other(items[i], items[j]))
+    }
+  }
+
+  decreases items.size
+  claim count_pairs(items, whole) == count_pairs(items, one) + count_pairs(items, other)
+
+  if items.last() is some(last) {
+    earlier = items[..items.size - 1]
+    shared_out(earlier, whole, one, other)
+    count_shared_out(earlier, a => whole(a, last), a => one(a, last), a => other(a, last))
+  }
+}
+
+pub proof fn count_shared_out<T: Exact>(
+  items: [T],
+  whole: fn(T) -> Bool,
+  one: fn(T) -> Bool,
+  other: fn(T) -> Bool,
+) {
+  require every item in items { Int(whole(item)) == Int(one(item)) + Int(other(item)) }
+  claim items.count(whole) == items.count(one) + items.count(other)
+}
+
+// Two lists of one size, whose pairs pass their tests in the same places.
+pub proof fn alike<T: Exact, U: Exact>(
+  items: [T],
+  test: fn(T, T) -> Bool,
+  others: [U],
+  other_test: fn(U, U) -> Bool,
+) {
+  require items.size == others.size
+  require every j in 0..items.size {
+    every i in 0..j { test(items[i], items[j]) == other_test(others[i], others[j]) }
+  }
+
+  decreases items.size
+  claim count_pairs(items, test) == count_pairs(others, other_test)
+
+  if items.size > 0 {
+    at = items.size - 1
+    alike(items[..at], test, others[..at], other_test)
+    (last, other_last) = (items[at], others[at])
+    count_alike(items[..at], a => test(a, last), others[..at], a => other_test(a, other_last))
+  }
+}
+
+pub proof fn count_alike<T: Exact, U: Exact>(
+  items: [T],
+  test: fn(T) -> Bool,
+  others: [U],
+  other_test: fn(U) -> Bool,
+) {
+  require items.size == others.size
+  require every i in 0..items.size { test(items[i]) == other_test(others[i]) }
+  decreases items.size
+  claim items.count(test) == others.count(other_test)
+
+  if items.size > 0 {
+    count_alike(items[..items.size - 1], test, others[..items.size - 1], other_test)
+  }
+}
+
+// Taking each item with each, in both orders, meets every pair twice, and each item with itself.
+pub proof fn both_ways<T: Exact>(items: [T], test: fn(T, T) -> Bool) {
+  decreases items.size
+  claim count_across(items, items, test)
+    == count_pairs(items, test)
+      + count_pairs(items, (a, b) => test(b, a))
+      + items.count(a => test(a, a))
+
+  if items.last() is some(last) {
+    earlier = items[..items.size - 1]
+    both_ways(earlier, test)
+    prove count_across(items, items, test)
+      == count_across(items, earlier, test) + items.count(a => test(a, last))
+    by_columns(items, earlier, test)
+    by_columns(earlier, earlier, test)
+  }
+}
+
+// The order doesn't matter to a test that treats its two items alike.
+pub proof fn symmetric<T: Exact>(after: [T], before: [T], test: fn(T, T) -> Bool) {
+  require is_permutation(after, before)
+  require every a in before {
+    every b in before { test(a, b) == test(b, a) }
+  }
+
+  claim count_pairs(after, test) == count_pairs(before, test)
+
+  permutation_has_same_items(after, before)
+  both_ways(after, test)
+  both_ways(before, test)
+  across_reordered(before, before, after, after, test)
+  alike(after, test, after, (a, b) => test(b, a))
+  alike(before, test, before, (a, b) => test(b, a))
+}
