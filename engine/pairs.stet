@@ -105,6 +105,32 @@ pub proof fn none_pass<T: Exact>(items: [T], test: fn(T, T) -> Bool) {
   if items.size > 0 { none_pass(items[..items.size - 1], test) }
 }
 
+pub proof fn none_across<T: Exact>(left: [T], right: [T], test: fn(T, T) -> Bool) {
+  require every a in left {
+    every b in right { not test(a, b) }
+  }
+
+  decreases right.size
+  claim count_across(left, right, test) == 0
+
+  if right.size > 0 { none_across(left, right[..right.size - 1], test) }
+}
+
+pub proof fn all_pass_one<T: Exact>(items: [T], one: fn(T, T) -> Bool, other: fn(T, T) -> Bool) {
+  require every a in items {
+    every b in items { one(a, b) != other(a, b) }
+  }
+
+  decreases items.size
+  claim 2 * (count_pairs(items, one) + count_pairs(items, other)) == items.size * (items.size - 1)
+
+  if items.last() is some(last) {
+    earlier = items[..items.size - 1]
+    all_pass_one(earlier, one, other)
+    count_shared_out(earlier, _ => true, a => one(a, last), a => other(a, last))
+  }
+}
+
 // The pairs that pass `whole` are shared out between two other tests.
 pub proof fn shared_out<T: Exact>(
   items: [T],

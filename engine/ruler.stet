@@ -9,6 +9,10 @@ import ./slope { Observation, Slope, distance }
 // The earliest and latest times, and the lowest and highest prices.
 pub data Bounds { least: Observation, most: Observation }
 
+pub spec fn Bounds.has(self, point: Observation) -> Bool {
+  @least.time <= point.time <= @most.time and @least.price <= point.price <= @most.price
+}
+
 pub fn Bounds.of(observations: [Observation]) -> Bounds {
   require observations.size > 0
   claim every point in observations {

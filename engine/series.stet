@@ -4,9 +4,9 @@ part proofs/series
 
 import masks
 import parallel
-import ./pairs
+import ./pairs { count_pairs }
 import ./ruler { Bounds }
-import ./slope { Observation, distance }
+import ./slope { Observation, distance, has_slope, share_time }
 
 // The number of pairs has to fit in an Int, with room for a sampler to look past the last one.
 pub const max_observations = 4_000_000_000
@@ -41,11 +41,29 @@ pub type Series {
   pub readonly slope_count: Int,
   // The number of pairs that have the same time and the same coarse price.
   pub readonly twin_count: Int,
+  // The observations that the points stand for.
+  pub readonly quotes: ProofOnly<List<Observation>>,
+}
+  claim @points.size == @quotes.size <= max_observations
+  claim is_sorted(@quotes) and @slope_count == count_pairs(@quotes, has_slope)
+  claim every quote in @quotes { @bounds.has(quote) }
+  claim every at in 0..@quotes.size {
+    unpacks_to(@points[at], @fine, at, @bounds.least, @time_shift, @price_shift, @quotes[at])
+  }
+
+// In order of time, and then of price.
+pub spec fn is_sorted(given: [Observation]) -> Bool {
+  every j in 0..given.size {
+    every i in 0..j {
+      given[i].time < given[j].time
+        or (given[i].time == given[j].time and given[i].price <= given[j].price)
+    }
+  }
 }
 
 pub fn Series.new(observations: [Observation]) -> Series {
   require observations.size <= max_observations
-  claim result.points.size == observations.size
+  claim result.points.size == observations.size and is_permutation(result.quotes, observations)
 
   // Packed points can be sorted by price only if they hold the whole of it.
   survey = Survey.of(observations)
@@ -59,6 +77,8 @@ pub fn Series.new(observations: [Observation]) -> Series {
 }
 
 pub fn Series.pair_count(self) -> Int {
+  claim result == @points.size * (@points.size - 1) / 2
+
   size = i128(@points.size)
   Int(size * (size - 1) / 2)
 }
@@ -75,6 +95,14 @@ pub fn Series.coarse_duration(self) -> F64 {
 
 // Returns how far a point's time and price are above the lowest ones.
 pub inline fn Series.offsets(self, at: Int) -> (u64, u64) {
+  claim 0 <= at < @quotes.size
+  claim result.0 == @quotes[at].time - @bounds.least.time
+  claim result.1 == @quotes[at].price - @bounds.least.price
+
+  proof if 0 <= at < @quotes.size {
+    bits_come_back(@quotes[at], @bounds.least, @time_shift, @price_shift)
+  }
+
   (low_time, low_price) = match @fine {
     :times(times) => (u64(times[at]), u64(0))
     :both(both) => (coarse_time(both[at]), coarse_price(both[at]))
@@ -96,15 +124,23 @@ pub inline fn Series.prefetch_fine(self, at: Int) {
 }
 
 pub fn Series.observation(self, at: Int) -> Observation {
+  claim 0 <= at < @quotes.size and result == @quotes[at]
+
   ((time, price), least) = (@offsets(at), @bounds.least)
   Observation { time: Int(i128(time) + least.time), price: Int(i128(price) + least.price) }
 }
 
 pub fn Series.observations(self) -> List<Observation> {
+  claim result == @quotes
+
   List.filled_by(@points.size, at => @observation(at))
 }
 
-fn shift_for(least: Int, most: Int) -> Shift { max(distance(least, most).bit_width() - 32, 0) }
+fn shift_for(least: Int, most: Int) -> Shift {
+  claim (most - least).abs() < 1 << (32 + result)
+
+  max(distance(least, most).bit_width() - 32, 0)
+}
 
 // What one pass over the observations finds. The rest is right only if they're in order of time.
 data Survey {
@@ -241,46 +277,139 @@ pub fn end_of_time(points: [Observation], start: Int) -> Int {
 }
 
 fn pack(observations: [Observation], take survey: Survey) -> Series {
-  claim result.points.size == observations.size
+  proved require observations.size <= max_observations
+  proved require survey.describes(observations), is_by_time(observations)
+  proved require shift_for(survey.bounds.least.price, survey.bounds.most.price) == 0
+    or is_by_price_within_times(observations)
+  claim result.points.size == observations.size and is_permutation(result.quotes, observations)
 
   Survey { bounds, low_times, repeats, .. } = take survey
   (size, least) = (observations.size, bounds.least)
   time_shift = shift_for(least.time, bounds.most.time)
   price_shift = shift_for(least.price, bounds.most.price)
 
-  // Each part has all of a time's points, so that it can sort and count them by itself.
+  (points, same_time, twin_count) =
+    pack_parts(observations, repeats, least, time_shift, price_shift)
+  fine = fine_bits(observations, take low_times, least, time_shift, price_shift)
+  slope_count = Int(i128(size) * (size - 1) / 2) - same_time
+
+  spec quotes = settled_quotes(observations, points, least, price_shift)
+  proof packing_loses_nothing(observations, points, fine, bounds, time_shift, price_shift)
+  proof slopes_are_the_other_pairs(quotes, observations)
+  Series {
+    points,
+    fine,
+    bounds,
+    time_shift,
+    price_shift,
+    slope_count,
+    twin_count,
+    quotes: proof_only(quotes),
+  }
+}
+
+// Returns the points, and the number of pairs of one time and of twins.
+fn pack_parts(
+  given: [Observation],
+  repeats: [u64],
+  least: Observation,
+  time_shift: Shift,
+  price_shift: Shift,
+) -> (List<Point>, Int, Int) {
+  spec packed = packed_points(given, least, time_shift, price_shift)
+  proved require marks_repeats(given, repeats), is_by_time(given)
+  claim is_settled(given, packed, result.0) and result.1 == count_pairs(given, share_time)
+
+  starts = part_starts(given.size, repeats, proof_only(given))
+  var points = List.filled(given.size, u64(0))
+  counts = parallel.map_parts(edit points, starts, (number, edit part) => {
+    invariant every k in 0..number {
+      part_is_settled(given, packed, points, starts[k], starts[k + 1])
+    }
+
+    (start, end) = (starts[number], starts[number + 1])
+    proof marks_part(given, repeats, start, end)
+    prove packed[start..end] == packed_points(given[start..end], least, time_shift, price_shift)
+    part_repeats = repeats[start / 64..end.ceil_div(64)]
+    pack_part(given[start..end], part_repeats, least, time_shift, price_shift, edit part)
+  })
+
+  same_times = counts.map(count => count.0)
+  prove every k in 0..counts.size {
+    counts[k].0 == count_pairs(given[starts[k]..starts[k + 1]], share_time)
+  }
+
+  proof parts_add_up(given, packed, points, starts, same_times, same_times.size)
+  (points, same_times.sum(), counts.sum(count => count.1))
+}
+
+inline fn pack_part(
+  given: [Observation],
+  repeats: [u64],
+  least: Observation,
+  time_shift: Shift,
+  price_shift: Shift,
+  edit points: [Point],
+) -> (Int, Int) {
+  proved require marks_repeats(given, repeats), is_by_time(given)
+  claim is_settled(given, packed_points(given, least, time_shift, price_shift), points)
+  claim result.0 == count_pairs(given, share_time)
+
+  pack_points(given, least, time_shift, price_shift, edit points)
+  settle(edit points, repeats, proof_only(given))
+}
+
+// Each part has all of a time's points, so that it can sort and count them by itself. The list ends
+// with the size.
+fn part_starts(size: Size, repeats: [u64], given: ProofOnly<[Observation]>) -> List<Int> {
+  proved require given.size == size, marks_repeats(given, repeats)
+  claim is_partition(given, result)
+  claim every k in 0..result.size - 1 { result[k] % 64 == 0 }
+
   var starts: List<Int> = [0]
   for number, repeat in repeats {
+    invariant starts.size > 0 and starts[0] == 0
+    invariant every start in starts {
+      0 <= start <= min(64 * number, size) and start % 64 == 0 and not is_repeat(given, start)
+    }
+
+    invariant every j in 0..starts.size {
+      every i in 0..j { starts[i] <= starts[j] }
+    }
+
     if 64 * number - starts[starts.size - 1] >= chunk_size and repeat & 1 == 0 {
+      prove not has_bit(repeat, 0)
       starts.push(64 * number)
     }
   }
 
   starts.push(size)
-  var points = List.filled(size, u64(0))
-  counts = parallel.map_parts(edit points, starts, (number, edit part) => {
-    pack_points(
-      observations[starts[number]..starts[number + 1]],
-      least,
-      time_shift,
-      price_shift,
-      edit part,
-    )
-    settle(edit part, repeats[starts[number] / 64..starts[number + 1].ceil_div(64)])
-  })
+  starts
+}
 
-  fine: Fine = if time_shift <= 16 and price_shift == 0 {
-    :times(low_times)
-  } else {
-    :both(observations.map(point => {
-      low_price = above(least.price, point.price) & ((u64(1) << price_shift) - 1)
-      (above(least.time, point.time) <<% 32) | low_price
-    }))
+fn fine_bits(
+  given: [Observation],
+  take low_times: List<u16>,
+  least: Observation,
+  time_shift: Shift,
+  price_shift: Shift,
+) -> Fine {
+  proved require low_times.size == given.size
+  proved require every at in 0..given.size {
+    low_times[at] == u16.wrap(above(least.time, given[at].time))
   }
 
-  slope_count = Int(i128(size) * (size - 1) / 2) - counts.sum(count => count.0)
-  twin_count = counts.sum(count => count.1)
-  Series { points, fine, bounds, time_shift, price_shift, slope_count, twin_count }
+  claim every at in 0..given.size {
+    has_low_bits(result, at, given[at], least, time_shift, price_shift)
+  }
+
+  if time_shift <= 16 and price_shift == 0 { return :times(low_times) }
+  :both(given.map(point => low_bits(point, least, price_shift)))
+}
+
+inline fn low_bits(given: Observation, least: Observation, price_shift: Shift) -> u64 {
+  low_price = above(least.price, given.price) & ((u64(1) << price_shift) - 1)
+  (above(least.time, given.time) <<% 32) | low_price
 }
 
 // The difference always fits a u64, though it may not fit an Int on the way.
@@ -294,9 +423,14 @@ simd fn pack_points(
   edit points: [Point],
 ) {
   require points.size == given.size
+  claim points == packed_points(given, least, time_shift, price_shift)
 
   var at = 0
   while at + 16 <= given.size {
+    invariant every k in 0..at {
+      points[k] == point_of(given[k], least, time_shift, price_shift)
+    }
+
     for line in 0..4 { given.prefetch(at + 128 + 4 * line) }
     for k in 0..16 {
       points[at + k] = point_of(given[at + k], least, time_shift, price_shift)
@@ -321,18 +455,46 @@ inline fn point_of(
 }
 
 // Sorts each time's points by price. Returns the number of pairs of one time, and of twins.
-simd fn settle(edit points: [Point], repeats: [u64]) -> (Int, Int) {
+simd fn settle(
+  edit points: [Point],
+  repeats: [u64],
+  given: ProofOnly<[Observation]>,
+) -> (Int, Int) {
+  proved require given.size == points.size, marks_repeats(given, repeats), is_by_time(given)
+  claim is_settled(given, old points, points) and result.0 == count_pairs(given, share_time)
+
   var same_time = Streaks {}, twins = Streaks {}
   for number, repeat in repeats {
+    invariant is_settling(given, old points, points)
+    invariant every at in 0..64 * number { not is_fall(given, points, at) }
+    invariant same_time.pairs == repeats_before(given, 64 * number)
+    invariant same_time.length == streak_at(given, 64 * number - 1)
+
     var falls = repeat & compare_neighbors(points, 64 * number, (a, b) => a > b)
+    prove every k in 0..64 { has_bit(falls, k) == is_fall(given, points, 64 * number + k) }
     while falls != 0 {
-      sort_time_at(edit points, repeats, 64 * number + masks.first_set_bit(falls))
+      invariant is_settling(given, old points, points)
+      invariant every at in 0..64 * number { not is_fall(given, points, at) }
+      invariant every k in 0..64 {
+        has_bit(falls, k) or not is_fall(given, points, 64 * number + k)
+      }
+
+      invariant every k in 0..64 { not has_bit(falls, k) or is_repeat(given, 64 * number + k) }
+      decreases falls
+
+      sort_time_at(edit points, repeats, 64 * number + masks.first_set_bit(falls), given)
       falls = masks.clear_first_set_bit(falls)
     }
 
+    prove every at in 64 * number..64 * number + 64 { not is_fall(given, points, at) } by {
+      prove not has_bit(falls, at - 64 * number)
+    }
+
+    proof word_has_streaks(given, 64 * number, repeat, 64)
     same_time.add(repeat)
   }
 
+  proof streaks_are_pairs(given, 64 * repeats.size)
   for number, repeat in repeats {
     twins.add(repeat & compare_neighbors(points, 64 * number, (a, b) => a == b))
   }
@@ -368,27 +530,63 @@ inline fn compare_neighbors<T: Plain>(items: [T], start: Int, test: fn(T, T) -> 
 }
 
 // Sorts all the points that have the time of the one at `at`, unless that's been done.
-fn sort_time_at(edit points: [Point], repeats: [u64], at: Size) {
+fn sort_time_at(edit points: [Point], repeats: [u64], at: Size, given: ProofOnly<[Observation]>) {
+  proved require given.size == points.size, marks_repeats(given, repeats), is_repeat(given, at)
+  claim is_settling(given, old points, points) and not is_fall(given, points, at)
+  claim every k in 0..points.size {
+    not is_fall(given, points, k) or is_fall(given, old points, k)
+  }
+
   if points[at - 1] <= points[at] { return }
 
   var start = at - 1, end = at + 1
-  while is_set(repeats, start) { start -= 1 }
-  while end < points.size and is_set(repeats, end) { end += 1 }
+  while is_set(repeats, start, given) {
+    invariant 0 <= start < at and every k in start..at { given[k].time == given[at].time }
+
+    start -= 1
+  }
+
+  while end < points.size and is_set(repeats, end, given) {
+    invariant at < end <= points.size and every k in at..end { given[k].time == given[at].time }
+
+    end += 1
+  }
+
   if end - start == 2 { points.swap(start, at) } else { points[start..end].sort() }
+  prove is_fall(given, old points, at)
+  proof one_time_reordered(given, old points, points, start, end)
 }
 
-fn is_set(bits: [u64], at: Size) -> Bool { (bits[at / 64] >> (at % 64)) & 1 == 1 }
+fn is_set(repeats: [u64], at: Size, given: ProofOnly<[Observation]>) -> Bool {
+  proved require marks_repeats(given, repeats), at < given.size
+  claim result == is_repeat(given, at)
+
+  prove has_bit(repeats[at / 64], at % 64) == is_repeat(given, at)
+  (repeats[at / 64] >> (at % 64)) & 1 == 1
+}
 
 // Counts the pairs within groups of items, from a bit for each item that joins the one before it.
 type Streaks { pairs: Int = 0, length: Int = 0 }
 
 inline fn Streaks.add(edit self, joins: u64) {
+  claim @pairs == old @pairs + streaks_in(joins, old @length, 64)
+  claim @length == streak_in(joins, old @length, 63)
+
+  proof streak_is_carried(joins, @length, 64)
+  proof last_streak(joins, @length)
   @pairs += @length * (~joins).trailing_zeros()
   @length = if joins == u64.max_value() { @length + 64 } else { (~joins).leading_zeros() }
 
   var longer = joins
   while longer != 0 {
+    invariant @pairs + streaks_in(longer, 0, 64) == old @pairs + streaks_in(joins, old @length, 64)
+    decreases longer
+
+    proof streaks_shorten(longer, 64)
+    proof ones_are_bits(longer)
     @pairs += longer.count_ones()
-    longer &= longer >> 1
+    longer &= longer <<% 1
   }
+
+  proof no_streaks(64)
 }

@@ -5,6 +5,9 @@ import u128
 // A price at a time. Each is a whole number of any unit, such as cents and milliseconds.
 pub data Observation { time: Int, price: Int }
 
+pub spec fn has_slope(a: Observation, b: Observation) -> Bool { a.time != b.time }
+pub spec fn share_time(a: Observation, b: Observation) -> Bool { a.time == b.time }
+
 // The fraction rise / run, negated if it's falling. It isn't reduced, so compare two by `is_below`
 // and not by `==`. The sign is kept apart because the difference of two Ints takes 65 bits.
 pub data Slope { is_falling: Bool, rise: u64, run: u64 } where rise > 0 or not is_falling
