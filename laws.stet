@@ -1,5 +1,9 @@
 // The package's promises, stated about the caller's own observations. Users can't import this.
 
+part proofs/laws
+
+import ./engine/pairs { count_across, count_pairs }
+import ./engine/slope { has_slope, share_time }
 import ./medianslope { Fraction, Observation, Slopes }
 
 // The number of slopes that are below rise / run, where run is positive.
@@ -27,9 +31,12 @@ pub fn slope_at(points: [Observation], rank: Int, seed: Int) -> Fraction? {
 
 // Returns the number of slopes, and of pairs that are left out.
 pub fn pair_counts(points: [Observation]) -> (Int, Int) {
-  tested claim result.0 == points.sum(a => points.count(b => a.time < b.time))
+  claim result.0 == points.sum(a => points.count(b => a.time < b.time))
+  claim 2 * result.1 == points.sum(a => points.count(b => a.time == b.time)) - points.size
   claim result.0 + result.1 == points.size * (points.size - 1) / 2
 
   slopes = Slopes.new(points)
+  proof slopes_are_counted(slopes.observations(), points)
+  proof the_rest_share_a_time(slopes.observations(), points)
   (slopes.count(), slopes.same_time_pairs())
 }

@@ -24,9 +24,13 @@ const min_room = 256
 // The slopes between all pairs of some observations. It stores only the observations, and a sample.
 pub type Slopes { series: Series, guide: Guide? }
 
+// The observations that it was given, in some order.
+pub spec fn Slopes.observations(self) -> [Observation] { @series.quotes }
+
 // The observations may be in any order, and may repeat.
 pub fn Slopes.new(observations: [Observation]) -> Slopes {
   require observations.size <= max_observations
+  claim is_permutation(result.observations(), observations)
 
   series = Series.new(observations)
   Slopes { guide: Guide.new(series), series }

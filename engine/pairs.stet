@@ -222,6 +222,18 @@ pub proof fn both_ways<T: Exact>(items: [T], test: fn(T, T) -> Bool) {
   }
 }
 
+pub proof fn twice<T: Exact>(items: [T], test: fn(T, T) -> Bool) {
+  require every a in items {
+    every b in items { test(a, b) == test(b, a) }
+  }
+
+  claim count_across(items, items, test)
+    == 2 * count_pairs(items, test) + items.count(a => test(a, a))
+
+  both_ways(items, test)
+  alike(items, test, items, (a, b) => test(b, a))
+}
+
 // The order doesn't matter to a test that treats its two items alike.
 pub proof fn symmetric<T: Exact>(after: [T], before: [T], test: fn(T, T) -> Bool) {
   require is_permutation(after, before)
@@ -232,9 +244,7 @@ pub proof fn symmetric<T: Exact>(after: [T], before: [T], test: fn(T, T) -> Bool
   claim count_pairs(after, test) == count_pairs(before, test)
 
   permutation_has_same_items(after, before)
-  both_ways(after, test)
-  both_ways(before, test)
+  twice(after, test)
+  twice(before, test)
   across_reordered(before, before, after, after, test)
-  alike(after, test, after, (a, b) => test(b, a))
-  alike(before, test, before, (a, b) => test(b, a))
 }
