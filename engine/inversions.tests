@@ -8,9 +8,9 @@ fn words_of(keys: [u16]) -> List<u64> {
 
 fn sort_keys(keys: [u16], take sampler: Sampler) -> Sorted {
   var words = words_of(keys), scratch = List.filled(keys.size, u64(0))
-  var reported = List<(Int, Int)>()
-  sort(edit words, edit scratch, 0xffff, edit sampler, (a, b) => reported.push((a, b)))
-  Sorted { words, count: sampler.seen, reported }
+  var picked = List<Pair>()
+  sort(edit words, edit scratch, 0xffff, edit sampler, edit picked)
+  Sorted { words, count: sampler.seen, reported: picked.map(((a, b)) => (Int(a), Int(b))) }
 }
 
 fn plain_inversions(keys: [u16]) -> List<(Int, Int)> {

@@ -39,6 +39,14 @@ pub proof fn by_columns<T: Exact>(left: [T], right: [T], test: fn(T, T) -> Bool)
   claim count_across(left, right, test) == left.sum(a => right.count(b => test(a, b)))
 }
 
+pub proof fn first_with_rest<T: Exact>(first: T, rest: [T], test: fn(T, T) -> Bool) {
+  claim count_pairs([first] + rest, test)
+    == rest.count(b => test(first, b)) + count_pairs(rest, test)
+
+  joined([first], rest, test)
+  by_columns([first], rest, test)
+}
+
 pub proof fn across_reordered<T: Exact>(
   left: [T],
   right: [T],

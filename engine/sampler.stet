@@ -7,18 +7,30 @@ import random
 pub unique type Sampler {
   pub readonly seen: Int = 0,
   pub readonly room: Size,
+  pub readonly next_pick: Int = 0,
   gap: Gap,
   rng: random.Rng,
-  next_pick: Int = 0,
   next_stretch: Int = 0,
 }
+  claim 0 <= @seen <= @next_pick
+  claim if @room == 0 { @next_pick == Int.max_value() } else { @next_pick < @next_stretch }
 
 pub type Gap = Int where it >= 1
 
+// It's the sampler `before`, after counting `count` more pairs and picking `picks` of them.
+pub spec fn Sampler.follows(self, before: Sampler, count: Int, picks: Int) -> Bool {
+  @seen == before.seen + count
+    and @room == before.room - picks
+    and picks >= 0
+    and (picks > 0 or @next_pick == before.next_pick)
+}
+
 pub fn Sampler.new(gap: Gap, room: Size, seed: u64) -> Sampler {
-  var sampler = Sampler { room, gap, rng: random.new(seed) }
-  sampler.choose_next()
-  sampler
+  claim result.seen == 0 and result.room == room and (room == 0 or result.next_pick < gap)
+
+  var rng = random.new(seed)
+  next_pick = choose(0, gap, room, edit rng)
+  Sampler { room, next_pick, gap, rng, next_stretch: gap }
 }
 
 pub fn Sampler.counting_only() -> Sampler { Sampler.new(gap: 1, room: 0, seed: 0) }
@@ -26,29 +38,27 @@ pub fn Sampler.counting_only() -> Sampler { Sampler.new(gap: 1, room: 0, seed: 0
 // Says whether any of the next `count` pairs would be picked.
 pub fn Sampler.wants_any(self, count: Int) -> Bool { @next_pick - @seen < count }
 
-// Counts pairs of which none is wanted.
+// Picks the pair that it wants next, and returns its place among those that it hasn't counted.
+pub fn Sampler.pick(edit self) -> Int {
+  claim result == old @next_pick - @seen
+  claim @follows(old self, 0, 1) and @next_pick > old @next_pick
+
+  place = @next_pick - @seen
+  @room -= 1
+  @next_pick = choose(@next_stretch, @gap, @room, edit @rng)
+  if @room > 0 { @next_stretch += @gap }
+  place
+}
+
+// Counts pairs of which no more are wanted.
 pub fn Sampler.skip(edit self, count: Int) {
-  require not @wants_any(count)
+  require count >= 0, not @wants_any(count)
+  claim @follows(old self, count, 0)
 
   @seen += count
 }
 
-// Counts a batch of pairs, and calls `pick` with the place in the batch of each one that's picked.
-pub inline fn Sampler.offer(edit self, count: Int, pick: fn(Int)) {
-  while @wants_any(count) {
-    pick(@next_pick - @seen)
-    @room -= 1
-    @choose_next()
-  }
-
-  @seen += count
-}
-
-fn Sampler.choose_next(edit self) {
-  if @room == 0 {
-    @next_pick = Int.max_value()
-  } else {
-    @next_pick = @next_stretch + if @gap == 1 { 0 } else { @rng.below(@gap) }
-    @next_stretch += @gap
-  }
+// Returns a pair of the stretch that begins at `start`, or one that never comes if there's no room.
+inline fn choose(start: Int, gap: Gap, room: Size, edit rng: random.Rng) -> Int {
+  if room == 0 { Int.max_value() } else if gap == 1 { start } else { start + rng.below(gap) }
 }

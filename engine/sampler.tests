@@ -2,8 +2,8 @@
 fn picks(edit sampler: Sampler, batches: [u8]) -> List<Int> {
   var picked = List<Int>()
   for count in batches {
-    start = sampler.seen
-    sampler.offer(count, place => picked.push(start + place))
+    while sampler.wants_any(count) { picked.push(sampler.seen + sampler.pick()) }
+    sampler.skip(count)
   }
 
   picked

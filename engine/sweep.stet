@@ -4,14 +4,11 @@
 // one trial's order into the next one's reverses just the pairs whose slopes lie between the two.
 // Pairs observed at the same time never change places.
 
-import ./inversions
+import ./inversions { Pair, position }
 import ./ruler { Bounds, Ruler }
 import ./sampler { Sampler }
 import ./series { Series, end_of_time, max_observations }
 import ./slope { Observation, Slope, straight_down }
-
-// The positions of two points.
-type Pair = (u32, u32)
 
 // The numbers in `start..end`.
 pub data Span { start: Int, end: Int }
@@ -59,7 +56,11 @@ pub fn Sweep.sample_all(self, edit sampler: Sampler, edit sample: List<Slope>) {
   var later = 0, picked = List<Pair>()
   for at in 0..@order.size {
     if at == later { later = end_of_time(@order, at) }
-    sampler.offer(@order.size - later, place => picked.push((u32(at), u32(later + place))))
+    while sampler.wants_any(@order.size - later) {
+      picked.push((u32(at), u32(later + sampler.pick())))
+    }
+
+    sampler.skip(@order.size - later)
   }
 
   add_slopes(@order, picked, edit sample)
@@ -114,25 +115,24 @@ fn Sweep.sort(
   decreases bits
 
   position_bits = (part.size() - 1).bit_width()
-  position_mask = (u64(1) << position_bits) - 1
+  position_mask = u32((1 << position_bits) - 1)
   bits_left = max(bits - (64 - position_bits), 0)
 
   edit points = @order[part.start..part.end]
   edit words = @words[part.start..part.end]
   edit before = @spare[..part.size()]
-  for position, point in points {
+  for at, point in points {
+    invariant every k in 0..at { position(words[k], position_mask) == k }
+
     // This shifts out the high bits, which the whole part shares.
-    words[position] = (ruler.read(point, bits_left) <<% position_bits) | u64(position)
-    before[position] = point
+    words[at] = inversions.word_of(ruler.read(point, bits_left), at, position_bits)
+    before[at] = point
   }
 
   @picked.clear()
-  inversions.sort(edit words, edit @scratch, position_mask, edit sampler, (a, b) => {
-    @picked.push((u32(a), u32(b)))
-  })
-
+  inversions.sort(edit words, edit @scratch, position_mask, edit sampler, edit @picked)
   add_slopes(before, @picked, edit sample)
-  for at, word in words { points[at] = before[Int(word & position_mask)] }
+  for at, word in words { points[at] = before[position(word, position_mask)] }
 
   var start = part.start
   while start < part.end {

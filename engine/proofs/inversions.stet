@@ -1,0 +1,638 @@
+// The terms and lemmas of the proof that the merge sort counts its pairs, and picks none twice.
+
+part of inversions
+
+spec fn passes_of(passed: [u64], word: u64, mask: u32, pair: Pair) -> Int {
+  passed.count(other => is_flip_of(other, word, mask, pair))
+}
+
+spec fn flips_across(left: [u64], right: [u64], mask: u32, pair: Pair) -> Int {
+  count_across(left, right, (a, b) => is_flip_of(a, b, mask, pair))
+}
+
+// Each new pick is a pair that was out of order in `before`, and no longer is in `words`.
+spec fn has_picked(picked: [Pair], was: [Pair], words: [u64], before: [u64], mask: u32) -> Bool {
+  every pair: Pair {
+    picked.count_of(pair) + flips_of(words, mask, pair)
+      <= was.count_of(pair) + flips_of(before, mask, pair)
+  }
+}
+
+spec fn has_picked_from(picked: [Pair], was: [Pair], before: [u64], mask: u32) -> Bool {
+  every pair: Pair {
+    picked.count_of(pair) <= was.count_of(pair) + flips_of(before, mask, pair)
+  }
+}
+
+spec fn has_picked_across(
+  picked: [Pair],
+  was: [Pair],
+  left: [u64],
+  right: [u64],
+  mask: u32,
+) -> Bool {
+  every pair: Pair {
+    picked.count_of(pair) <= was.count_of(pair) + flips_across(left, right, mask, pair)
+  }
+}
+
+proof fn no_flips(words: [u64], mask: u32) {
+  require is_ascending(words)
+  claim flips(words) == 0
+  claim every pair: Pair { flips_of(words, mask, pair) == 0 } by {
+    pairs.none_pass(words, (a, b) => is_flip_of(a, b, mask, pair))
+  }
+
+  pairs.none_pass(words, is_flipped)
+}
+
+proof fn part_is_reordered(words: [u64], before: [u64], start: Int, end: Int, mask: u32) {
+  require pairs.is_reordered(words, before, start, end), is_ascending(words[start..end])
+  claim flips(words) == flips(before) - flips(before[start..end])
+  claim every pair: Pair {
+    flips_of(words, mask, pair)
+      == flips_of(before, mask, pair) - flips_of(before[start..end], mask, pair)
+  } by {
+    pairs.reordered(words, before, start, end, (a, b) => is_flip_of(a, b, mask, pair))
+    pairs.none_pass(words[start..end], (a, b) => is_flip_of(a, b, mask, pair))
+  }
+
+  pairs.reordered(words, before, start, end, is_flipped)
+  pairs.none_pass(words[start..end], is_flipped)
+}
+
+proof fn part_is_sorted(
+  picked: [Pair],
+  was: [Pair],
+  words: [u64],
+  before: [u64],
+  start: Int,
+  end: Int,
+  mask: u32,
+) {
+  require pairs.is_reordered(words, before, start, end), is_ascending(words[start..end])
+  require has_picked_from(picked, was, before[start..end], mask)
+  claim is_permutation(words, before) and has_picked(picked, was, words, before, mask)
+  claim flips(words) == flips(before) - flips(before[start..end])
+
+  pairs.reordered_whole(words, before, start, end)
+  part_is_reordered(words, before, start, end, mask)
+}
+
+// Runs
+
+spec fn has_positions(words: [u64], first: Int, mask: u32) -> Bool {
+  every word in words { first <= position(word, mask) < first + words.size }
+}
+
+spec fn is_run(words: [u64], first: Int, mask: u32) -> Bool {
+  is_ascending(words) and has_positions(words, first, mask)
+}
+
+spec fn has_run_at(words: [u64], start: Int, width: Int, mask: u32) -> Bool {
+  opaque
+
+  not (0 <= start < words.size and width > 0)
+    or is_run(words[start..min(start + width, words.size)], start, mask)
+}
+
+// A run starts at each multiple of `width` in `from..to`.
+spec fn has_runs(words: [u64], from: Int, to: Int, width: Int, mask: u32) -> Bool {
+  width > 0
+    and every start in from..to { start % width != 0 or has_run_at(words, start, width, mask) }
+}
+
+proof fn multiples_are_apart(a: Int, b: Int, width: Int) {
+  require 0 <= a < b, width > 0, a % width == 0, b % width == 0
+  claim a + width <= b
+
+  prove a / width < b / width
+
+  mul_monotonic(a / width + 1, b / width, width)
+}
+
+proof fn next_multiples(start: Int, width: Int) {
+  require start >= 0, width > 0, start % (2 * width) == 0
+  claim start % width == 0
+    and (start + width) % width == 0
+    and (start + 2 * width) % (2 * width) == 0
+
+  count = start / (2 * width)
+  division_is_unique(start, width, 2 * count, 0)
+  division_is_unique(start + width, width, 2 * count + 1, 0)
+  division_is_unique(start + 2 * width, 2 * width, count + 1, 0)
+}
+
+proof fn run_stays(words: [u64], before: [u64], start: Int, width: Int, mask: u32) {
+  require words.size == before.size, start >= 0, has_run_at(before, start, width, mask)
+  require every at in start..min(start + width, words.size) { words[at] == before[at] }
+  claim has_run_at(words, start, width, mask)
+
+  if start < words.size and width > 0 {
+    end = min(start + width, words.size)
+    prove identical(words[start..end], before[start..end])
+  }
+}
+
+proof fn run_is_added(words: [u64], before: [u64], start: Int, width: Int, mask: u32) {
+  spec end = min(start + width, words.size)
+
+  require has_runs(before, 0, start, width, mask), start % width == 0
+  require pairs.is_reordered(words, before, start, end), is_ascending(words[start..end])
+  require has_positions(before[start..end], start, mask)
+
+  claim has_runs(words, 0, start + width, width, mask)
+
+  permutation_all(
+    words[start..end],
+    before[start..end],
+    word => start <= position(word, mask) < end,
+  )
+  prove has_run_at(words, start, width, mask)
+  prove every at in 0..start + width { at % width != 0 or has_run_at(words, at, width, mask) } by {
+    if at < start {
+      multiples_are_apart(at, start, width)
+      run_stays(words, before, at, width, mask)
+    }
+
+    if at > start { multiples_are_apart(start, at, width) }
+  }
+}
+
+proof fn later_runs_stay(words: [u64], before: [u64], start: Int, width: Int, mask: u32) {
+  require has_runs(before, start, before.size, width, mask), start % (2 * width) == 0
+  require pairs.is_reordered(words, before, start, min(start + 2 * width, words.size))
+  claim has_runs(words, start + 2 * width, words.size, width, mask)
+  claim (start + 2 * width) % (2 * width) == 0
+
+  next_multiples(start, width)
+  prove every at in start + 2 * width..words.size {
+    at % width != 0 or has_run_at(words, at, width, mask)
+  } by {
+    run_stays(words, before, at, width, mask)
+  }
+}
+
+proof fn next_two_runs(words: [u64], start: Int, width: Int, mask: u32) {
+  require has_runs(words, start, words.size, width, mask), start >= 0, start % (2 * width) == 0
+  require start + width < words.size
+
+  spec both = words[start..min(start + 2 * width, words.size)]
+  claim are_two_runs(both[..width], both[width..], start + width, mask)
+  claim has_positions(both, start, mask)
+
+  next_multiples(start, width)
+  prove has_run_at(words, start, width, mask) and has_run_at(words, start + width, width, mask)
+  prove is_run(both[..width], start, mask) and is_run(both[width..], start + width, mask)
+  prove identical(both, both[..width] + both[width..])
+}
+
+proof fn last_run_stays(words: [u64], start: Int, width: Int, mask: u32) {
+  require has_runs(words, start, words.size, width, mask),
+    has_runs(words, 0, start, 2 * width, mask)
+  require start >= 0, start % (2 * width) == 0, start + width >= words.size
+  claim has_runs(words, 0, words.size, 2 * width, mask)
+
+  next_multiples(start, width)
+  if start < words.size {
+    prove has_run_at(words, start, width, mask)
+    prove has_run_at(words, start, 2 * width, mask)
+  }
+
+  prove every at in start + 1..words.size { at % (2 * width) != 0 } by {
+    multiples_are_apart(start, at, 2 * width)
+  }
+}
+
+// Blocks
+
+spec fn is_distinct(words: [u64]) -> Bool {
+  every j in 0..words.size {
+    every i in 0..j { words[i] != words[j] }
+  }
+}
+
+// The number of words in `start..end` that are below `word`.
+spec fn lower_in(words: [u64], start: Int, end: Int, word: u64) -> Int {
+  decreases end - start
+  claim 0 <= result <= max(end - start, 0)
+
+  if end <= start { return 0 }
+  lower_in(words, start, end - 1, word) + Int(0 < end <= words.size and words[end - 1] < word)
+}
+
+proof fn lower_is_count(words: [u64], start: Int, end: Int, word: u64) {
+  require 0 <= start <= end <= words.size
+  decreases end
+  claim lower_in(words, start, end, word) == words[start..end].count(other => other < word)
+
+  if start < end { lower_is_count(words, start, end - 1, word) }
+}
+
+proof fn place_is_rank(words: [u64], sorted: [u64], place: Int) {
+  require is_distinct(words),
+    is_permutation(sorted, words),
+    is_ascending(sorted),
+    0 <= place < sorted.size
+  claim lower_in(words, 0, words.size, sorted[place]) == place
+
+  word = sorted[place]
+  permutation_all_pairs(sorted, words, (a, b) => a != b)
+  prove is_distinct(sorted)
+  lower_is_count(words, 0, words.size, word)
+  prove sorted[..place].count(other => other < word) == place
+  prove sorted[place..].count(other => other < word) == 0
+  prove sorted.count(other => other < word) == place
+}
+
+proof fn ranks_are_places(words: [u64], sorted: [u64], ranks: [Int]) {
+  require is_distinct(words),
+    is_permutation(sorted, words),
+    is_ascending(sorted),
+    ranks.size == words.size
+  require every k in 0..words.size { ranks[k] == lower_in(words, 0, words.size, words[k]) }
+  claim every k in 0..words.size {
+    0 <= ranks[k] < sorted.size and sorted[ranks[k]] == words[k]
+  } by {
+    permutation_has_same_items(sorted, words)
+    if sorted.find(words[k]) is some(place) { place_is_rank(words, sorted, place) }
+  }
+}
+
+proof fn every_place_is_filled(words: [u64], sorted: [u64], ranks: [Int], ranked: [u64]) {
+  require is_distinct(words), is_permutation(sorted, words), is_ascending(sorted)
+  require ranks.size == words.size, ranked.size == words.size, sorted.size == words.size
+  require every k in 0..words.size {
+    ranks[k] == lower_in(words, 0, words.size, words[k])
+      and ranks[k] < words.size
+      and ranked[ranks[k]] == sorted[ranks[k]]
+  }
+
+  claim identical(ranked, sorted)
+
+  permutation_has_same_items(sorted, words)
+  prove every place in 0..sorted.size { ranked[place] == sorted[place] } by {
+    place_is_rank(words, sorted, place)
+    if words.find(sorted[place]) is some(k) { prove ranks[k] == place }
+  }
+}
+
+proof fn passes_are_flips(words: [u64], passed: [Int], start: Int) {
+  require passed.size == words.size, 0 <= start <= words.size
+  require every k in 0..words.size { passed[k] == lower_in(words, k + 1, words.size, words[k]) }
+  decreases words.size - start
+  claim passed[start..].sum() == flips(words[start..])
+
+  if start < words.size {
+    (word, rest) = (words[start], words[start + 1..])
+    passes_are_flips(words, passed, start + 1)
+    lower_is_count(words, start + 1, words.size, word)
+    prove identical(words[start..], [word] + rest)
+    pairs.first_with_rest(word, rest, is_flipped)
+  }
+}
+
+// The words of `run` from `at` are above `word`, and the others aren't.
+spec fn is_split(run: [u64], at: Int, word: u64) -> Bool {
+  0 <= at <= run.size and every k in 0..run.size { (run[k] > word) == (k >= at) }
+}
+
+proof fn split_counts(run: [u64], at: Int, word: u64, mask: u32) {
+  require is_split(run, at, word)
+  claim run.count(other => is_flipped(other, word)) == run.size - at
+  claim every pair: Pair {
+    passes_of(run[at..], word, mask, pair) <= passes_of(run, word, mask, pair)
+  }
+
+  prove run[..at].count(other => is_flipped(other, word)) == 0
+  prove run[at..].count(other => is_flipped(other, word)) == run.size - at
+}
+
+proof fn prefixes_grow(words: [u64], given: [u64], at: Int) {
+  require 0 <= at < words.size, at < given.size, words[at] == given[at]
+  require is_permutation(words[..at], given[..at])
+  claim is_permutation(words[..at + 1], given[..at + 1])
+
+  prove identical(words[..at + 1], words[..at] + [words[at]])
+  prove identical(given[..at + 1], given[..at] + [words[at]])
+}
+
+proof fn word_is_inserted(words: [u64], run: [u64], at: Int, mask: u32) {
+  require run.size < words.size,
+    is_permutation(run, words[..run.size]),
+    is_split(run, at, words[run.size])
+
+  spec earlier = words[..run.size]
+  spec word = words[run.size]
+  claim flips(words[..run.size + 1]) == flips(earlier) + run.size - at
+  claim every pair: Pair {
+    flips_of(earlier, mask, pair) + passes_of(run[at..], word, mask, pair)
+      <= flips_of(words[..run.size + 1], mask, pair)
+  } by {
+    split_counts(run, at, word, mask)
+    pairs.extended(words, run.size, (a, b) => is_flip_of(a, b, mask, pair))
+    prove passes_of(run, word, mask, pair) == passes_of(earlier, word, mask, pair)
+  }
+
+  split_counts(run, at, word, mask)
+  pairs.extended(words, run.size, is_flipped)
+}
+
+proof fn one_more_pass(passed: [u64], done: Int, place: Int, word: u64, mask: u32) {
+  require 0 <= done <= place < passed.size
+  claim every pair: Pair {
+    passes_of(passed[..done], word, mask, pair) + Int(is_flip_of(passed[place], word, mask, pair))
+      <= passes_of(passed[..place + 1], word, mask, pair)
+  }
+}
+
+// Merging
+
+spec fn can_merge(left: [u64], right: [u64]) -> Bool {
+  is_ascending(left) and is_ascending(right) and every a in left {
+    every b in right { a != b }
+  }
+}
+
+spec fn are_two_runs(left: [u64], right: [u64], first_right: Int, mask: u32) -> Bool {
+  is_ascending(left)
+    and is_ascending(right)
+    and (every word in left { position(word, mask) < first_right })
+    and every word in right { position(word, mask) >= first_right }
+}
+
+// The merge of `left[i..]` and `right[j..]`.
+spec fn merged_from(left: [u64], right: [u64], i: Int, j: Int) -> [u64] {
+  require 0 <= i <= left.size, 0 <= j <= right.size
+  decreases left.size - i + right.size - j
+  claim result.size == left.size - i + right.size - j
+
+  if i == left.size { return right[j..] }
+  if j == right.size { return left[i..] }
+  if right[j] < left[i] {
+    [right[j]] + merged_from(left, right, i, j + 1)
+  } else {
+    [left[i]] + merged_from(left, right, i + 1, j)
+  }
+}
+
+proof fn merge_is_sorted(left: [u64], right: [u64], i: Int, j: Int) {
+  require is_ascending(left), is_ascending(right), 0 <= i <= left.size, 0 <= j <= right.size
+  decreases left.size - i + right.size - j
+
+  spec merged = merged_from(left, right, i, j)
+  claim is_ascending(merged) and is_permutation(merged, left[i..] + right[j..])
+  claim every word in merged {
+    (i < left.size and word >= left[i]) or (j < right.size and word >= right[j])
+  }
+
+  if i < left.size and j < right.size {
+    if right[j] < left[i] {
+      merge_is_sorted(left, right, i, j + 1)
+      prove identical(right[j..], [right[j]] + right[j + 1..])
+    } else {
+      merge_is_sorted(left, right, i + 1, j)
+      prove identical(left[i..], [left[i]] + left[i + 1..])
+    }
+  }
+}
+
+// The merge begins with the words of `left[..i]` and `right[..j]`.
+spec fn is_cut(left: [u64], right: [u64], i: Int, j: Int) -> Bool {
+  0 <= i <= left.size
+    and 0 <= j <= right.size
+    and (i == 0 or j == right.size or left[i - 1] < right[j])
+    and (j == 0 or i == left.size or right[j - 1] < left[i])
+}
+
+proof fn merge_goes_on(left: [u64], right: [u64], i: Int, j: Int) {
+  require can_merge(left, right), is_cut(left, right, i, j)
+  decreases i + j
+  claim identical(merged_from(left, right, 0, 0)[i + j..], merged_from(left, right, i, j))
+
+  if i > 0 and (j == 0 or left[i - 1] > right[j - 1]) {
+    merge_goes_on(left, right, i - 1, j)
+    prove identical(
+      merged_from(left, right, i - 1, j),
+      [left[i - 1]] + merged_from(left, right, i, j),
+    )
+  } else if j > 0 {
+    merge_goes_on(left, right, i, j - 1)
+    prove identical(
+      merged_from(left, right, i, j - 1),
+      [right[j - 1]] + merged_from(left, right, i, j),
+    )
+  }
+}
+
+// The number of pairs of a word in `right[..j]` and a lower one on the left.
+spec fn kept_by(left: [u64], right: [u64], j: Int) -> Int {
+  decreases j
+
+  if j <= 0 or j > right.size { return 0 }
+  word = right[j - 1]
+  kept_by(left, right, j - 1) + left.size - left.count(other => is_flipped(other, word))
+}
+
+proof fn flipped_or_kept(left: [u64], right: [u64], j: Int) {
+  require 0 <= j <= right.size
+  decreases j
+  claim count_across(left, right[..j], is_flipped) == left.size * j - kept_by(left, right, j)
+
+  if j > 0 { flipped_or_kept(left, right, j - 1) }
+}
+
+proof fn step_forward(left: [u64], right: [u64], i: Int, j: Int) {
+  require can_merge(left, right), is_cut(left, right, i, j), i + j < left.size + right.size
+
+  spec next = merged_from(left, right, 0, 0)[i + j]
+  claim if i == left.size or (j < right.size and right[j] < left[i]) {
+    next == right[j]
+      and is_cut(left, right, i, j + 1)
+      and kept_by(left, right, j + 1) == kept_by(left, right, j) + i
+  } else {
+    next == left[i] and is_cut(left, right, i + 1, j)
+  }
+
+  merge_goes_on(left, right, i, j)
+  prove next == merged_from(left, right, i, j)[0]
+  if i == left.size or (j < right.size and right[j] < left[i]) {
+    split_counts(left, i, right[j], 0)
+  }
+}
+
+proof fn step_back(left: [u64], right: [u64], i: Int, j: Int) {
+  require can_merge(left, right), is_cut(left, right, i, j), i > 0, j > 0
+
+  spec last = merged_from(left, right, 0, 0)[i + j - 1]
+  claim if left[i - 1] < right[j - 1] {
+    last == right[j - 1]
+      and is_cut(left, right, i, j - 1)
+      and kept_by(left, right, j) == kept_by(left, right, j - 1) + i
+  } else {
+    last == left[i - 1] and is_cut(left, right, i - 1, j)
+  }
+
+  if left[i - 1] < right[j - 1] {
+    step_forward(left, right, i, j - 1)
+  } else {
+    step_forward(left, right, i - 1, j)
+  }
+}
+
+proof fn cuts_are_in_order(left: [u64], right: [u64], i: Int, j: Int, i_end: Int, j_end: Int) {
+  require can_merge(left, right), is_cut(left, right, i, j), is_cut(left, right, i_end, j_end)
+  require i + j <= i_end + j_end
+  claim i <= i_end and j <= j_end
+}
+
+proof fn rest_is_one_run(left: [u64], right: [u64], i: Int, j: Int, i_end: Int, j_end: Int) {
+  require can_merge(left, right), is_cut(left, right, i, j), is_cut(left, right, i_end, j_end)
+  require i <= i_end, j <= j_end, i == i_end or j == j_end
+  decreases i_end - i + j_end - j
+
+  spec whole = merged_from(left, right, 0, 0)
+  claim every k in i + j..i_end + j_end {
+    whole[k] == if i < i_end { left[k - j] } else { right[k - i] }
+  }
+
+  claim kept_by(left, right, j_end) == kept_by(left, right, j) + i * (j_end - j)
+
+  if i < i_end {
+    step_forward(left, right, i, j)
+    rest_is_one_run(left, right, i + 1, j, i_end, j_end)
+  } else if j < j_end {
+    step_forward(left, right, i, j)
+    rest_is_one_run(left, right, i, j + 1, i_end, j_end)
+  }
+}
+
+proof fn next_is_offered(left: [u64], right: [u64], i: Int, j: Int, first_right: Int, mask: u32) {
+  require are_two_runs(left, right, first_right, mask), is_cut(left, right, i, j)
+  require i + j < left.size + right.size
+
+  spec word = merged_from(left, right, 0, 0)[i + j]
+  claim if position(word, mask) < first_right {
+    is_cut(left, right, i + 1, j)
+  } else {
+    is_cut(left, right, i, j + 1)
+      and is_split(left, i, word)
+      and count_across(left, right[..j + 1], is_flipped)
+        == count_across(left, right[..j], is_flipped) + left.size - i
+      and every pair: Pair {
+        flips_across(left, right[..j], mask, pair) + passes_of(left[i..], word, mask, pair)
+          <= flips_across(left, right[..j + 1], mask, pair)
+      }
+  }
+
+  step_forward(left, right, i, j)
+  if position(word, mask) >= first_right {
+    prove word == right[j]
+    split_counts(left, i, word, mask)
+    prove every pair: Pair {
+      flips_across(left, right[..j + 1], mask, pair)
+        == flips_across(left, right[..j], mask, pair) + passes_of(left, word, mask, pair)
+    }
+  }
+}
+
+// The words before `start` are below the whole right run, and none from `end` is below a left word.
+spec fn is_overlap(words: [u64], start: Int, middle: Int, end: Int) -> Bool {
+  0 <= start <= middle <= end <= words.size
+    and 0 < middle < words.size
+    and (start == 0 or words[start - 1] < words[middle])
+    and (end == words.size or words[end] >= words[middle - 1])
+}
+
+proof fn overlap_is_two_runs(
+  words: [u64],
+  start: Int,
+  middle: Int,
+  end: Int,
+  first_right: Int,
+  mask: u32,
+) {
+  require is_overlap(words, start, middle, end),
+    are_two_runs(words[..middle], words[middle..], first_right, mask)
+  claim are_two_runs(words[start..middle], words[middle..end], first_right, mask)
+  claim can_merge(words[start..middle], words[middle..end])
+}
+
+proof fn overlap_is_enough(
+  words: [u64],
+  before: [u64],
+  start: Int,
+  middle: Int,
+  end: Int,
+  mask: u32,
+) {
+  require is_overlap(before, start, middle, end),
+    is_ascending(before[..middle]),
+    is_ascending(before[middle..])
+
+  spec (left, right) = (before[start..middle], before[middle..end])
+
+  require identical(words, before[..start] + merged_from(left, right, 0, 0) + before[end..])
+
+  claim is_ascending(words) and is_permutation(words, before)
+  claim flips(before) == count_across(left, right, is_flipped)
+  claim every pair: Pair {
+    flips_of(before, mask, pair) == flips_across(left, right, mask, pair)
+  }
+
+  merged = merged_from(left, right, 0, 0)
+  merge_is_sorted(left, right, 0, 0)
+  prove identical(words[start..end], merged) and identical(before[start..end], left + right)
+  prove pairs.is_reordered(words, before, start, end)
+  overlap_sorts_all(words, before, start, middle, end)
+  pairs.reordered_whole(words, before, start, end)
+  part_is_reordered(words, before, start, end, mask)
+  no_flips(words, mask)
+  flips_are_across(left, right, mask)
+}
+
+proof fn overlap_sorts_all(words: [u64], before: [u64], start: Int, middle: Int, end: Int) {
+  require is_overlap(before, start, middle, end),
+    is_ascending(before[..middle]),
+    is_ascending(before[middle..])
+  require pairs.is_reordered(words, before, start, end), is_ascending(words[start..end])
+  claim is_ascending(words)
+
+  prove every j in 0..middle {
+    every i in 0..j { before[i] <= before[j] }
+  }
+
+  prove every j in middle..before.size {
+    every i in middle..j { before[i] <= before[j] }
+  }
+
+  (low, high) = (
+    if start == 0 { 0 } else { Int(before[start - 1]) },
+    if end == words.size { 1 << 64 } else { Int(before[end]) },
+  )
+  prove every k in start..end { low <= before[k] <= high }
+  prove low <= high
+  permutation_all(words[start..end], before[start..end], word => low <= word <= high)
+  prove every k in start..end { low <= words[k] <= high }
+  prove every k in 0..start { words[k] == before[k] and words[k] <= low }
+  prove every k in end..words.size { words[k] == before[k] and words[k] >= high }
+  prove every j in start..end {
+    every i in start..j { words[i] <= words[j] }
+  }
+}
+
+proof fn flips_are_across(left: [u64], right: [u64], mask: u32) {
+  require is_ascending(left), is_ascending(right)
+  claim flips(left + right) == count_across(left, right, is_flipped)
+  claim every pair: Pair {
+    flips_of(left + right, mask, pair) == flips_across(left, right, mask, pair)
+  } by {
+    pairs.joined(left, right, (a, b) => is_flip_of(a, b, mask, pair))
+    no_flips(left, mask)
+    no_flips(right, mask)
+  }
+
+  pairs.joined(left, right, is_flipped)
+  no_flips(left, mask)
+  no_flips(right, mask)
+}
