@@ -1,5 +1,7 @@
 // Observations, and the exact slope between two of them.
 
+part proofs/slope
+
 import u128
 
 // A price at a time. Each is a whole number of any unit, such as cents and milliseconds.
@@ -20,11 +22,40 @@ pub spec fn Slope.signed_rise(self) -> Int {
   if @is_falling { -Int(@rise) } else { Int(@rise) }
 }
 
+// It's a slope that a search can try: a finite one, or one of the two vertical ones.
+pub spec fn Slope.is_trial(self) -> Bool { @run > 0 or @rise == 1 }
+
+pub spec fn Slope.lies_below(self, other: Slope) -> Bool {
+  opaque
+
+  if @run == 0 and other.run == 0 { return @is_falling and not other.is_falling }
+  @signed_rise() * other.run < other.signed_rise() * @run
+}
+
+// How high a point is above the line of this slope through (0, 0), times the run.
+pub spec fn Slope.height_of(self, point: Observation) -> Int {
+  opaque
+
+  point.price * @run - point.time * @signed_rise()
+}
+
+// The same as `Slope.between`, but with a value for any pair.
+pub spec fn slope_of(a: Observation, b: Observation) -> Slope {
+  opaque
+
+  Slope {
+    is_falling: (a.time < b.time and a.price > b.price) or (a.time > b.time and a.price < b.price),
+    rise: u64.wrap((a.price - b.price).abs()),
+    run: u64.wrap((a.time - b.time).abs()),
+  }
+}
+
 // Returns the slope of the line through two observations, given in either order.
 pub fn Slope.between(a: Observation, b: Observation) -> Slope {
   require a.time != b.time
   claim result.run == (b.time - a.time).abs()
   claim result.signed_rise() == if a.time < b.time { b.price - a.price } else { a.price - b.price }
+  claim result == slope_of(a, b)
 
   Slope {
     is_falling: (a.price != b.price) & ((a.time < b.time) != (a.price < b.price)),
@@ -37,6 +68,8 @@ pub fn Slope.is_below(self, other: Slope) -> Bool {
   claim if @run > 0 and other.run > 0 {
     result == (@signed_rise() * other.run < other.signed_rise() * @run)
   }
+
+  claim if @is_trial() and other.is_trial() { result == @lies_below(other) }
 
   if @is_falling != other.is_falling { return @is_falling }
   mine = u128.mul_wide(@rise, other.run)
