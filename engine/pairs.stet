@@ -256,3 +256,79 @@ pub proof fn symmetric<T: Exact>(after: [T], before: [T], test: fn(T, T) -> Bool
   twice(before, test)
   across_reordered(before, before, after, after, test)
 }
+
+// Lists of pairs
+
+// What `make` gives for each pair that passes a test.
+pub spec fn list_pairs<T: Exact, U: Exact>(
+  items: [T],
+  test: fn(T, T) -> Bool,
+  make: fn(T, T) -> U,
+) -> [U] {
+  last = items.last() else return []
+  earlier = items[..items.size - 1]
+  list_pairs(earlier, test, make) + earlier.filter(a => test(a, last)).map(a => make(a, last))
+}
+
+pub proof fn listed<T: Exact, U: Exact>(
+  items: [T],
+  test: fn(T, T) -> Bool,
+  make: fn(T, T) -> U,
+  keep: fn(U) -> Bool,
+  both: fn(T, T) -> Bool,
+) {
+  require every a in items {
+    every b in items { both(a, b) == (test(a, b) and keep(make(a, b))) }
+  }
+
+  decreases items.size
+  claim list_pairs(items, test, make).count(keep) == count_pairs(items, both)
+
+  if items.last() is some(last) {
+    earlier = items[..items.size - 1]
+    listed(earlier, test, make, keep, both)
+    count_made(earlier, a => test(a, last), a => make(a, last), keep, a => both(a, last))
+  }
+}
+
+proof fn count_made<T: Exact, U: Exact>(
+  items: [T],
+  test: fn(T) -> Bool,
+  make: fn(T) -> U,
+  keep: fn(U) -> Bool,
+  both: fn(T) -> Bool,
+) {
+  require every a in items { both(a) == (test(a) and keep(make(a))) }
+  decreases items.size
+  claim items.filter(test).map(make).count(keep) == items.count(both)
+
+  if items.size > 0 { count_made(items[..items.size - 1], test, make, keep, both) }
+}
+
+// No item is in `some_items` more often than it's in `all`.
+pub spec fn is_drawn_from<T: Exact>(some_items: [T], all: [T]) -> Bool {
+  every item in some_items { some_items.count_of(item) <= all.count_of(item) }
+}
+
+pub proof fn drawn_count<T: Exact>(some_items: [T], all: [T], keep: fn(T) -> Bool) {
+  require is_drawn_from(some_items, all)
+  decreases some_items.size
+  claim some_items.count(keep) <= all.count(keep)
+
+  if some_items.last() is some(last) {
+    earlier = some_items[..some_items.size - 1]
+    prove some_items.count_of(last) > 0
+    count_of_positive(all, last)
+    if all.find_where(item => identical(item, last)) is some(at) {
+      rest = all[..at] + all[at + 1..]
+      prove identical(all, all[..at] + [last] + all[at + 1..])
+      prove identical(some_items, earlier + [last])
+      prove is_drawn_from(earlier, rest)
+      drawn_count(earlier, rest, keep)
+    }
+  }
+}
+
+pub proof fn count_of_is_count<T: Exact>(items: [T], item: T) {
+  claim items.count_of(item) == items.count(other => identical(other, item))
+}

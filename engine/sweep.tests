@@ -1,7 +1,7 @@
 import random
 import ./slope { straight_up }
 
-fn all_slopes(points: [Observation]) -> List<Slope> {
+fn list_slopes(points: [Observation]) -> List<Slope> {
   points.flat_map(a => points.filter(b => a.time < b.time).map(b => Slope.between(a, b)))
 }
 
@@ -11,7 +11,7 @@ fn in_fixed_order(slopes: [Slope]) -> List<Slope> {
 
 // Moves up and down at random, among the points' own slopes and the vertical ones.
 fn expect_exact_moves(points: [Observation], seed: u64) {
-  slopes = all_slopes(points)
+  slopes = list_slopes(points)
   stops = slopes + [straight_down, straight_up]
   var sweep = Sweep.new(Series.new(points)), rng = random.new(seed)
   for _ in 0..8 {
@@ -52,7 +52,7 @@ test "at the start, it offers each pair of different times once" (quotes: List<(
   if quotes.is_empty() { return }
 
   series = Series.new(quotes.map(((time, price)) => Observation { time, price }))
-  slopes = all_slopes(series.observations())
+  slopes = list_slopes(series.observations())
   var sampler = Sampler.new(gap: 1, room: slopes.size + 1, seed: 0), listed = List<Slope>()
   Sweep.new(series).sample_all(edit sampler, edit listed)
   expect listed == slopes
