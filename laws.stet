@@ -2,8 +2,10 @@
 
 part proofs/laws
 
+import ./engine/fraction
 import ./engine/pairs { count_across, count_pairs }
-import ./engine/slope { has_slope, share_time }
+import ./engine/ranks { all_slopes, count_below, count_up_to, has_rank }
+import ./engine/slope { Slope, cross_products_chain, has_slope, share_time, slope_of }
 import ./medianslope { Fraction, Observation, Slopes }
 
 // The number of slopes that are below rise / run, where run is positive.
@@ -19,19 +21,110 @@ spec fn slopes_up_to(points: [Observation], rise: Int, run: Int) -> Int {
   }))
 }
 
-// Only one value has a given rank, and the seed has no say in which.
-pub fn slope_at(points: [Observation], rank: Int, seed: Int) -> Fraction? {
-  tested claim if result is some(slope) {
-    (rise, run) = (slope.numerator.value(), slope.denominator.value())
-    run > 0 and slopes_below(points, rise, run) <= rank < slopes_up_to(points, rise, run)
+spec fn slope_count(points: [Observation]) -> Int {
+  points.sum(a => points.count(b => a.time < b.time))
+}
+
+// Sorting every slope would put this fraction at index `rank`.
+spec fn is_at_rank(points: [Observation], slope: Fraction, rank: Int) -> Bool {
+  (rise, run) = (slope.numerator.value(), slope.denominator.value())
+  run > 0 and slopes_below(points, rise, run) <= rank < slopes_up_to(points, rise, run)
+}
+
+// It's the mean of the middle two slopes, which are one and the same if their count is odd.
+spec fn is_median(points: [Observation], median: Fraction) -> Bool {
+  count = slope_count(points)
+  any lower: Fraction {
+    any upper: Fraction {
+      is_at_rank(points, lower, (count - 1) / 2)
+        and is_at_rank(points, upper, count / 2)
+        and median.is_mean_of(lower, upper)
+    }
+  }
+}
+
+// The quick search isn't tried on these, so nothing about their answers is left to tests.
+spec fn is_left_to_thorough_search(points: [Observation]) -> Bool {
+  points.size < 16 or any a in points {
+    any b in points { a.price - b.price >= 1 << 32 }
+  }
+}
+
+// An answer, and the slopes that it was asked of. A proof of it has to suppose that the quick
+// search was right, if that was used, since that's only tested.
+pub data Answer { slopes: Slopes, found: Fraction? }
+
+pub fn slope_at(points: [Observation], rank: Int, seed: Int) -> Answer {
+  claim (result.found is not none) == (0 <= rank < slope_count(points))
+  claim if result.found is some(slope) and result.slopes.quick_search_is_right(rank, rank, seed) {
+    is_at_rank(points, slope, rank)
   }
 
-  Slopes.new(points).at_rank(rank, seed)
+  claim if result.found is some(slope) and is_left_to_thorough_search(points) {
+    is_at_rank(points, slope, rank)
+  }
+
+  tested claim if result.found is some(slope) { is_at_rank(points, slope, rank) }
+
+  slopes = Slopes.new(points)
+  found = slopes.at_rank(rank, seed)
+  proof slopes_are_counted(slopes.observations(), points)
+  proof if found is some(slope) { rank_is_the_callers(slopes, points, slope, rank) }
+  proof thorough_search_is_used(slopes, points)
+  Answer { slopes, found }
+}
+
+pub fn median_of(points: [Observation], seed: Int) -> Answer {
+  spec count = slope_count(points)
+  claim (result.found is none) == (count == 0)
+  claim if result.found is some(median)
+      and result.slopes.quick_search_is_right((count - 1) / 2, count / 2, seed) {
+    is_median(points, median)
+  }
+
+  claim if result.found is some(median) and is_left_to_thorough_search(points) {
+    is_median(points, median)
+  }
+
+  slopes = Slopes.new(points)
+  found = slopes.median(seed)
+  proof slopes_are_counted(slopes.observations(), points)
+  proof if found is some(median) { median_is_the_callers(slopes, points, median) }
+  proof thorough_search_is_used(slopes, points)
+  Answer { slopes, found }
+}
+
+// Only one fraction has a given rank, so the seed has no say in a right answer.
+pub proof fn one_fraction_has_a_rank(points: [Observation], a: Fraction, b: Fraction, rank: Int) {
+  require is_at_rank(points, a, rank), is_at_rank(points, b, rank)
+  claim a == b
+
+  lower_fraction_has_lower_ranks(points, a, b)
+  lower_fraction_has_lower_ranks(points, b, a)
+  fraction.equals_by_value(a, b)
+}
+
+pub proof fn one_fraction_is_the_median(points: [Observation], a: Fraction, b: Fraction) {
+  require is_median(points, a), is_median(points, b)
+  claim a == b
+
+  count = slope_count(points)
+  prove every lower: Fraction {
+    every upper: Fraction {
+      not (is_at_rank(points, lower, (count - 1) / 2)
+          and is_at_rank(points, upper, count / 2)
+          and a.is_mean_of(lower, upper))
+        or a == b
+    }
+  } by {
+    median_is_mean_of(points, b, lower, upper)
+    fraction.one_mean(a, b, lower, upper)
+  }
 }
 
 // Returns the number of slopes, and of pairs that are left out.
 pub fn pair_counts(points: [Observation]) -> (Int, Int) {
-  claim result.0 == points.sum(a => points.count(b => a.time < b.time))
+  claim result.0 == slope_count(points)
   claim 2 * result.1 == points.sum(a => points.count(b => a.time == b.time)) - points.size
   claim result.0 + result.1 == points.size * (points.size - 1) / 2
 

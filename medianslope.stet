@@ -5,6 +5,7 @@ pub module
 
 import ./engine/fraction
 import ./engine/quick { Guide }
+import ./engine/ranks { all_slopes, has_rank }
 import ./engine/search { Search }
 import ./engine/series { Series }
 import ./engine/slope { Slope }
@@ -23,9 +24,44 @@ const min_room = 256
 
 // The slopes between all pairs of some observations. It stores only the observations, and a sample.
 pub type Slopes { series: Series, guide: Guide? }
+  claim @guide is none or quick.suits(@series)
 
 // The observations that it was given, in some order.
-pub spec fn Slopes.observations(self) -> [Observation] { @series.quotes }
+internal spec fn Slopes.observations(self) -> [Observation] { @series.quotes }
+
+internal spec fn Slopes.has_quick_search(self) -> Bool { @guide is not none }
+
+// The quick search gives no answer for these two ranks, or the right ones. That's only tested, and
+// it's all that the proof of an answer takes for granted.
+internal spec fn Slopes.quick_search_is_right(self, first: Int, last: Int, seed: Int) -> Bool {
+  if @guide is some(guide)
+      and 0 <= first <= last < @series.slope_count
+      and guide.find(@series, first, last, seed) is some((lower, upper)) {
+    slopes = all_slopes(@series.quotes)
+    return has_rank(slopes, lower, first) and has_rank(slopes, upper, last)
+  }
+
+  true
+}
+
+// Sorting every slope would put this fraction at index `rank`.
+internal spec fn Slopes.is_at_rank(self, found: Fraction, rank: Int) -> Bool {
+  any slope: Slope {
+    has_rank(all_slopes(@series.quotes), slope, rank) and fraction.is_value_of(found, slope)
+  }
+}
+
+// It's the mean of the middle two slopes, which are one and the same if the count is odd.
+internal spec fn Slopes.is_median(self, median: Fraction) -> Bool {
+  count = @series.slope_count
+  any lower: Fraction {
+    any upper: Fraction {
+      @is_at_rank(lower, (count - 1) / 2)
+        and @is_at_rank(upper, count / 2)
+        and median.is_mean_of(lower, upper)
+    }
+  }
+}
 
 // The observations may be in any order, and may repeat.
 pub fn Slopes.new(observations: [Observation]) -> Slopes {
@@ -46,19 +82,35 @@ pub fn Slopes.same_time_pairs(self) -> Int { @series.pair_count() - @count() }
 // seed affects only the running time.
 pub fn Slopes.median(self, seed: Int = 0) -> Fraction? uses Log {
   claim (result is none) == (@count() == 0)
+  claim if result is some(median)
+      and @quick_search_is_right((@count() - 1) / 2, @count() / 2, seed) {
+    @is_median(median)
+  }
 
   count = @count()
   if count == 0 { return none }
 
   (lower, upper) = @find((count - 1) / 2, count / 2, seed)
-  if count % 2 == 1 { return fraction.of_slope(lower) }
-  fraction.mean(fraction.of_slope(lower), fraction.of_slope(upper))
+  low = fraction.of_slope(lower)
+  prove if @quick_search_is_right((count - 1) / 2, count / 2, seed) {
+    @is_at_rank(low, (count - 1) / 2)
+  }
+
+  prove low.is_mean_of(low, low)
+  if count % 2 == 1 { return low }
+
+  high = fraction.of_slope(upper)
+  prove if @quick_search_is_right((count - 1) / 2, count / 2, seed) { @is_at_rank(high, count / 2) }
+  fraction.mean(low, high)
 }
 
 // Returns the slope that would be at index `rank` if they were all sorted, lowest first. It's none
 // if `rank` is outside `0..count()`. The seed affects only the running time.
 pub fn Slopes.at_rank(self, rank: Int, seed: Int = 0) -> Fraction? uses Log {
   claim (result is not none) == (0 <= rank < @count())
+  claim if result is some(found) and @quick_search_is_right(rank, rank, seed) {
+    @is_at_rank(found, rank)
+  }
 
   if rank < 0 or rank >= @count() { return none }
 
@@ -67,6 +119,12 @@ pub fn Slopes.at_rank(self, rank: Int, seed: Int = 0) -> Fraction? uses Log {
 
 // Returns the slopes of two ranks that are equal or next to each other.
 fn Slopes.find(self, first: Int, last: Int, seed: Int) -> (Slope, Slope) {
+  proved require 0 <= first <= last < @series.slope_count, last <= first + 1
+  claim if @quick_search_is_right(first, last, seed) {
+    slopes = all_slopes(@series.quotes)
+    has_rank(slopes, result.0, first) and has_rank(slopes, result.1, last)
+  }
+
   if @guide is some(guide) and guide.find(@series, first, last, seed) is some(found) {
     return found
   }

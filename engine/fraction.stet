@@ -12,6 +12,14 @@ pub type Fraction { pub readonly numerator: Integer, pub readonly denominator: I
 pub spec fn Fraction.rise(self) -> Int { @numerator.value() }
 pub spec fn Fraction.run(self) -> Int { @denominator.value() }
 
+pub spec fn is_value_of(fraction: Fraction, slope: Slope) -> Bool {
+  fraction.rise() * slope.run == slope.signed_rise() * fraction.run()
+}
+
+pub spec fn Fraction.is_mean_of(self, a: Fraction, b: Fraction) -> Bool {
+  @rise() * (2 * a.run() * b.run()) == (a.rise() * b.run() + b.rise() * a.run()) * @run()
+}
+
 pub Fraction is Equal
 
 // Prints as "-3/4", or as "5" if it's a whole number.
@@ -28,15 +36,14 @@ pub fn Fraction.to_float(self) -> F64 {
 
 pub fn of_slope(slope: Slope) -> Fraction {
   require slope.run > 0
-  claim result.rise() * slope.run == slope.signed_rise() * result.run()
+  claim is_value_of(result, slope)
 
   rise = if slope.is_falling { -i128(slope.rise) } else { i128(slope.rise) }
   in_lowest_terms(Integer.from_i128(rise), Integer.from_i128(slope.run))
 }
 
 pub fn mean(a: Fraction, b: Fraction) -> Fraction {
-  claim result.rise() * (2 * a.run() * b.run())
-    == (a.rise() * b.run() + b.rise() * a.run()) * result.run()
+  claim result.is_mean_of(a, b)
 
   numerator = a.numerator.mul(b.denominator).add(b.numerator.mul(a.denominator))
   in_lowest_terms(numerator, a.denominator.mul(b.denominator).mul_int(2))
@@ -63,4 +70,14 @@ pub proof fn equals_by_value(a: Fraction, b: Fraction) {
   divisors.lowest_terms_are_unique(a.rise().abs(), a.run(), b.rise().abs(), b.run())
   a.numerator.equals_by_value(b.numerator)
   a.denominator.equals_by_value(b.denominator)
+}
+
+pub proof fn one_mean(mean: Fraction, other: Fraction, a: Fraction, b: Fraction) {
+  require mean.is_mean_of(a, b), other.is_mean_of(a, b)
+  claim mean == other
+
+  (rise, run) = (a.rise() * b.run() + b.rise() * a.run(), 2 * a.run() * b.run())
+  slope.cross_products_chain(mean.rise(), mean.run(), rise, run, other.rise(), other.run())
+  slope.cross_products_chain(other.rise(), other.run(), rise, run, mean.rise(), mean.run())
+  equals_by_value(mean, other)
 }

@@ -230,6 +230,29 @@ pub proof fn both_ways<T: Exact>(items: [T], test: fn(T, T) -> Bool) {
   }
 }
 
+// A test that no pair passes in both orders counts each pair at most once.
+pub proof fn one_way<T: Exact>(items: [T], test: fn(T, T) -> Bool, either: fn(T, T) -> Bool) {
+  require every a in items {
+    every b in items { Int(either(a, b)) == Int(test(a, b)) + Int(test(b, a)) }
+  }
+
+  claim count_across(items, items, test) == count_pairs(items, either)
+
+  both_ways(items, test)
+  prove every a in items { not test(a, a) }
+  shared_out(items, either, test, (a, b) => test(b, a))
+}
+
+pub proof fn at_most<T: Exact>(items: [T], test: fn(T, T) -> Bool, looser: fn(T, T) -> Bool) {
+  require every a in items {
+    every b in items { not test(a, b) or looser(a, b) }
+  }
+
+  claim count_pairs(items, test) <= count_pairs(items, looser)
+
+  shared_out(items, looser, test, (a, b) => looser(a, b) and not test(a, b))
+}
+
 pub proof fn twice<T: Exact>(items: [T], test: fn(T, T) -> Bool) {
   require every a in items {
     every b in items { test(a, b) == test(b, a) }

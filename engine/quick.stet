@@ -19,11 +19,15 @@ pub type Guide { sketches: List<Sketch>, near_level: Span }
 // The thorough search is faster for fewer points than this.
 const fewest_points = 16
 
+pub fn suits(series: Series) -> Bool {
+  series.points.size >= fewest_points and series.slope_count > 0 and can_tilt(series)
+}
+
 // It's none if the quick search doesn't suit the series.
 pub fn Guide.new(series: Series) -> Guide? {
-  if series.points.size < fewest_points or series.slope_count == 0 or not can_tilt(series) {
-    return none
-  }
+  claim (result is not none) == suits(series)
+
+  if not suits(series) { return none }
 
   var sketches = List<Sketch>()
   while sketch_of(if sketches.last() is some(last) { last.series } else { series })
