@@ -47,9 +47,11 @@ pub fn best_key_bits(count: Size) -> KeyBits {
 
 // Sorts keys that are below 2^bits. Only tests need to choose the size of a block.
 pub fn sort(take keys: List<u32>, bits: KeyBits, block_size: BlockSize = 4096) -> Ordering {
+  decreases (bits, 1)
+
   if is_short(keys.size, bits, block_size) { return sort_short(take keys) }
 
-  // allow(may-not-terminate): a band's keys have at least one bit less.
+  // allow(deep-input): a band's keys have at least one bit less.
   sort_by(keys, bits, part => part.list(), block_size)
 }
 
@@ -61,6 +63,7 @@ pub fn sort_by<T: Plain>(
   block_size: BlockSize = 4096,
 ) -> Ordering {
   require items.size <= 1 << 32
+  decreases (bits, 0)
 
   if is_short(items.size, bits, block_size) { return sort_short(keys_of(items)) }
   if bits == 0 or items.size <= 1 {
@@ -83,7 +86,7 @@ pub fn sort_by<T: Plain>(
 
   var bands = parallel.filled_by(edges.size - 1, number => {
     edge = u32(edges[number])
-    band_bits = (edges[number + 1] - edge - 1).bit_width()
+    band_bits = bits_of_band(edges[number + 1] - edge, bits)
     var band = Band.join(blocks, number, edge, shift)
     if band_bits + shift > 32 {
       band.keys = keys_of(band.positions.map(at => items[at]))
@@ -103,6 +106,14 @@ pub fn sort_by<T: Plain>(
   }
 
   Ordering { bands: orders, starts, reversed }
+}
+
+// The sort ends because a band's keys have fewer bits than the whole list's, so that's checked.
+fn bits_of_band(width: Int, whole_bits: KeyBits) -> KeyBits {
+  require 0 < width <= (1 << whole_bits) / 2
+  claim result < whole_bits
+
+  (width - 1).bit_width()
 }
 
 fn is_short(count: Size, bits: KeyBits, block_size: BlockSize) -> Bool {
@@ -307,6 +318,8 @@ inline fn split_words(
 
 // Puts the positions in order, and uses up the keys.
 fn Band.sort(edit self, bits: KeyBits, block_size: BlockSize) {
+  decreases (bits, 2)
+
   if @keys.is_empty() { return }
 
   sorted = sort(@keys.take(), bits, block_size)

@@ -32,6 +32,12 @@ pub fn Guide.new(series: Series) -> Guide? {
   var sketches = List<Sketch>()
   while sketch_of(if sketches.last() is some(last) { last.series } else { series })
       is some(sketch) {
+    decreases if sketches.last() is some(last) {
+      last.series.points.size
+    } else {
+      series.points.size
+    }
+
     sketches.push(sketch)
   }
 
@@ -59,6 +65,8 @@ fn guess_level(series: Series, sketch: Sketch) -> Span {
 }
 
 fn sketch_of(series: Series) -> Sketch? {
+  claim if result is some(sketch) { sketch.series.points.size < series.points.size }
+
   size = series.points.size
   if size < 400 { return none }
 
@@ -118,13 +126,15 @@ fn Guide.find_on(
 
 // Guesses the steepness that has `target` steeper pairs, from the series' sketches if it has any.
 fn aim_for(series: Series, sketches: [Sketch], side: Side, target: F64, seed: Int) -> Aim? {
+  decreases sketches.size
+
   sketch = sketches.first() else return Aim.from_sample(series, side, target, seed)
   size = sketch.series.points.size
   var rest = target - sketch.hidden(side)
   guess_of_wild = F64(sketch.wild?.slope_count else 0) / 2.0
   if rest <= guess_of_wild { return none }
 
-  // allow(may-not-terminate): each call has one sketch fewer.
+  // allow(deep-input): each call has one sketch fewer.
   var aim =
     try aim_for(sketch.series, sketches[1..], side, (rest - guess_of_wild) / sketch.weight, seed)
   if sketch.wild is some(wild) { rest -= F64(count_steeper(wild, side, aim.steepness)) }

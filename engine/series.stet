@@ -480,7 +480,6 @@ simd fn settle(
       }
 
       invariant every k in 0..64 { not has_bit(falls, k) or is_repeat(given, 64 * number + k) }
-      decreases falls
 
       sort_time_at(edit points, repeats, 64 * number + masks.first_set_bit(falls), given)
       falls = masks.clear_first_set_bit(falls)

@@ -28,6 +28,7 @@ pub fn Sketch.hidden(self, side: Side) -> F64 {
 // Returns a sketch of about one point in `stride`.
 pub fn Sketch.new(series: Series, stride: Int) -> Sketch {
   require can_tilt(series), 2 <= stride <= series.points.size
+  claim result.series.points.size <= series.points.size / stride
 
   points = series.points
   tame = Tame.new(points)
@@ -37,6 +38,8 @@ pub fn Sketch.new(series: Series, stride: Int) -> Sketch {
     first = part * steps_per_part
     tame.sample(series, first, min(first + steps_per_part, steps), steps)
   })
+
+  proof parts_have_every_step(parts, steps)
 
   // Of the pairs within a step whose price moves, about half fall.
   step = F64(tame.count) / F64(steps)
@@ -89,6 +92,8 @@ data Sample { points: List<Observation>, moves: Int }
 
 // Takes a point from each of the steps in `first..end`, when the tame points are cut into `steps`.
 simd fn Tame.sample(self, series: Series, first: Int, end: Int, steps: Int) -> Sample {
+  claim result.points.size == max(end - first, 0)
+
   points = series.points
   (stride, longer_steps) = (@count / steps, @count % steps)
   var start = first * stride + first * longer_steps / steps, leftover = first * longer_steps % steps
@@ -156,4 +161,16 @@ simd fn find_wild(points: [Point], start: Size, lowest: u64, highest: u64) -> Li
 
 inline fn is_outside(point: Point, lowest: u64, highest: u64) -> Bool {
   (coarse_price(point) < lowest) | (coarse_price(point) > highest)
+}
+
+proof fn parts_have_every_step(parts: [Sample], steps: Int) {
+  require steps >= 0,
+    every at, part in parts {
+      part.points.size <= max(min(steps - at * steps_per_part, steps_per_part), 0)
+    }
+
+  decreases parts.size
+  claim parts.flat_map(part => part.points).size <= min(parts.size * steps_per_part, steps)
+
+  if parts.size > 0 { parts_have_every_step(parts[..parts.size - 1], steps) }
 }

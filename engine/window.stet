@@ -57,6 +57,9 @@ pub fn Listing.new(series: Series, tilt: Tilt, sorted: Ordering, window: Window)
 fn find_close(series: Series, gauge: Gauge, sorted: Ordering, first: Size, end: Size) -> Part {
   var part = Part {}, stretch = Stretch.new(), start = first, reach = 64
   while start < end {
+    invariant 0 < reach < 4 * max_reach
+    decreases (end - start, 4 * max_reach - reach)
+
     size = min(stretch_size, end - start)
     stretch.load(series.points, gauge, (edit order) => sorted.read(start, size + reach, edit order))
     if stretch.compare(size, start + size + reach >= series.points.size, gauge) is some(change) {
