@@ -11,6 +11,9 @@ import ./sampler { Sampler }
 // Runs of up to this many words are sorted without merging.
 const block_size = 32
 
+// A position has at most 32 bits.
+const max_size = 1 << 32
+
 // The positions of two words.
 pub type Pair = (u32, u32)
 
@@ -55,6 +58,7 @@ pub fn sort(
 ) {
   require scratch.size >= words.size
   proved require every at, word in words { position(word, mask) == at }
+  proved require words.size <= max_size, sampler.can_count(flips(words))
   claim is_ascending(words) and is_permutation(words, old words)
   claim sampler.follows(old sampler, flips(old words), picked.size - old picked.size)
   claim every pair: Pair {
@@ -83,6 +87,7 @@ pub fn sort(
 
 fn sort_blocks(edit words: [u64], mask: u32, edit sampler: Sampler, edit picked: List<Pair>) {
   proved require every at, word in words { position(word, mask) == at }
+  proved require sampler.can_count(flips(words))
   claim has_runs(words, 0, words.size, block_size, mask) and is_permutation(words, old words)
   claim sampler.follows(old sampler, flips(old words) - flips(words), picked.size - old picked.size)
   claim has_picked(picked, old picked, words, old words, mask)
@@ -101,6 +106,7 @@ fn sort_blocks(edit words: [u64], mask: u32, edit sampler: Sampler, edit picked:
 
     end = min(start + block_size, words.size)
     spec (before, was_picked) = (words, picked)
+    proof pairs.within_part(words, start, end, is_flipped)
     sort_block(edit words[start..end], mask, edit sampler, edit picked)
     proof part_is_sorted(picked, was_picked, words, before, start, end, mask)
     proof run_is_added(words, before, start, block_size, mask)
@@ -119,6 +125,7 @@ fn merge_pass(
 ) {
   require 0 < width < words.size <= scratch.size
   proved require has_runs(words, 0, words.size, width, mask)
+  proved require words.size <= max_size, sampler.can_count(flips(words))
   claim has_runs(words, 0, words.size, 2 * width, mask) and is_permutation(words, old words)
   claim sampler.follows(old sampler, flips(old words) - flips(words), picked.size - old picked.size)
   claim has_picked(picked, old picked, words, old words, mask)
@@ -138,6 +145,7 @@ fn merge_pass(
 
     end = min(start + 2 * width, words.size)
     spec (before, was_picked) = (words, picked)
+    proof pairs.within_part(words, start, end, is_flipped)
     proof next_two_runs(words, start, width, mask)
     merge_runs(
       edit words[start..end],
@@ -169,6 +177,7 @@ inline fn merge_runs(
 ) {
   require 0 < middle < words.size <= scratch.size
   proved require are_two_runs(words[..middle], words[middle..], first_right, mask)
+  proved require words.size <= max_size, sampler.can_count(flips(words))
   claim is_ascending(words) and is_permutation(words, old words)
   claim sampler.follows(old sampler, flips(old words), picked.size - old picked.size)
   claim has_picked_from(picked, old picked, old words, mask)
@@ -198,6 +207,7 @@ inline fn merge_runs(
 
 fn sort_block(edit words: [u64], mask: u32, edit sampler: Sampler, edit picked: List<Pair>) {
   proved require is_distinct(words)
+  proved require sampler.can_count(flips(words))
   claim is_ascending(words) and is_permutation(words, old words)
   claim sampler.follows(old sampler, flips(old words), picked.size - old picked.size)
   claim has_picked_from(picked, old picked, old words, mask)
@@ -256,6 +266,7 @@ simd fn rank_sort(words: [u64], edit ranked: [u64; block_size]) -> Int {
 }
 
 fn insertion_sort(edit words: [u64], mask: u32, edit sampler: Sampler, edit picked: List<Pair>) {
+  proved require sampler.can_count(flips(words))
   claim is_ascending(words) and is_permutation(words, old words)
   claim sampler.follows(old sampler, flips(old words), picked.size - old picked.size)
   claim has_picked_from(picked, old picked, old words, mask)
@@ -276,8 +287,9 @@ fn insertion_sort(edit words: [u64], mask: u32, edit sampler: Sampler, edit pick
     proof prefixes_grow(before, old words, from)
     proof permutation_transitive(words[..from + 1], before[..from + 1], (old words)[..from + 1])
     prove words[to + 1..from + 1] == before[to..from]
-    offer_passed(words[to + 1..from + 1], word, mask, edit sampler, edit picked)
     proof word_is_inserted(old words, before[..from], to, mask)
+    proof pairs.within_part(old words, 0, from + 1, is_flipped)
+    offer_passed(words[to + 1..from + 1], word, mask, edit sampler, edit picked)
   }
 }
 
@@ -316,6 +328,7 @@ inline fn offer_passed(
   edit picked: List<Pair>,
 ) {
   proved require every other in passed { other > word }
+  proved require sampler.can_count(passed.size)
   claim sampler.follows(old sampler, passed.size, picked.size - old picked.size)
   claim every pair: Pair {
     picked.count_of(pair) <= (old picked).count_of(pair) + passes_of(passed, word, mask, pair)
@@ -359,7 +372,7 @@ fn overlap(words: [u64], middle: Int) -> (Int, Int) {
 // for the one before it, so it works from both ends at once, which the processor overlaps.
 fn merge(left: [u64], right: [u64], edit out: [u64]) -> Int {
   require out.size == left.size + right.size
-  proved require can_merge(left, right)
+  proved require can_merge(left, right), out.size <= max_size
   claim out == merged_from(left, right, 0, 0) and result == count_across(left, right, is_flipped)
 
   // What's still to merge is left[i..i_end] and right[j..j_end]. `kept` counts the pairs of a right
@@ -389,6 +402,8 @@ fn merge(left: [u64], right: [u64], edit out: [u64]) -> Int {
       invariant kept
         == kept_by(left, right, j) + kept_by(left, right, right.size) - kept_by(left, right, j_end)
 
+      proof cuts_are_in_order(left, right, i, j, i_end, j_end)
+      proof kept_fits(left, right, j, j_end)
       proof step_forward(left, right, i, j)
       (a, b) = (left[i], right[j])
       out[i + j] = min(a, b)
@@ -407,6 +422,7 @@ fn merge(left: [u64], right: [u64], edit out: [u64]) -> Int {
     proof cuts_are_in_order(left, right, i, j, i_end, j_end)
   }
 
+  proof kept_fits(left, right, j, j_end)
   proof rest_is_one_run(left, right, i, j, i_end, j_end)
   proof flipped_or_kept(left, right, right.size)
   out[i + j..i_end + j_end].copy_from(if i < i_end { left[i..i_end] } else { right[j..j_end] })
@@ -433,6 +449,7 @@ fn offer_merged(
 ) {
   proved require are_two_runs(left, right, first_right, mask),
     merged == merged_from(left, right, 0, 0)
+  proved require sampler.can_count(count_across(left, right, is_flipped))
   claim sampler.follows(
     old sampler,
     count_across(left, right, is_flipped),
@@ -452,6 +469,10 @@ fn offer_merged(
 
     is_right = position(word, mask) >= first_right
     proof next_is_offered(left, right, taken, _at - taken, first_right, mask)
+    proof if is_right {
+      pairs.across_prefix(left, right, _at - taken + 1, is_flipped)
+    }
+
     passed = left[taken..taken + only_if(is_right, left.size - taken)]
     offer_passed(passed, word, mask, edit sampler, edit picked)
     taken += Int(not is_right)

@@ -35,6 +35,22 @@ pub proof fn joined<T: Exact>(left: [T], right: [T], test: fn(T, T) -> Bool) {
   }
 }
 
+pub proof fn within_part<T: Exact>(items: [T], start: Int, end: Int, test: fn(T, T) -> Bool) {
+  require 0 <= start <= end <= items.size
+  claim count_pairs(items[start..end], test) <= count_pairs(items, test)
+
+  prove identical(items, items[..start] + items[start..end] + items[end..])
+
+  joined(items[..start] + items[start..end], items[end..], test)
+  joined(items[..start], items[start..end], test)
+}
+
+pub proof fn across_prefix<T: Exact>(left: [T], right: [T], end: Int, test: fn(T, T) -> Bool) {
+  require 0 <= end <= right.size
+  claim count_across(left, right, test)
+    == count_across(left, right[..end], test) + count_across(left, right[end..], test)
+}
+
 pub proof fn by_columns<T: Exact>(left: [T], right: [T], test: fn(T, T) -> Bool) {
   claim count_across(left, right, test) == left.sum(a => right.count(b => test(a, b)))
 }

@@ -13,7 +13,8 @@ pub unique type Sampler {
   next_stretch: Int = 0,
 }
   claim 0 <= @seen <= @next_pick
-  claim if @room == 0 { @next_pick == Int.max_value() } else { @next_pick < @next_stretch }
+  claim if @room == 0 { @next_pick == Int.max_value() }
+  claim @next_pick < @next_stretch or @next_pick == Int.max_value()
 
 pub type Gap = Int where it >= 1
 
@@ -24,6 +25,9 @@ pub spec fn Sampler.follows(self, before: Sampler, count: Int, picks: Int) -> Bo
     and picks >= 0
     and (picks > 0 or @next_pick == before.next_pick)
 }
+
+// Counting this many more pairs wouldn't overflow.
+pub spec fn Sampler.can_count(self, count: Int) -> Bool { @seen + count <= Int.max_value() }
 
 pub fn Sampler.new(gap: Gap, room: Size, seed: u64) -> Sampler {
   claim result.seen == 0 and result.room == room and (room == 0 or result.next_pick < gap)
@@ -40,13 +44,14 @@ pub fn Sampler.wants_any(self, count: Int) -> Bool { @next_pick - @seen < count 
 
 // Picks the pair that it wants next, and returns its place among those that it hasn't counted.
 pub fn Sampler.pick(edit self) -> Int {
+  proved require @next_pick < Int.max_value()
   claim result == old @next_pick - @seen
   claim @follows(old self, 0, 1) and @next_pick > old @next_pick
 
   place = @next_pick - @seen
   @room -= 1
   @next_pick = choose(@next_stretch, @gap, @room, edit @rng)
-  if @room > 0 { @next_stretch += @gap }
+  @next_stretch = @next_stretch.saturating_add(@gap)
   place
 }
 
@@ -58,7 +63,14 @@ pub fn Sampler.skip(edit self, count: Int) {
   @seen += count
 }
 
-// Returns a pair of the stretch that begins at `start`, or one that never comes if there's no room.
+// Returns a pair of the stretch that begins at `start`. If there's no room, or the stretch is past
+// any that can be counted, it's `Int.max_value()`, which never comes.
 inline fn choose(start: Int, gap: Gap, room: Size, edit rng: random.Rng) -> Int {
-  if room == 0 { Int.max_value() } else if gap == 1 { start } else { start + rng.below(gap) }
+  if room == 0 {
+    Int.max_value()
+  } else if gap == 1 {
+    start
+  } else {
+    start.saturating_add(rng.below(gap))
+  }
 }

@@ -47,6 +47,8 @@ pub fn Search.new(series: Series, room: Room, seed: Int) -> Search {
   require series.slope_count > 0
   claim result.slopes() == all_slopes(series.quotes)
   claim every rank in 0..series.slope_count { result.holds(rank) }
+  claim terminates
+  claim never panics
 
   count = series.slope_count
   sweep = Sweep.new(series)
@@ -67,6 +69,7 @@ pub fn Search.find(edit self, rank: Int) -> Slope {
   claim has_rank(@slopes(), result, rank) and @slopes() == (old self).slopes()
   claim if (old self).holds(rank) and rank + 1 < @slopes().size { @can_find(rank + 1) }
   claim terminates
+  claim never panics except ["deep recursion"]
 
   // This ends whatever the luck. A probe takes at least one slope out of the range, and a leap
   // either does so too, or crosses the whole range and so brings back a sample to probe.
@@ -184,6 +187,7 @@ fn sampler_for(count: Int, room: Room, edit rng: random.Rng) -> Sampler {
 
 // Returns the slope that would be at `place` if the sample were sorted.
 fn Search.select(edit self, place: Int) -> Slope {
+  proved require 0 <= place < @sample.size
   claim @is_reordered(old self) and is_in_range(result, @slopes(), @low.slope, @high.slope)
   claim has_rank(@sample, result, place)
 

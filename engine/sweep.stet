@@ -78,7 +78,7 @@ pub fn Sweep.new(series: Series) -> Sweep {
 
 // Offers the sampler every pair that has a slope, and adds the slopes that it picks to `sample`.
 pub fn Sweep.sample_all(self, edit sampler: Sampler, edit sample: List<Slope>) {
-  require @at.slope == straight_down
+  require @at.slope == straight_down, sampler.seen == 0
   claim sample.size - old sample.size == old sampler.room - sampler.room
   claim every slope: Slope {
     sample.count_of(slope) <= (old sample).count_of(slope) + all_slopes(@quotes).count_of(slope)
@@ -90,6 +90,7 @@ pub fn Sweep.sample_all(self, edit sampler: Sampler, edit sample: List<Slope>) {
     invariant at <= later <= @order.size and picked.size == old sampler.room - sampler.room
     invariant every k in at..later { @order[k].time == @order[at].time }
     invariant at == later or later == @order.size or @order[later].time > @order[at].time
+    invariant 2 * sampler.seen <= at * (2 * max_observations - at - 1)
     invariant are_slopes(@order, picked)
     invariant every slope: Slope {
       slopes_at(@order, picked).count_of(slope) + pairs_with(@order[at..], slope)
@@ -122,6 +123,7 @@ inline fn offer_later(
     end == points.size,
     are_slopes(points, picked)
   proved require every k in start..end { has_slope(points[at], points[k]) }
+  proved require sampler.can_count(end - start)
   claim picked.size - old picked.size == old sampler.room - sampler.room
     and are_slopes(points, picked)
   claim every slope: Slope {
@@ -178,6 +180,7 @@ pub fn Sweep.move_to(edit self, slope: Slope, take sampler: Sampler, edit sample
   ruler = Ruler.new(slope, @bounds)
   proof move_can_start(@order, old @order, @bounds, from, ruler, is_upward)
   proof crossings_are_between(@quotes, @order, from, slope, is_upward)
+  proof pairs_fit(@quotes)
   spec before = @order
   equal = sort(
     edit @order,
@@ -255,6 +258,7 @@ fn sort(
   spec slope = pass.ruler.slope
   require 1 <= points.size <= max_observations, 0 <= pass.bits <= 129
   proved require words.size == points.size, spares.can_hold(points.size), pass.suits(points)
+  proved require sampler.can_count(crossings(points, slope, none))
   decreases pass.bits
   claim is_permutation(points, old points) and is_lined_up(points, slope, pass.is_forward)
   claim adds_ties(ties, old ties, points, pass.first, slope)
@@ -314,6 +318,7 @@ fn sort(
     group = Pass { ..pass, bits: bits_left, first: pass.first + start }
     prove points[start..end] == rough[start..end]
     proof group_is_found(rough, start, end, pass, group)
+    proof group_has_few_pairs(rough, start, end, slope)
     if end - start > 1 and bits_left > 0 {
       // allow(deep-input): each level uses up at least 32 of a height's 129 bits.
       level += sort(
@@ -381,6 +386,7 @@ fn sort_by_word(
   require 0 <= shift < 128, 0 <= position_bits <= 32, words.size == points.size
   proved require pass.suits(points), spares.can_hold(points.size)
   proved require points.size <= 1 << position_bits, pass.bits <= shift + 64 - position_bits
+  proved require sampler.can_count(crossings(points, slope, none))
   claim is_permutation(points, old points)
     and pass.suits(points)
     and is_by_key(points, pass.ruler, shift)
@@ -409,6 +415,7 @@ fn sort_by_word(
   prove before == old points
   spec unsorted = words
   proof words_stand_for_points(words, points, pass, shift, position_bits)
+  proof flips_are_crossings(words, points, ruler, shift, mask)
   spares.picked.clear()
   inversions.sort(edit words, edit spares.words, mask, edit sampler, edit spares.picked)
   proof picks_are_slopes(spares.picked, unsorted, old points, pass, shift, mask)

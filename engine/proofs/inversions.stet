@@ -442,6 +442,32 @@ proof fn flipped_or_kept(left: [u64], right: [u64], j: Int) {
   if j > 0 { flipped_or_kept(left, right, j - 1) }
 }
 
+proof fn kept_grows(left: [u64], right: [u64], start: Int, end: Int) {
+  require 0 <= start <= end <= right.size
+  decreases end
+  claim 0 <= kept_by(left, right, end) - kept_by(left, right, start) <= left.size * (end - start)
+
+  if start < end { kept_grows(left, right, start, end - 1) }
+}
+
+proof fn kept_fits(left: [u64], right: [u64], j: Int, j_end: Int) {
+  require 0 <= j <= right.size,
+    0 <= j_end <= right.size,
+    j <= j_end,
+    left.size + right.size <= max_size
+  claim 0 <= left.size * right.size <= 1 << 62
+  claim 0
+    <= kept_by(left, right, j) + kept_by(left, right, right.size) - kept_by(left, right, j_end)
+    <= 1 << 62
+
+  kept_grows(left, right, 0, j)
+  kept_grows(left, right, 0, right.size)
+  kept_grows(left, right, j_end, right.size)
+  kept_grows(left, right, min(j, j_end), max(j, j_end))
+  prove (left.size - right.size) * (left.size - right.size) >= 0
+  product_grows(left.size + right.size, left.size + right.size, max_size, max_size)
+}
+
 proof fn step_forward(left: [u64], right: [u64], i: Int, j: Int) {
   require can_merge(left, right), is_cut(left, right, i, j), i + j < left.size + right.size
 

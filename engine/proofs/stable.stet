@@ -341,6 +341,33 @@ proof fn flipped_words_cross(
   }
 }
 
+proof fn flips_are_crossings(
+  words: [u64],
+  points: [Observation],
+  ruler: Ruler,
+  shift: Int,
+  mask: u32,
+) {
+  require stand_for(words, points, ruler, shift, mask)
+
+  spec slope = ruler.slope
+  claim flips(words) <= crossings(points, slope, none)
+
+  flipped_words_cross(words, points, ruler, shift, mask)
+  pairs.alike(
+    points,
+    (a, b) => is_crossed(a, b, slope, none),
+    words,
+    (x, y) => words_cross(x, y, points, slope, none, mask),
+  )
+  pairs.shared_out(
+    words,
+    (x, y) => words_cross(x, y, points, slope, none, mask),
+    is_flipped,
+    (x, y) => x <= y and words_cross(x, y, points, slope, none, mask),
+  )
+}
+
 spec fn flipped_pairs(words: [u64], mask: u32) -> [Pair] {
   pairs.list_pairs(words, is_flipped, (x, y) => (position(x, mask), position(y, mask)))
 }
@@ -567,6 +594,22 @@ proof fn crossings_add_up(low: [Observation], high: [Observation], slope: Slope,
   pairs.none_across(low, high, (a, b) => is_crossed(a, b, slope, only))
   pairs.joined(low, high, (a, b) => has_slope(a, b) and is_level(slope, a, b))
   pairs.none_across(low, high, (a, b) => has_slope(a, b) and is_level(slope, a, b))
+}
+
+proof fn group_has_few_pairs(points: [Observation], start: Int, end: Int, slope: Slope) {
+  require 0 <= start <= end <= points.size <= max_observations,
+    is_all_lower(points[..start], points[start..end], slope)
+  claim crossings(points[..start], slope, none) + crossings(points[start..end], slope, none)
+    <= crossings(points, slope, none)
+  claim level_slopes(points[..start], slope) + level_slopes(points[start..end], slope)
+    <= Int.max_value()
+
+  prove identical(points[..end], points[..start] + points[start..end])
+
+  crossings_add_up(points[..start], points[start..end], slope, none)
+  pairs.within_part(points, 0, end, (a, b) => is_crossed(a, b, slope, none))
+  prove 2 * level_slopes(points[..end], slope) <= end * (end - 1)
+  product_grows(end, end, max_observations, max_observations)
 }
 
 proof fn samples_add_up(

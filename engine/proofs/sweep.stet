@@ -609,6 +609,14 @@ proof fn crossings_of_one_slope(
   }
 }
 
+proof fn pairs_fit(quotes: [Observation]) {
+  require quotes.size <= max_observations
+  claim all_slopes(quotes).size <= Int.max_value()
+
+  ranks.slopes_are_finite(quotes)
+  product_grows(quotes.size, quotes.size, max_observations, max_observations)
+}
+
 proof fn move_is_ranked(
   quotes: [Observation],
   order: [Observation],
