@@ -64,6 +64,8 @@ pub spec fn is_sorted(given: [Observation]) -> Bool {
 pub fn Series.new(observations: [Observation]) -> Series {
   require observations.size <= max_observations
   claim result.points.size == observations.size and is_permutation(result.quotes, observations)
+  claim terminates
+  claim never panics
 
   // Packed points can be sorted by price only if they hold the whole of it.
   survey = Survey.of(observations)
@@ -317,8 +319,10 @@ fn pack_parts(
   price_shift: Shift,
 ) -> (List<Point>, Int, Int) {
   spec packed = packed_points(given, least, time_shift, price_shift)
-  proved require marks_repeats(given, repeats), is_by_time(given)
+  proved require marks_repeats(given, repeats), is_by_time(given), given.size <= max_observations
   claim is_settled(given, packed, result.0) and result.1 == count_pairs(given, share_time)
+  claim terminates
+  claim never panics
 
   starts = part_starts(given.size, repeats, proof_only(given))
   var points = List.filled(given.size, u64(0))
@@ -337,9 +341,12 @@ fn pack_parts(
   same_times = counts.map(count => count.0)
   prove every k in 0..counts.size {
     counts[k].0 == count_pairs(given[starts[k]..starts[k + 1]], share_time)
+      and 0 <= counts[k].1 <= counts[k].0
   }
 
   proof parts_add_up(given, packed, points, starts, same_times, same_times.size)
+  proof product_grows(given.size, given.size, max_observations, max_observations)
+  proof sum_le(counts, count => count.1, count => count.0)
   (points, same_times.sum(), counts.sum(count => count.1))
 }
 
@@ -351,9 +358,10 @@ inline fn pack_part(
   price_shift: Shift,
   edit points: [Point],
 ) -> (Int, Int) {
-  proved require marks_repeats(given, repeats), is_by_time(given)
+  proved require marks_repeats(given, repeats), is_by_time(given), points.size == given.size
+  proved require given.size <= max_observations
   claim is_settled(given, packed_points(given, least, time_shift, price_shift), points)
-  claim result.0 == count_pairs(given, share_time)
+  claim result.0 == count_pairs(given, share_time) and 0 <= result.1 <= result.0
 
   pack_points(given, least, time_shift, price_shift, edit points)
   settle(edit points, repeats, proof_only(given))
@@ -461,7 +469,9 @@ simd fn settle(
   given: ProofOnly<[Observation]>,
 ) -> (Int, Int) {
   proved require given.size == points.size, marks_repeats(given, repeats), is_by_time(given)
+  proved require points.size <= max_observations
   claim is_settled(given, old points, points) and result.0 == count_pairs(given, share_time)
+  claim 0 <= result.1 <= result.0
 
   var same_time = Streaks {}, twins = Streaks {}
   for number, repeat in repeats {
@@ -490,12 +500,28 @@ simd fn settle(
     }
 
     proof word_has_streaks(given, 64 * number, repeat, 64)
+    proof streaks_fit(given, 64 * number)
+    proof streaks_fit(given, 64 * number + 64)
     same_time.add(repeat)
   }
 
   proof streaks_are_pairs(given, 64 * repeats.size)
   for number, repeat in repeats {
-    twins.add(repeat & compare_neighbors(points, 64 * number, (a, b) => a == b))
+    invariant 0 <= twins.pairs <= repeats_before(given, 64 * number)
+    invariant 0 <= twins.length <= streak_at(given, 64 * number - 1)
+
+    joins = repeat & compare_neighbors(points, 64 * number, (a, b) => a == b)
+    proof word_has_streaks(given, 64 * number, repeat, 64)
+    proof fewer_bits_have_shorter_streaks(
+      joins,
+      twins.length,
+      repeat,
+      streak_at(given, 64 * number - 1),
+      64,
+    )
+    proof streaks_fit(given, 64 * number)
+    proof streaks_fit(given, 64 * number + 64)
+    twins.add(joins)
   }
 
   (same_time.pairs, twins.pairs)
@@ -568,6 +594,8 @@ fn is_set(repeats: [u64], at: Size, given: ProofOnly<[Observation]>) -> Bool {
 type Streaks { pairs: Int = 0, length: Int = 0 }
 
 inline fn Streaks.add(edit self, joins: u64) {
+  proved require 0 <= @length <= max_observations, @pairs >= 0
+  proved require @pairs + streaks_in(joins, @length, 64) <= Int.max_value()
   claim @pairs == old @pairs + streaks_in(joins, old @length, 64)
   claim @length == streak_in(joins, old @length, 63)
 

@@ -120,11 +120,14 @@ proof fn one_time_reordered(
 // The number of set bits in a row that end at bit `k`, if `carried` more come before bit 0.
 spec fn streak_in(word: u64, carried: Int, k: Int) -> Int {
   decreases k + 1
+  claim carried < 0 or result >= 0
 
   if k < 0 { carried } else if has_bit(word, k) { streak_in(word, carried, k - 1) + 1 } else { 0 }
 }
 
 spec fn streaks_in(word: u64, carried: Int, count: Int) -> Int {
+  claim carried < 0 or result >= 0
+
   if count <= 0 {
     0
   } else {
@@ -192,6 +195,7 @@ proof fn no_streaks(count: Int) { claim streaks_in(0, 0, count) == 0 }
 // The number of repeats in a row that end at `at`.
 spec fn streak_at(given: [Observation], at: Int) -> Int {
   decreases at
+  claim 0 <= result <= max(min(at, given.size), 0)
 
   if is_repeat(given, at) { streak_at(given, at - 1) + 1 } else { 0 }
 }
@@ -235,6 +239,33 @@ proof fn streaks_are_pairs(given: [Observation], end: Int) {
   if 0 < end <= given.size {
     streak_is_count(given, end - 1)
     pairs.extended(given, end - 1, share_time)
+  }
+}
+
+proof fn streaks_fit(given: [Observation], end: Int) {
+  require is_by_time(given), given.size <= max_observations, end >= 0
+  claim 0 <= repeats_before(given, end) <= Int.max_value()
+
+  size = min(end, given.size)
+  streaks_are_pairs(given, end)
+  product_grows(size, size, max_observations, max_observations)
+}
+
+proof fn fewer_bits_have_shorter_streaks(
+  part: u64,
+  less: Int,
+  word: u64,
+  carried: Int,
+  count: Int,
+) {
+  require part & word == part, 0 <= less <= carried, 0 <= count <= 64
+  decreases count
+  claim streak_in(part, less, count - 1) <= streak_in(word, carried, count - 1)
+  claim streaks_in(part, less, count) <= streaks_in(word, carried, count)
+
+  if count > 0 {
+    fewer_bits_have_shorter_streaks(part, less, word, carried, count - 1)
+    prove has_bit(word, count - 1) or not has_bit(part, count - 1)
   }
 }
 
