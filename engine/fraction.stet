@@ -37,6 +37,7 @@ pub fn Fraction.to_float(self) -> F64 {
 pub fn of_slope(slope: Slope) -> Fraction {
   require slope.run > 0
   claim is_value_of(result, slope)
+  claim terminates
 
   rise = if slope.is_falling { -i128(slope.rise) } else { i128(slope.rise) }
   in_lowest_terms(Integer.from_i128(rise), Integer.from_i128(slope.run))
@@ -44,6 +45,7 @@ pub fn of_slope(slope: Slope) -> Fraction {
 
 pub fn mean(a: Fraction, b: Fraction) -> Fraction {
   claim result.is_mean_of(a, b)
+  claim terminates
 
   numerator = a.numerator.mul(b.denominator).add(b.numerator.mul(a.denominator))
   in_lowest_terms(numerator, a.denominator.mul(b.denominator).mul_int(2))

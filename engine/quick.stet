@@ -29,15 +29,13 @@ pub fn Guide.new(series: Series) -> Guide? {
 
   if not suits(series) { return none }
 
-  var sketches = List<Sketch>()
-  while sketch_of(if sketches.last() is some(last) { last.series } else { series })
-      is some(sketch) {
-    decreases if sketches.last() is some(last) {
-      last.series.points.size
-    } else {
-      series.points.size
-    }
+  // A sketch is always smaller than its series. Testing that shows that the loop ends.
+  var sketches = List<Sketch>(), size = series.points.size
+  while sketch_of(if sketches.last() is some(last) { last.series } else { series }) is some(sketch)
+      and sketch.series.points.size < size {
+    decreases size
 
+    size = sketch.series.points.size
     sketches.push(sketch)
   }
 
@@ -54,8 +52,8 @@ pub fn Guide.new(series: Series) -> Guide? {
 // Scales up the ranks of the sketch's level slopes, and widens them by its likely error.
 fn guess_level(series: Series, sketch: Sketch) -> Span {
   level = level_ranks(sketch.series)
-  margin =
-    F64(series.points.size) * sketch.weight.sqrt() / 2.0 + sketch.weight * F64(level.size()) / 16.0
+  margin = F64(series.points.size) * sketch.weight.sqrt() / 2.0
+    + sketch.weight * F64(level.end - level.start) / 16.0
   falling = sketch.weight * F64(level.start) + sketch.hidden(:falling)
   rising = sketch.weight * F64(sketch.series.slope_count - level.end) + sketch.hidden(:rising)
   Span {

@@ -95,7 +95,7 @@ fn Search.known(edit self, rank: Int) -> Slope? {
   if @low.ranks.has(rank) { return @low.slope }
   if @high.ranks.has(rank) { return @high.slope }
   range = @range()
-  if @sample.size != range.size() { return none }
+  if @sample.size != @width() { return none }
 
   found = @select(rank - range.start)
   proof whole_range_is_listed(@sample, @slopes(), @low, @high, found)
@@ -104,13 +104,16 @@ fn Search.known(edit self, rank: Int) -> Slope? {
 
 fn Search.range(self) -> Span { Span { start: @low.ranks.end, end: @high.ranks.start } }
 
+// Returns the number of slopes in the range.
+fn Search.width(self) -> Int { @high.ranks.start - @low.ranks.end }
+
 // Tries the sample's best guess, which puts one end of the range close to the rank.
 fn Search.probe(edit self, rank: Int) {
   proved require @range().has(rank), @sample.size > 0
   claim @slopes() == (old self).slopes() and @holds(rank) and @width() < (old self).width()
 
   range = @range()
-  guess = @select(scale(rank - range.start, range.size(), @sample.size))
+  guess = @select(scale(rank - range.start, @width(), @sample.size))
   @try_slope(guess, rank, Sampler.counting_only())
 }
 
@@ -126,13 +129,13 @@ fn Search.leap(edit self, rank: Int) {
   distance = if is_upward { rank - range.start } else { range.end - 1 - rank }
 
   // Pass the sampled slopes that are expected before the rank, and three standard deviations more.
-  expected = scale(distance, range.size(), @sample.size)
+  expected = scale(distance, @width(), @sample.size)
   reach = expected + 3 * expected.isqrt() + 6
   (target, crossed) = if reach <= @sample.size {
     place = if is_upward { reach - 1 } else { @sample.size - reach }
-    (@select(place), scale(reach, @sample.size, range.size()))
+    (@select(place), scale(reach, @sample.size, @width()))
   } else {
-    (if is_upward { @high.slope } else { @low.slope }, range.size())
+    (if is_upward { @high.slope } else { @low.slope }, @width())
   }
 
   @sample.clear()

@@ -19,7 +19,6 @@ import ./slope { Observation, Slope, has_slope, heights_give_side, slope_of, str
 // The numbers in `start..end`.
 pub data Span { start: Int, end: Int }
 
-pub fn Span.size(self) -> Int { @end - @start }
 pub fn Span.has(self, number: Int) -> Bool { @start <= number < @end }
 
 // A slope, and the ranks of the pairwise slopes that equal it. So `ranks.start` of them are lower.
@@ -463,7 +462,8 @@ fn add_slopes(points: [Observation], picked: [Pair], edit slopes: List<Slope>) {
 
 // Counts the pairs whose times differ.
 fn count_slopes(points: [Observation]) -> Int {
-  proved require points.size > 0, is_monotonic(points, true) or is_monotonic(points, false)
+  proved require 0 < points.size <= max_observations,
+    is_monotonic(points, true) or is_monotonic(points, false)
   claim result == count_pairs(points, has_slope)
 
   var count = 0, at_other_times = 0
@@ -475,6 +475,7 @@ fn count_slopes(points: [Observation]) -> Int {
 
     if points[at].time != points[at - 1].time { at_other_times = at }
     proof other_times_are_slopes(points, at, at_other_times)
+    proof product_grows(at + 1, at, max_observations, max_observations)
     count += at_other_times
   }
 

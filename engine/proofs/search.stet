@@ -2,9 +2,6 @@
 
 part of search
 
-// The number of slopes in the range.
-spec fn Search.width(self) -> Int { @high.ranks.start - @low.ranks.end }
-
 // Only the order of its sample has changed.
 spec fn Search.is_reordered(self, before: Search) -> Bool {
   @slopes() == before.slopes()
