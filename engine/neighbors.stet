@@ -4,9 +4,11 @@
 // It works in F32s, with margins for every error. A pair is *close* if the margins leave any doubt
 // about which side of the window it's on. For the rest, it's certain.
 
+part proofs/neighbors
+
 import masks
 import ./series { Point, Series, coarse_price, coarse_time }
-import ./tilt { Line, Tilt, height_error, to_float }
+import ./tilt { Line, Tilt, height_error, max_blur, to_float }
 
 // The steepnesses that are within `radius` of `middle`.
 pub data Window { middle: F64, radius: F64 }
@@ -41,11 +43,14 @@ pub fn Gauge.new(series: Series, tilt: Tilt, window: Window) -> Gauge {
     near_turn: turn - radius.copysign(turn),
     far_turn: turn + radius.copysign(turn),
     fall: max(radius - turn, 0.0) * duration,
-    doubt: 1.25 * error + rounding * (turn.abs() + radius) * duration,
+    doubt: doubt_for(error, (turn.abs() + radius) * duration),
     blur: tilt.blur(),
     spread: F64(tilt.spread),
   }
 }
+
+// `swing` is the most that a height can change by on the way to either end of the window.
+inline fn doubt_for(error: F64, swing: F64) -> F64 { 1.25 * error + rounding * swing }
 
 // Some points in order, and space to work on them. Each list of numbers ends in some padding.
 pub type Stretch {
@@ -137,17 +142,15 @@ simd fn measure(
     for k in 0..16 { height[k] = F32(gauge.line.height(points[at + k]) - base) }
     for k in 0..16 { prices[at + k] = u32(coarse_price(points[at + k])) }
     for k in 0..16 { heights[at + k] = height[k] }
-    for k in 0..16 {
-      near[at + k] = time[k].mul_add(F32(gauge.near_turn), height[k])
-    }
+    for k in 0..16 { near[at + k] = turned(height[k], time[k], gauge.near_turn) }
 
-    for k in 0..16 {
-      far[at + k] = time[k].mul_add(F32(gauge.far_turn), height[k])
-    }
+    for k in 0..16 { far[at + k] = turned(height[k], time[k], gauge.far_turn) }
 
     at += 16
   }
 }
+
+inline fn turned(height: F32, time: F32, turn: F64) -> F32 { time.mul_add(F32(turn), height) }
 
 // Marks the close pairs that start in the first `count` points. Of the others, it returns how many
 // more are steeper than the window than the order reversed. It's none if that takes more points
@@ -160,8 +163,8 @@ pub simd fn Stretch.compare(edit self, count: Size, has_last: Bool, gauge: Gauge
   (heights, near, far) = (@heights[..padded], @near[..padded], @far[..padded])
   (prices, positions) = (@prices[..padded], @positions[..padded])
 
-  (doubt, blur) = (F32(gauge.doubt), F32(gauge.blur + 4.0 * rounding))
-  slack = F32(2.0 * gauge.doubt + gauge.blur * (@base.abs() + gauge.spread))
+  (doubt, blur) = (F32(gauge.doubt), rounded_blur(gauge.blur))
+  slack = slack_for(gauge.doubt, gauge.blur * (@base.abs() + gauge.spread))
   is_one_sided = (gauge.near_turn < 0.0) == (gauge.far_turn < 0.0)
   direction = F32(if gauge.far_turn < 0.0 { 1.0 } else { -1.0 })
 
@@ -174,7 +177,7 @@ pub simd fn Stretch.compare(edit self, count: Size, has_last: Bool, gauge: Gauge
     var far_low = row(far, at), far_high = row(far, at)
     var tied_limit = row(heights, at), limit = [F32(0); 16]
     for k in 0..16 {
-      margin = tied_limit[k].abs().mul_add(F32(rounding), doubt)
+      margin = margin_at(tied_limit[k], doubt)
       (near_low[k], near_high[k]) = (near_low[k] - margin, near_high[k] + margin)
       (far_low[k], far_high[k]) = (far_low[k] - margin, far_high[k] + margin)
     }
@@ -245,6 +248,12 @@ pub simd fn Stretch.compare(edit self, count: Size, has_last: Bool, gauge: Gauge
   @mark_count = marked
   changes.sum().to_int() else panic("a stretch has few pairs")
 }
+
+inline fn margin_at(height: F32, doubt: F32) -> F32 { height.abs().mul_add(F32(rounding), doubt) }
+inline fn rounded_blur(blur: F64) -> F32 { F32(blur + 4.0 * rounding) }
+
+// `base_blur` is how far the order can be off for points that are level with the base.
+inline fn slack_for(doubt: F64, base_blur: F64) -> F32 { F32(2.0 * doubt + base_blur) }
 
 // Returns a height that's far enough above this one that no point after it in the order is lower.
 inline fn widen(height: F32, slack: F32, blur: F32) -> F32 {

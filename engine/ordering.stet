@@ -40,7 +40,7 @@ pub type BlockSize = Int where network.tile_size <= it <= 4096 and it.is_power_o
 
 // Returns the most bits that `count` keys can have at no extra cost. Few of such keys need be tied.
 pub fn best_key_bits(count: Size) -> KeyBits {
-  claim result >= 16
+  claim result >= 19
 
   if count <= 8192 { 32 - network.position_bits(count) } else { min(count.bit_width() + 9, 32) }
 }

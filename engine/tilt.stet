@@ -84,9 +84,14 @@ pub type Tilt {
   pub readonly line: Line,
   pub readonly spread: F32,
   lowest_step: u32,
-  shift: Int where 0 <= it <= 16,
+  shift: Int where 0 <= it <= max_shift,
   bits: KeyBits,
 }
+
+// Heights take up to 30 bits of steps, and a key has at least 19. The margins in neighbors.stet are
+// only enough for an order that's as sharp as that.
+const max_shift = 11
+pub const max_blur = 0.0005
 
 // The steepness of any falling pair is within these.
 pub const least_steepness = 1.0 / F64(u64.max_value())
@@ -114,7 +119,11 @@ pub fn Tilt.new(series: Series, side: Side, steepness: F64) -> Tilt {
 }
 
 // If a point comes after one of height h, it's at most `blur() * (h.abs() + spread)` lower.
-pub fn Tilt.blur(self) -> F64 { F64((1 << @shift) + 2) / F64(1 << 22) }
+pub fn Tilt.blur(self) -> F64 {
+  claim 0.0 <= result <= max_blur
+
+  F64((1 << @shift) + 2) / F64(1 << 22)
+}
 
 pub fn Tilt.sort(self, points: [Point]) -> Ordering {
   ordering.sort_by(points, @bits, part => @keys_of(part))
