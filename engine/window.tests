@@ -1,5 +1,6 @@
 import random
 import ../markets { Market }
+import ./exact
 import ./slope { Observation }
 
 fn steepest_first(points: [Observation], side: Side) -> List<Slope> {
@@ -77,4 +78,62 @@ test "a window that reaches 0 doesn't rank a slope that's just past it" {
   tilt = Tilt.new(series, :falling, 1.0)
   listing = Listing.new(series, tilt, tilt.sort(series.points), Window { middle: 1.0, radius: 1.0 })
   expect listing.find(series, 0, 0) is none
+}
+
+// Bands of points that each lie as close to a line of this steepness as whole prices can. So many
+// pairs are in doubt, and the distance between the bands makes their heights large.
+fn banded_points(
+  steepness: F64,
+  time_bits: Int,
+  side: Side,
+  edit rng: random.Rng,
+) -> List<Observation> {
+  levels = List.filled_by(rng.between(1, 4), _ => rng.below(1 << rng.between(0, 30)))
+  (noise, huddle_bits) = (rng.below(1 << rng.between(0, 8)), rng.between(0, time_bits))
+  var time = 0
+  List.filled_by(rng.between(16, 70), _ => {
+    time = rng.below(1 << time_bits) * Int(rng.chance(0.5))
+      + if rng.chance(0.5) { time % (1 << time_bits) } else { 0 }
+    time += rng.below(1 << huddle_bits)
+    fall = (steepness * F64(time)).round().to_int_clamped() + rng.below(noise + 1)
+    price = levels[rng.below(levels.size)] - fall
+    Observation { time, price: if side is :falling { price } else { -price } }
+  })
+}
+
+test "each pair is listed or rightly counted, however near it is to an end of the window" (
+  side: Side,
+  seed: Int,
+) {
+  set_time_limit(120s)
+  var rng = random.new(seed)
+  time_bits = each(8, 30, 36, 58)
+  edge = (1.0 + rng.float()) * 2.0.powi(rng.between(4, 28) - time_bits)
+  series = Series.new(banded_points(edge, time_bits, side, edit rng))
+  radius = edge / F64(1 << rng.between(2, 35))
+  window = Window { middle: edge + radius * F64(2 * rng.below(2) - 1), radius }
+  trial = edge * (1.0 + F64(rng.between(-1, 1)) / F64(1 << rng.between(1, 40)))
+  tilt = Tilt.new(series, side, trial)
+  listing = Listing.new(series, tilt, tilt.sort(series.points), window)
+
+  listed =
+    listing.parts.flat_map(part => part.pairs.map(((a, b)) => (Int(min(a, b)), Int(max(a, b)))))
+  is_listed = Set.of(listed)
+  expect is_listed.size == listed.size
+
+  (middle, points) = (exact.scaled(window.middle), series.observations())
+  (steep, shallow) = (middle.add(exact.scaled(radius)), middle.sub(exact.scaled(radius)))
+  var steeper = 0
+  for b, later in points {
+    for a, earlier in points[..b] {
+      if earlier.time == later.time or is_listed.has((a, b)) { continue }
+      if exact.gap(earlier, later, side.sign, steep).sign() < 0 {
+        steeper += 1
+      } else {
+        expect exact.gap(earlier, later, side.sign, shallow).sign() > 0
+      }
+    }
+  }
+
+  expect listing.steeper == steeper
 }
