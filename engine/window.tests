@@ -112,7 +112,12 @@ test "each pair is listed or rightly counted, however near it is to an end of th
   series = Series.new(banded_points(edge, time_bits, side, edit rng))
   radius = edge / F64(1 << rng.between(2, 35))
   window = Window { middle: edge + radius * F64(2 * rng.below(2) - 1), radius }
-  trial = edge * (1.0 + F64(rng.between(-1, 1)) / F64(1 << rng.between(1, 40)))
+  trial = if rng.chance(0.4) {
+    window.middle + radius * (2.0 * rng.float() - 1.0)
+  } else {
+    edge * (1.0 + F64(rng.between(-1, 1)) / F64(1 << rng.between(1, 40)))
+  }
+
   tilt = Tilt.new(series, side, trial)
   listing = Listing.new(series, tilt, tilt.sort(series.points), window)
 
@@ -136,4 +141,22 @@ test "each pair is listed or rightly counted, however near it is to an end of th
   }
 
   expect listing.steeper == steeper
+}
+
+test "it ranks slopes that floats put in the wrong order, across two bins of depth" (seed: Int) {
+  set_time_limit(120s)
+
+  // The slopes differ by about an F64's rounding, and the window's middle is where two bins meet.
+  var rng = random.new(seed)
+  step = (1 << 57) + rng.below(1 << 57)
+  points =
+    List.filled_by(16, at => Observation { time: at * step + rng.below(200), price: -1000 * at })
+  series = Series.new(points)
+  middle = 1000.0 / F64(step)
+  tilt = Tilt.new(series, :falling, middle)
+  window = Window { middle, radius: middle / F64(1 << 36) }
+  listing = Listing.new(series, tilt, tilt.sort(series.points), window)
+  for rank, slope in steepest_first(points, :falling) {
+    expect listing.find(series, rank, rank) is some((found, _)) and is_same(found, slope)
+  }
 }
