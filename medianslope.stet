@@ -129,7 +129,19 @@ fn Slopes.find(self, first: Int, last: Int, seed: Int) -> (Slope, Slope) {
     return found
   }
 
-  var search = Search.new(@series, max(@series.points.size, min_room), seed)
+  search_thoroughly(@series, first, last, seed)
+}
+
+fn search_thoroughly(series: Series, first: Int, last: Int, seed: Int) -> (Slope, Slope) {
+  spec slopes = all_slopes(series.quotes)
+  proved require 0 <= first <= last < series.slope_count, last <= first + 1
+  claim has_rank(slopes, result.0, first) and has_rank(slopes, result.1, last)
+  claim terminates
+  claim never panics except ["deep recursion"]
+
+  proof ranks.slopes_are_finite(series.quotes)
+  var search = Search.new(series, max(series.points.size, min_room), seed)
+  prove search.holds(first)
   lower = search.find(first)
   (lower, if last == first { lower } else { search.find(last) })
 }

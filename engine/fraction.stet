@@ -38,6 +38,7 @@ pub fn of_slope(slope: Slope) -> Fraction {
   require slope.run > 0
   claim is_value_of(result, slope)
   claim terminates
+  claim never panics except ["deep recursion"]
 
   rise = if slope.is_falling { -i128(slope.rise) } else { i128(slope.rise) }
   in_lowest_terms(Integer.from_i128(rise), Integer.from_i128(slope.run))
@@ -46,6 +47,7 @@ pub fn of_slope(slope: Slope) -> Fraction {
 pub fn mean(a: Fraction, b: Fraction) -> Fraction {
   claim result.is_mean_of(a, b)
   claim terminates
+  claim never panics except ["deep recursion"]
 
   numerator = a.numerator.mul(b.denominator).add(b.numerator.mul(a.denominator))
   in_lowest_terms(numerator, a.denominator.mul(b.denominator).mul_int(2))
