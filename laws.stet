@@ -5,7 +5,7 @@ part proofs/laws
 import ./engine/fraction
 import ./engine/pairs { count_across, count_pairs }
 import ./engine/ranks { all_slopes, count_below, count_up_to, has_rank }
-import ./engine/slope { Slope, cross_products_chain, has_slope, share_time, slope_of }
+import ./engine/slope { Slope, has_slope, share_time }
 import ./medianslope { Fraction, Observation, Slopes }
 
 // The number of slopes that are below rise / run, where run is positive.

@@ -92,16 +92,7 @@ pub fn Slopes.median(self, seed: Int = 0) -> Fraction? uses Log {
 
   (lower, upper) = @find((count - 1) / 2, count / 2, seed)
   low = fraction.of_slope(lower)
-  prove if @quick_search_is_right((count - 1) / 2, count / 2, seed) {
-    @is_at_rank(low, (count - 1) / 2)
-  }
-
-  prove low.is_mean_of(low, low)
-  if count % 2 == 1 { return low }
-
-  high = fraction.of_slope(upper)
-  prove if @quick_search_is_right((count - 1) / 2, count / 2, seed) { @is_at_rank(high, count / 2) }
-  fraction.mean(low, high)
+  if count % 2 == 1 { low } else { fraction.mean(low, fraction.of_slope(upper)) }
 }
 
 // Returns the slope that would be at index `rank` if they were all sorted, lowest first. It's none
@@ -139,7 +130,6 @@ fn search_thoroughly(series: Series, first: Int, last: Int, seed: Int) -> (Slope
   claim terminates
   claim never panics except ["deep recursion"]
 
-  proof ranks.slopes_are_finite(series.quotes)
   var search = Search.new(series, max(series.points.size, min_room), seed)
   prove search.holds(first)
   lower = search.find(first)

@@ -47,7 +47,6 @@ fn gcd_of_words(first: u64, second: u64) -> u64 {
 
   var a = first, b = second
   while b != 0 {
-    invariant euclid(a, b) == euclid(first, second)
     decreases b
 
     (a, b) = (b, a % b)
@@ -69,10 +68,7 @@ proof fn euclid_scales(a: Int, b: Int, factor: Int) {
   decreases b
   claim euclid(a * factor, b * factor) == euclid(a, b) * factor
 
-  if b > 0 {
-    division_is_unique(a * factor, b * factor, a / b, a % b * factor)
-    euclid_scales(b, a % b, factor)
-  }
+  if b > 0 { euclid_scales(b, a % b, factor) }
 }
 
 proof fn euclid_divides(a: Int, b: Int) {
@@ -80,14 +76,7 @@ proof fn euclid_divides(a: Int, b: Int) {
   decreases b
   claim a == a / euclid(a, b) * euclid(a, b) and b == b / euclid(a, b) * euclid(a, b)
 
-  common = euclid(a, b)
-  if b > 0 {
-    euclid_divides(b, a % b)
-    multiply_both_sides(b, b / common * common, a / b)
-    division_is_unique(a, common, a / b * (b / common) + a % b / common, 0)
-  } else {
-    division_is_unique(a, a, 1, 0)
-  }
+  if b > 0 { euclid_divides(b, a % b) }
 }
 
 proof fn quotients_are_coprime(a: Int, b: Int) {
@@ -99,8 +88,6 @@ proof fn quotients_are_coprime(a: Int, b: Int) {
 
   (x, y) = (a / common, b / common)
   euclid_divides(a, b)
-  multiply_both_sides(a, x * common, y)
-  multiply_both_sides(b, y * common, x)
   euclid_scales(x, y, common)
   prove euclid(x, y) == 1
   prove every factor in 2..y + 1 { x % factor != 0 or y % factor != 0 } by {
@@ -113,20 +100,12 @@ pub proof fn lowest_terms_are_unique(a: Int, b: Int, c: Int, d: Int) {
   require a >= 0, b > 0, c >= 0, d > 0, is_coprime(a, b), is_coprime(c, d), a * d == c * b
   claim a == c and b == d
 
-  coprime_has_no_factor(a, b)
   coprime_has_no_factor(c, d)
   euclid_scales(a, b, d)
   euclid_scales(c, d, b)
-  prove b == d
 }
 
 proof fn coprime_has_no_factor(a: Int, b: Int) {
   require a >= 0, b > 0, is_coprime(a, b)
   claim euclid(a, b) == 1
-
-  common = euclid(a, b)
-  euclid_divides(a, b)
-  division_is_unique(a, common, a / common, 0)
-  division_is_unique(b, common, b / common, 0)
-  prove common <= b
 }

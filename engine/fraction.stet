@@ -69,8 +69,6 @@ pub proof fn equals_by_value(a: Fraction, b: Fraction) {
   require a.rise() * b.run() == b.rise() * a.run()
   claim a == b
 
-  prove (a.rise() < 0) == (b.rise() < 0)
-
   divisors.lowest_terms_are_unique(a.rise().abs(), a.run(), b.rise().abs(), b.run())
   a.numerator.equals_by_value(b.numerator)
   a.denominator.equals_by_value(b.denominator)

@@ -69,13 +69,11 @@ pub fn sort(
   var width = block_size
   while width < words.size {
     invariant width > 0 and has_runs(words, 0, words.size, width, mask)
-    invariant is_permutation(words, old words)
     invariant sampler.follows(
       old sampler,
       flips(old words) - flips(words),
       picked.size - old picked.size,
     )
-    invariant has_picked(picked, old picked, words, old words, mask)
 
     merge_pass(edit words, edit scratch, width, mask, edit sampler, edit picked)
     width *= 2
@@ -94,15 +92,12 @@ fn sort_blocks(edit words: [u64], mask: u32, edit sampler: Sampler, edit picked:
 
   var start = 0
   while start < words.size {
-    invariant start >= 0 and start % block_size == 0 and has_runs(words, 0, start, block_size, mask)
     invariant every at in start..words.size { position(words[at], mask) == at }
-    invariant is_permutation(words, old words)
     invariant sampler.follows(
       old sampler,
       flips(old words) - flips(words),
       picked.size - old picked.size,
     )
-    invariant has_picked(picked, old picked, words, old words, mask)
 
     end = min(start + block_size, words.size)
     spec (before, was_picked) = (words, picked)
@@ -132,16 +127,12 @@ fn merge_pass(
 
   var start = 0
   while start + width < words.size {
-    invariant start >= 0 and start % (2 * width) == 0
-    invariant has_runs(words, 0, start, 2 * width, mask)
-    invariant has_runs(words, start, words.size, width, mask)
     invariant is_permutation(words, old words)
     invariant sampler.follows(
       old sampler,
       flips(old words) - flips(words),
       picked.size - old picked.size,
     )
-    invariant has_picked(picked, old picked, words, old words, mask)
 
     end = min(start + 2 * width, words.size)
     spec (before, was_picked) = (words, picked)
@@ -158,7 +149,6 @@ fn merge_pass(
     )
     proof part_is_sorted(picked, was_picked, words, before, start, end, mask)
     proof run_is_added(words, before, start, 2 * width, mask)
-    proof later_runs_stay(words, before, start, width, mask)
     start += 2 * width
   }
 
@@ -186,8 +176,6 @@ inline fn merge_runs(
   edit runs = scratch[..end - start]
   runs.copy_from(words[start..end])
   (left, right) = (runs[..middle - start], runs[middle - start..])
-  prove left == words[start..middle] and right == words[middle..end]
-  proof overlap_is_two_runs(words, start, middle, end, first_right, mask)
   reversed = merge(left, right, edit words[start..end])
   proof overlap_is_enough(words, old words, start, middle, end, mask)
   if sampler.wants_any(reversed) {
@@ -243,10 +231,6 @@ simd fn rank_sort(words: [u64], edit ranked: [u64; block_size]) -> Int {
         ranks[i] == lower_in(words, 0, at + Int(i < k), words[i])
       }
 
-      invariant every i in 0..block_size {
-        passed[i] == lower_in(words, i + 1, at + Int(i < k), words[i])
-      }
-
       ranks[k] += Int(word < row[k])
       passed[k] += Int((word < row[k]) & (at > k))
     }
@@ -274,19 +258,12 @@ fn insertion_sort(edit words: [u64], mask: u32, edit sampler: Sampler, edit pick
   for from in 0..words.size {
     invariant is_ascending(words[..from]) and is_permutation(words[..from], (old words)[..from])
     invariant words[from..] == (old words)[from..]
-    invariant sampler.follows(
-      old sampler,
-      flips((old words)[..from]),
-      picked.size - old picked.size,
-    )
-    invariant has_picked_from(picked, old picked, (old words)[..from], mask)
 
     spec before = words
     word = words[from]
     to = insert_last(edit words[..from + 1])
     proof prefixes_grow(before, old words, from)
     proof permutation_transitive(words[..from + 1], before[..from + 1], (old words)[..from + 1])
-    prove words[to + 1..from + 1] == before[to..from]
     proof word_is_inserted(old words, before[..from], to, mask)
     proof pairs.within_part(old words, 0, from + 1, is_flipped)
     offer_passed(words[to + 1..from + 1], word, mask, edit sampler, edit picked)
@@ -304,18 +281,11 @@ inline fn insert_last(edit words: [u64]) -> Int {
   var to = words.size - 1
   word = words[to]
   while to > 0 and words[to - 1] > word {
-    invariant 0 <= to < words.size
-    invariant every k in 0..to { words[k] == (old words)[k] }
-    invariant every k in to + 1..words.size { words[k] == (old words)[k - 1] }
-    invariant every k in to..words.size - 1 { (old words)[k] > word }
-
     words[to] = words[to - 1]
     to -= 1
   }
 
   words[to] = word
-  prove words == run[..to] + [last] + run[to..]
-  prove old words == run[..to] + run[to..] + [last]
   to
 }
 
@@ -337,7 +307,6 @@ inline fn offer_passed(
   spec var done = 0
   while sampler.wants_any(passed.size) {
     invariant 0 <= done <= min(passed.size, sampler.next_pick - sampler.seen)
-    invariant sampler.follows(old sampler, 0, picked.size - old picked.size)
     invariant every pair: Pair {
       picked.count_of(pair)
         <= (old picked).count_of(pair) + passes_of(passed[..done], word, mask, pair)
@@ -393,16 +362,13 @@ fn merge(left: [u64], right: [u64], edit out: [u64]) -> Int {
     steps = min(i_end - i, j_end - j)
     spec (i_was, j_was, i_end_was, j_end_was) = (i, j, i_end, j_end)
     for _step in 0..steps {
-      invariant is_cut(left, right, i, j) and is_cut(left, right, i_end, j_end)
       invariant i >= i_was and j >= j_was and i + j == i_was + j_was + _step
       invariant i_end <= i_end_was
         and j_end <= j_end_was
         and i_end + j_end == i_end_was + j_end_was - _step
-      invariant every k in 0..out.size { out[k] == whole[k] or i + j <= k < i_end + j_end }
       invariant kept
         == kept_by(left, right, j) + kept_by(left, right, right.size) - kept_by(left, right, j_end)
 
-      proof cuts_are_in_order(left, right, i, j, i_end, j_end)
       proof kept_fits(left, right, j, j_end)
       proof step_forward(left, right, i, j)
       (a, b) = (left[i], right[j])
@@ -418,11 +384,8 @@ fn merge(left: [u64], right: [u64], edit out: [u64]) -> Int {
       j_end -= Int(c < d)
       i_end -= Int(c >= d)
     }
-
-    proof cuts_are_in_order(left, right, i, j, i_end, j_end)
   }
 
-  proof kept_fits(left, right, j, j_end)
   proof rest_is_one_run(left, right, i, j, i_end, j_end)
   proof flipped_or_kept(left, right, right.size)
   out[i + j..i_end + j_end].copy_from(if i < i_end { left[i..i_end] } else { right[j..j_end] })
@@ -459,7 +422,6 @@ fn offer_merged(
 
   var taken = 0
   for _at, word in merged {
-    invariant is_cut(left, right, taken, _at - taken)
     invariant sampler.follows(
       old sampler,
       count_across(left, right[.._at - taken], is_flipped),

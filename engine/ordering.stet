@@ -51,7 +51,6 @@ pub fn sort(take keys: List<u32>, bits: KeyBits, block_size: BlockSize = 4096) -
 
   if is_short(keys.size, bits, block_size) { return sort_short(take keys) }
 
-  // allow(deep-input): a band's keys have at least one bit less.
   sort_by(keys, bits, part => part.list(), block_size)
 }
 
@@ -93,6 +92,7 @@ pub fn sort_by<T: Plain>(
       for edit key in band.keys { key -= edge }
     }
 
+    // allow(deep-input): a band's keys have at least one bit less.
     band.sort(band_bits, block_size)
     band
   })

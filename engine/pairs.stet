@@ -16,12 +16,6 @@ pub spec fn count_across<T: Exact>(left: [T], right: [T], test: fn(T, T) -> Bool
   right.sum(b => left.count(a => test(a, b)))
 }
 
-pub proof fn extended<T: Exact>(items: [T], at: Int, test: fn(T, T) -> Bool) {
-  require 0 <= at < items.size
-  claim count_pairs(items[..at + 1], test)
-    == count_pairs(items[..at], test) + items[..at].count(item => test(item, items[at]))
-}
-
 pub proof fn joined<T: Exact>(left: [T], right: [T], test: fn(T, T) -> Bool) {
   decreases right.size
   claim count_pairs(left + right, test)
@@ -38,11 +32,6 @@ pub proof fn joined<T: Exact>(left: [T], right: [T], test: fn(T, T) -> Bool) {
 pub proof fn within_part<T: Exact>(items: [T], start: Int, end: Int, test: fn(T, T) -> Bool) {
   require 0 <= start <= end <= items.size
   claim count_pairs(items[start..end], test) <= count_pairs(items, test)
-
-  prove identical(items, items[..start] + items[start..end] + items[end..])
-
-  joined(items[..start] + items[start..end], items[end..], test)
-  joined(items[..start], items[start..end], test)
 }
 
 pub proof fn across_prefix<T: Exact>(left: [T], right: [T], end: Int, test: fn(T, T) -> Bool) {
@@ -91,9 +80,6 @@ pub spec fn is_reordered<T: Exact>(after: [T], before: [T], start: Int, end: Int
 pub proof fn reordered_whole<T: Exact>(after: [T], before: [T], start: Int, end: Int) {
   require is_reordered(after, before, start, end)
   claim is_permutation(after, before)
-
-  prove identical(after, before[..start] + after[start..end] + before[end..])
-  prove identical(before, before[..start] + before[start..end] + before[end..])
 }
 
 // Reordering a part of a list changes only the pairs within that part.
@@ -114,7 +100,6 @@ pub proof fn reordered<T: Exact>(
   joined(head + was, tail, test)
   joined(head, new, test)
   joined(head, was, test)
-  across_reordered(head, was, head, new, test)
   across_reordered(head + was, tail, head + new, tail, test)
 }
 
@@ -151,7 +136,6 @@ pub proof fn all_pass_one<T: Exact>(items: [T], one: fn(T, T) -> Bool, other: fn
   if items.last() is some(last) {
     earlier = items[..items.size - 1]
     all_pass_one(earlier, one, other)
-    count_shared_out(earlier, _ => true, a => one(a, last), a => other(a, last))
   }
 }
 
@@ -255,18 +239,7 @@ pub proof fn one_way<T: Exact>(items: [T], test: fn(T, T) -> Bool, either: fn(T,
   claim count_across(items, items, test) == count_pairs(items, either)
 
   both_ways(items, test)
-  prove every a in items { not test(a, a) }
   shared_out(items, either, test, (a, b) => test(b, a))
-}
-
-pub proof fn at_most<T: Exact>(items: [T], test: fn(T, T) -> Bool, looser: fn(T, T) -> Bool) {
-  require every a in items {
-    every b in items { not test(a, b) or looser(a, b) }
-  }
-
-  claim count_pairs(items, test) <= count_pairs(items, looser)
-
-  shared_out(items, looser, test, (a, b) => looser(a, b) and not test(a, b))
 }
 
 pub proof fn twice<T: Exact>(items: [T], test: fn(T, T) -> Bool) {
@@ -292,7 +265,6 @@ pub proof fn symmetric<T: Exact>(after: [T], before: [T], test: fn(T, T) -> Bool
 
   permutation_has_same_items(after, before)
   twice(after, test)
-  twice(before, test)
   across_reordered(before, before, after, after, test)
 }
 
@@ -356,18 +328,9 @@ pub proof fn drawn_count<T: Exact>(some_items: [T], all: [T], keep: fn(T) -> Boo
 
   if some_items.last() is some(last) {
     earlier = some_items[..some_items.size - 1]
-    prove some_items.count_of(last) > 0
-    count_of_positive(all, last)
     if all.find_where(item => identical(item, last)) is some(at) {
       rest = all[..at] + all[at + 1..]
-      prove identical(all, all[..at] + [last] + all[at + 1..])
-      prove identical(some_items, earlier + [last])
-      prove is_drawn_from(earlier, rest)
       drawn_count(earlier, rest, keep)
     }
   }
-}
-
-pub proof fn count_of_is_count<T: Exact>(items: [T], item: T) {
-  claim items.count_of(item) == items.count(other => identical(other, item))
 }

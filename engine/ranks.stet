@@ -50,10 +50,6 @@ pub spec fn pairs_with(points: [Observation], slope: Slope) -> Int {
 pub proof fn slopes_are_finite(points: [Observation]) {
   claim are_finite(all_slopes(points)) and all_slopes(points).size == count_pairs(points, has_slope)
 
-  prove every a in points {
-    every b in points { not has_slope(a, b) or slope_of(a, b).run > 0 }
-  }
-
   pairs.listed(points, has_slope, slope_of, _ => true, has_slope)
   pairs.listed(points, has_slope, slope_of, slope => slope.run > 0, has_slope)
   prove all_slopes(points).count(slope => slope.run > 0) == all_slopes(points).size
@@ -73,10 +69,6 @@ pub proof fn in_any_order(
 
   claim all_slopes(points).count(keep) == count_pairs(order, test)
 
-  prove every a in points {
-    every b in points { slope_of(a, b) == slope_of(b, a) }
-  }
-
   pairs.listed(points, has_slope, slope_of, keep, test)
   pairs.symmetric(order, points, test)
 }
@@ -85,7 +77,6 @@ pub proof fn copies_in_any_order(points: [Observation], order: [Observation], sl
   require is_permutation(order, points)
   claim all_slopes(points).count_of(slope) == pairs_with(order, slope)
 
-  pairs.count_of_is_count(all_slopes(points), slope)
   in_any_order(
     points,
     order,
@@ -98,49 +89,12 @@ pub proof fn ranks_between(slopes: [Slope], low: Slope, high: Slope) {
   require are_finite(slopes), low.is_trial(), high.is_trial(), low.lies_below(high)
   claim count_below(slopes, high) == count_up_to(slopes, low) + count_between(slopes, low, high)
   claim count_between(slopes, low, high) == count_between(slopes, high, low)
-
-  prove every other in slopes {
-    Int(other.lies_below(high))
-      == Int(not low.lies_below(other)) + Int(is_between(other, low, high))
-  } by {
-    is_on_one_side(other, low, high)
-  }
-
-  pairs.count_shared_out(
-    slopes,
-    other => other.lies_below(high),
-    other => not low.lies_below(other),
-    other => is_between(other, low, high),
-  )
-}
-
-pub proof fn is_on_one_side(other: Slope, low: Slope, high: Slope) {
-  require other.is_trial(), low.is_trial(), high.is_trial(), low.lies_below(high)
-  claim other.lies_below(high) or low.lies_below(other)
-  claim not (high.lies_below(other) and other.lies_below(low))
-  claim not (high.lies_below(other) and other.lies_below(high))
-  claim not (low.lies_below(other) and other.lies_below(low))
-
-  slope.order_is_total(low, high, other)
-  slope.never_below_both_ways(other, low)
-  slope.never_below_both_ways(other, high)
 }
 
 pub proof fn ranks_of_equals(slopes: [Slope], trial: Slope) {
   claim count_up_to(slopes, trial)
     == count_below(slopes, trial)
       + slopes.count(other => not other.lies_below(trial) and not trial.lies_below(other))
-
-  prove every other in slopes { not (other.lies_below(trial) and trial.lies_below(other)) } by {
-    slope.never_below_both_ways(other, trial)
-  }
-
-  pairs.count_shared_out(
-    slopes,
-    other => not trial.lies_below(other),
-    other => other.lies_below(trial),
-    other => not other.lies_below(trial) and not trial.lies_below(other),
-  )
 }
 
 pub proof fn ranks_of_verticals(slopes: [Slope]) {
@@ -150,13 +104,5 @@ pub proof fn ranks_of_verticals(slopes: [Slope]) {
   claim count_up_to(slopes, straight_up) == slopes.size
   claim every other in slopes {
     straight_down.lies_below(other) and other.lies_below(straight_up)
-  }
-
-  prove every other in slopes {
-    straight_down.lies_below(other) and other.lies_below(straight_up)
-  }
-
-  prove every other in slopes {
-    not other.lies_below(straight_down) and not straight_up.lies_below(other)
   }
 }

@@ -61,7 +61,6 @@ pub fn Ruler.new(slope: Slope, bounds: Bounds) -> Ruler {
   (carry, rest) = height(slope, bottom, top)
   ruler = Ruler { slope, bottom, bits: if carry { 129 } else { rest.bit_width() } }
   proof width_is_enough(rest)
-  prove exact_height(slope, bottom, top) < pow2(ruler.bits)
   prove every point: Observation { not bounds.has(point) or ruler.reaches(point) } by {
     corners_bound_heights(slope, bottom, top, point)
   }

@@ -15,7 +15,7 @@ import ./ranks {
 import ./sampler { Sampler }
 import ./selection
 import ./series { Series }
-import ./slope { Slope, never_below_both_ways, order_is_total, straight_down, straight_up }
+import ./slope { Slope, straight_down, straight_up }
 import ./sweep { Span, Sweep, Trial }
 
 // The most slopes that a search may hold at once.
@@ -75,7 +75,6 @@ pub fn Search.find(edit self, rank: Int) -> Slope {
   // either does so too, or crosses the whole range and so brings back a sample to probe.
   loop {
     invariant @slopes() == (old self).slopes() and @can_find(rank)
-    invariant not (old self).holds(rank) or @holds(rank)
     decreases 2 * @width() + Int(@sample.is_empty())
 
     if @known(rank) is some(slope) { return slope }
@@ -194,15 +193,7 @@ fn Search.select(edit self, place: Int) -> Slope {
   claim @is_reordered(old self) and is_in_range(result, @slopes(), @low.slope, @high.slope)
   claim has_rank(@sample, result, place)
 
-  found = selection.select(edit @sample, place, edit @rng)
-  proof sample_in_any_order(
-    @sample,
-    old @sample,
-    all_slopes(@sweep.quotes),
-    @low.slope,
-    @high.slope,
-  )
-  found
+  selection.select(edit @sample, place, edit @rng)
 }
 
 // Returns the number that's to `to` as `part` is to `whole`, rounded down.
@@ -210,7 +201,5 @@ fn scale(part: Int, whole: Int, to: Int) -> Int {
   proved require 0 <= part <= whole, whole > 0, to >= 0
   claim 0 <= result <= to and (result < to or part == whole or to == 0)
 
-  proof mul_monotonic(part, whole, to)
-  proof quotient_bound(part * to, whole, to)
   Int(i128(part) * to / whole)
 }

@@ -15,7 +15,9 @@ pub fn select(edit slopes: [Slope], place: Int, edit rng: random.Rng) -> Slope {
   var start = 0, end = slopes.size
   loop {
     invariant 0 <= start <= place < end <= slopes.size and is_permutation(slopes, old slopes)
-    invariant are_finite(slopes) and has_ranks_from(slopes[start..end], start, old slopes)
+
+    // The slopes that have been set aside are all below the part that's left, or all above it.
+    invariant has_ranks_from(slopes[start..end], start, old slopes)
     decreases end - start
 
     pivot = slopes[start + rng.below(end - start)]
@@ -55,9 +57,6 @@ inline fn split(
   claim if not or_equal and result == start { has_none_below(slopes[start..end], pivot) }
 
   cut = partition(edit slopes[start..end], pivot, or_equal)
-  proof pairs.reordered_whole(slopes, old slopes, start, end)
-  proof permutation_has_same_items(slopes, old slopes)
-  proof permutation_has_same_items(slopes[start..end], (old slopes)[start..end])
   proof parts_keep_ranks(
     slopes[start..end],
     (old slopes)[start..end],
@@ -67,8 +66,6 @@ inline fn split(
     pivot,
     or_equal,
   )
-  prove slopes[start..end][..cut] == slopes[start..start + cut]
-    and slopes[start..end][cut..] == slopes[start + cut..end]
   start + cut
 }
 
@@ -79,6 +76,8 @@ inline fn partition(edit slopes: [Slope], pivot: Slope, or_equal: Bool) -> Int {
   var cut = 0
   for at in 0..slopes.size {
     invariant 0 <= cut <= at and is_permutation(slopes, old slopes) and are_finite(slopes)
+
+    // Of those that it has looked at, the ones that go first are before the cut.
     invariant every k in 0..at { goes_first(slopes[k], pivot, or_equal) == (k < cut) }
 
     is_first = if or_equal { not pivot.is_below(slopes[at]) } else { slopes[at].is_below(pivot) }
@@ -161,11 +160,5 @@ proof fn equals_share_ranks(part: [Slope], start: Int, all: [Slope], pivot: Slop
 
   prove every a in part {
     every b in part { not a.lies_below(b) }
-  } by {
-    order_is_total(a, b, pivot)
-  }
-
-  prove every slope in part {
-    count_below(part, slope) == 0 and count_up_to(part, slope) == part.size
   }
 }

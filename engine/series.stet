@@ -162,10 +162,6 @@ fn Survey.of(observations: [Observation]) -> Survey {
   var low_times = List.filled(size, u16(0)), repeats = List.filled(size.ceil_div(64), u64(0))
   var chunks = List.filled(size.ceil_div(chunk_size), (0, 0, true))
   parallel.each_index(chunks.size, number => {
-    invariant every at in 0..min(number * chunk_size, size) {
-      low_times[at] == low_time(observations, at)
-    }
-
     invariant every word in 0..min(number * (chunk_size / 64), repeats.size) {
       marks_word(observations, word * 64, repeats[word])
     }
@@ -193,7 +189,6 @@ fn Survey.of(observations: [Observation]) -> Survey {
     },
   }
 
-  proof if chunks.all(chunk => chunk.2) { no_steps_back(observations) }
   Survey { is_in_time_order: chunks.all(chunk => chunk.2), bounds, low_times, repeats }
 }
 
@@ -213,11 +208,6 @@ simd fn survey_chunk(
   earliest = all[0].time
   var lowest = Int.max_value(), highest = Int.min_value(), steps_back: u64 = 0
   for number, edit repeat in repeats {
-    invariant every at in 0..min(64 * number, low_times.size) {
-      low_times[at] == low_time(all, first + at)
-    }
-
-    invariant every word in 0..number { marks_word(all, first + 64 * word, repeats[word]) }
     invariant every at in first..first + min(64 * number, low_times.size) {
       is_summed_up(all, at, (lowest, highest, steps_back == 0))
     }
@@ -227,7 +217,6 @@ simd fn survey_chunk(
     edit low = low_times.chunk_up_to(number, 64)
     for k, point in all[start..start + low.size] {
       invariant every at in first..start + k { lowest <= all[at].price <= highest }
-      invariant every at in 0..k { low[at] == low_time(all, start + at) }
 
       lowest = min(lowest, point.price)
       highest = max(highest, point.price)
@@ -249,17 +238,10 @@ fn in_order(observations: [Observation], is_in_time_order: Bool) -> List<Observa
   var points = copy observations, start = 0
   if not is_in_time_order { points.sort_by_int(point => point.time) }
   while start < points.size {
-    invariant points.size == observations.size and is_permutation(points, observations)
     invariant is_by_time(points) and not is_repeat(points, start)
-    invariant every at in 1..start {
-      not is_repeat(points, at) or points[at - 1].price <= points[at].price
-    }
 
     end = end_of_time(points, start)
-    spec before = points
     if end - start > 1 { points[start..end].sort_by_int(point => point.price) }
-    proof pairs.reordered_whole(points, before, start, end)
-    prove every at in 0..points.size { points[at].time == before[at].time }
     start = end
   }
 
@@ -376,17 +358,11 @@ fn part_starts(size: Size, repeats: [u64], given: ProofOnly<[Observation]>) -> L
 
   var starts: List<Int> = [0]
   for number, repeat in repeats {
-    invariant starts.size > 0 and starts[0] == 0
     invariant every start in starts {
       0 <= start <= min(64 * number, size) and start % 64 == 0 and not is_repeat(given, start)
     }
 
-    invariant every j in 0..starts.size {
-      every i in 0..j { starts[i] <= starts[j] }
-    }
-
     if 64 * number - starts[starts.size - 1] >= chunk_size and repeat & 1 == 0 {
-      prove not has_bit(repeat, 0)
       starts.push(64 * number)
     }
   }
@@ -476,14 +452,11 @@ simd fn settle(
   var same_time = Streaks {}, twins = Streaks {}
   for number, repeat in repeats {
     invariant is_settling(given, old points, points)
-    invariant every at in 0..64 * number { not is_fall(given, points, at) }
     invariant same_time.pairs == repeats_before(given, 64 * number)
     invariant same_time.length == streak_at(given, 64 * number - 1)
 
     var falls = repeat & compare_neighbors(points, 64 * number, (a, b) => a > b)
-    prove every k in 0..64 { has_bit(falls, k) == is_fall(given, points, 64 * number + k) }
     while falls != 0 {
-      invariant is_settling(given, old points, points)
       invariant every at in 0..64 * number { not is_fall(given, points, at) }
       invariant every k in 0..64 {
         has_bit(falls, k) or not is_fall(given, points, 64 * number + k)
@@ -495,12 +468,7 @@ simd fn settle(
       falls = masks.clear_first_set_bit(falls)
     }
 
-    prove every at in 64 * number..64 * number + 64 { not is_fall(given, points, at) } by {
-      prove not has_bit(falls, at - 64 * number)
-    }
-
     proof word_has_streaks(given, 64 * number, repeat, 64)
-    proof streaks_fit(given, 64 * number)
     proof streaks_fit(given, 64 * number + 64)
     same_time.add(repeat)
   }
@@ -508,7 +476,6 @@ simd fn settle(
   proof streaks_are_pairs(given, 64 * repeats.size)
   for number, repeat in repeats {
     invariant 0 <= twins.pairs <= repeats_before(given, 64 * number)
-    invariant 0 <= twins.length <= streak_at(given, 64 * number - 1)
 
     joins = repeat & compare_neighbors(points, 64 * number, (a, b) => a == b)
     proof word_has_streaks(given, 64 * number, repeat, 64)
@@ -519,7 +486,6 @@ simd fn settle(
       streak_at(given, 64 * number - 1),
       64,
     )
-    proof streaks_fit(given, 64 * number)
     proof streaks_fit(given, 64 * number + 64)
     twins.add(joins)
   }
@@ -541,13 +507,6 @@ inline fn compare_neighbors<T: Plain>(items: [T], start: Int, test: fn(T, T) -> 
 
   var mask: u64 = 0
   for k in Int(start == 0)..min(items.size - start, 64) {
-    invariant every bit in 0..64 {
-      has_bit(mask, bit)
-        == (bit < k
-          and 0 < start + bit < items.size
-          and test(items[start + bit - 1], items[start + bit]))
-    }
-
     mask |= u64(test(items[start + k - 1], items[start + k])) << k
   }
 
@@ -578,7 +537,6 @@ fn sort_time_at(edit points: [Point], repeats: [u64], at: Size, given: ProofOnly
   }
 
   if end - start == 2 { points.swap(start, at) } else { points[start..end].sort() }
-  prove is_fall(given, old points, at)
   proof one_time_reordered(given, old points, points, start, end)
 }
 
@@ -586,7 +544,6 @@ fn is_set(repeats: [u64], at: Size, given: ProofOnly<[Observation]>) -> Bool {
   proved require marks_repeats(given, repeats), at < given.size
   claim result == is_repeat(given, at)
 
-  prove has_bit(repeats[at / 64], at % 64) == is_repeat(given, at)
   (repeats[at / 64] >> (at % 64)) & 1 == 1
 }
 
@@ -614,6 +571,4 @@ inline fn Streaks.add(edit self, joins: u64) {
     @pairs += longer.count_ones()
     longer &= longer <<% 1
   }
-
-  proof no_streaks(64)
 }

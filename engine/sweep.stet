@@ -11,7 +11,7 @@ import ./pairs { count_pairs }
 import ./ranks {
   all_slopes, copies_between, count_below, count_between, count_up_to, is_between, pairs_with,
 }
-import ./ruler { Bounds, Ruler, all_bits_are_dropped, coarse_heights_keep_order, few_bits_compare }
+import ./ruler { Bounds, Ruler, coarse_heights_keep_order, few_bits_compare }
 import ./sampler { Sampler }
 import ./series { Series, end_of_time, is_sorted, max_observations }
 import ./slope { Observation, Slope, has_slope, heights_give_side, slope_of, straight_down }
@@ -192,7 +192,6 @@ pub fn Sweep.move_to(edit self, slope: Slope, take sampler: Sampler, edit sample
   )
 
   proof move_is_ranked(@quotes, before, from, slope, is_upward)
-  proof permutation_all(@order, before, point => @bounds.has(point))
   start = if is_upward {
     @at.ranks.end + sampler.seen
   } else {
@@ -215,9 +214,7 @@ fn leave_ties(edit order: [Observation], ties: [Span], is_upward: Bool, slope: P
     invariant has_left(order, old order, ties, _done, slope, not is_upward)
 
     spec before = order
-    proof tie_is_untouched(order, old order, ties, _done, slope, not is_upward)
     turn_if_backward(edit order[tie.start..tie.end], is_upward, slope)
-    proof pairs.reordered_whole(order, before, tie.start, tie.end)
     proof tie_is_left(order, before, old order, ties, _done, slope, not is_upward)
   }
 
@@ -233,7 +230,6 @@ inline fn turn_if_backward(edit tied: [Observation], is_upward: Bool, slope: Pro
 
   (first, last) = (tied[0].time, tied[tied.size - 1].time)
   is_backward = if is_upward { first < last } else { first > last }
-  proof tie_has_one_direction(tied, slope, not is_upward)
   if is_backward { tied.reverse() }
   proof if is_backward { tie_turns(tied, old tied, slope, not is_upward) }
 }
@@ -288,7 +284,6 @@ fn sort(
   spec rough_words = words
   spec (seen, room, next_pick, sampled) = (sampler.seen, sampler.room, sampler.next_pick, sample)
   var start = 0, level = 0
-  proof nothing_is_done(rough, ties, sample, pass)
   while start < points.size {
     invariant is_boundary(rough, start, pass.ruler, bits_left)
     invariant points[start..] == rough[start..]
@@ -298,20 +293,10 @@ fn sort(
     invariant adds_ties(ties, old ties, points[..start], pass.first, slope)
       and level == level_slopes(rough[..start], slope)
     invariant sampler.seen == seen + crossings(rough[..start], slope, none)
-    invariant sampler.room == room - (sample.size - sampled.size) and sample.size >= sampled.size
-    invariant sample.size > sampled.size or sampler.next_pick == next_pick
     invariant has_sampled(sample, sampled, rough[..start], slope)
-    invariant spares.points.size == old spares.points.size
-      and spares.words.size == old spares.words.size
 
     var end = start + 1
-    while end < points.size and (words[end] ^ words[start]) <= mask {
-      invariant start < end <= points.size
-      invariant pass.ruler.coarse(rough[end - 1], bits_left)
-        == pass.ruler.coarse(rough[start], bits_left)
-
-      end += 1
-    }
+    while end < points.size and (words[end] ^ words[start]) <= mask { end += 1 }
 
     spec (before, was_ties, was_sample) = (points, ties, sample)
     group = Pass { ..pass, bits: bits_left, first: pass.first + start }
@@ -351,7 +336,6 @@ fn sort(
     start = end
   }
 
-  prove points[..start] == points and rough[..start] == rough
   proof pass_is_done(rough, old points, sample, sampled, old sample, slope)
   level
 }
@@ -364,7 +348,6 @@ inline fn record_tie(tied: [Observation], pass: Pass, edit ties: List<Span>) -> 
   claim adds_ties(ties, old ties, tied, pass.first, slope) and result == level_slopes(tied, slope)
 
   proof group_is_a_tie(tied, pass)
-  proof tie_is_added(ties, tied, pass.first, slope)
   if tied.size == 1 { return 0 }
   ties.push(Span { start: pass.first, end: pass.first + tied.size })
   count_slopes(tied)
@@ -401,17 +384,12 @@ fn sort_by_word(
   (ruler, mask) = (pass.ruler, u32((1 << position_bits) - 1))
   edit before = spares.points[..points.size]
   for at, point in points {
-    invariant every k in 0..at {
-      before[k] == points[k] and is_word_for(words[k], points[k], k, ruler, shift, position_bits)
-    }
-
     // This shifts out the high bits, which all the points share.
     words[at] = inversions.word_of(ruler.read(point, shift), at, position_bits)
     proof word_is_made(point, at, ruler, shift, position_bits)
     before[at] = point
   }
 
-  prove before == old points
   spec unsorted = words
   proof words_stand_for_points(words, points, pass, shift, position_bits)
   proof flips_are_crossings(words, points, ruler, shift, mask)
@@ -420,12 +398,7 @@ fn sort_by_word(
   proof picks_are_slopes(spares.picked, unsorted, old points, pass, shift, mask)
   add_slopes(before, spares.picked, edit sample)
 
-  proof sorted_words_have_points(words, unsorted, old points, ruler, shift, mask)
-  for at, word in words {
-    invariant every k in 0..at { points[k] == point_at(old points, position(words[k], mask)) }
-
-    points[at] = before[position(word, mask)]
-  }
+  for at, word in words { points[at] = before[position(word, mask)] }
 
   proof word_sort_is_stable(points, old points, words, unsorted, pass, shift, mask)
   proof word_sort_is_sampled(
@@ -449,8 +422,6 @@ fn add_slopes(points: [Observation], picked: [Pair], edit slopes: List<Slope>) {
   claim slopes == old slopes + slopes_at(points, picked)
 
   for at, (a, b) in picked {
-    invariant slopes == old slopes + slopes_at(points, picked[..at])
-
     if picked.get(at + 32) is some(soon) {
       points.prefetch(soon.0)
       points.prefetch(soon.1)
@@ -469,13 +440,9 @@ fn count_slopes(points: [Observation]) -> Int {
   var count = 0, at_other_times = 0
   for at in 1..points.size {
     invariant 0 <= at_other_times < at and count == count_pairs(points[..at], has_slope)
-    invariant every k in 0..at {
-      (points[k].time != points[at - 1].time) == (k < at_other_times)
-    }
 
     if points[at].time != points[at - 1].time { at_other_times = at }
     proof other_times_are_slopes(points, at, at_other_times)
-    proof product_grows(at + 1, at, max_observations, max_observations)
     count += at_other_times
   }
 

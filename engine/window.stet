@@ -57,6 +57,7 @@ pub fn Listing.new(series: Series, tilt: Tilt, sorted: Ordering, window: Window)
 fn find_close(series: Series, gauge: Gauge, sorted: Ordering, first: Size, end: Size) -> Part {
   var part = Part {}, stretch = Stretch.new(), start = first, reach = 64
   while start < end {
+    // Each pass either moves on, or looks four times as far.
     invariant 0 < reach < 4 * max_reach
     decreases (end - start, 4 * max_reach - reach)
 

@@ -85,24 +85,6 @@ spec fn is_same_value(slope: Slope, rise: Int, run: Int) -> Bool {
   run > 0 and slope.run > 0 and rise * slope.run == slope.signed_rise() * run
 }
 
-proof fn pair_compares_alike(a: Observation, b: Observation, slope: Slope, rise: Int, run: Int) {
-  require is_same_value(slope, rise, run)
-  claim if a.time < b.time {
-    is_below(a, b, rise, run) == slope_of(a, b).lies_below(slope)
-      and is_up_to(a, b, rise, run) == not slope.lies_below(slope_of(a, b))
-      and slope_of(a, b) == slope_of(b, a)
-  }
-
-  if a.time < b.time {
-    (up, along) = (b.price - a.price, b.time - a.time)
-    prove slope_of(a, b).signed_rise() == up and slope_of(a, b).run == along
-    cross_products_chain(up, along, rise, run, slope.signed_rise(), slope.run)
-    cross_products_chain(up, along, slope.signed_rise(), slope.run, rise, run)
-    cross_products_chain(rise, run, slope.signed_rise(), slope.run, up, along)
-    cross_products_chain(slope.signed_rise(), slope.run, rise, run, up, along)
-  }
-}
-
 proof fn counts_agree(
   quotes: [Observation],
   points: [Observation],
@@ -113,18 +95,6 @@ proof fn counts_agree(
   require is_permutation(points, quotes), is_same_value(slope, rise, run)
   claim count_below(all_slopes(quotes), slope) == slopes_below(points, rise, run)
   claim count_up_to(all_slopes(quotes), slope) == slopes_up_to(points, rise, run)
-
-  prove every a: Observation {
-    every b: Observation {
-      (is_below(a, b, rise, run) or is_below(b, a, rise, run))
-          == (has_slope(a, b) and slope_of(a, b).lies_below(slope))
-        and (is_up_to(a, b, rise, run) or is_up_to(b, a, rise, run))
-          == (has_slope(a, b) and not slope.lies_below(slope_of(a, b)))
-    }
-  } by {
-    pair_compares_alike(a, b, slope, rise, run)
-    pair_compares_alike(b, a, slope, rise, run)
-  }
 
   below_is_pairs(points, rise, run)
   up_to_is_pairs(points, rise, run)
@@ -165,39 +135,17 @@ proof fn median_is_the_callers(slopes: Slopes, points: [Observation], median: Fr
       and (not slopes.is_at_rank(found, count / 2) or is_at_rank(points, found, count / 2))
   } by {
     rank_is_the_callers(slopes, points, found, (count - 1) / 2)
-    rank_is_the_callers(slopes, points, found, count / 2)
   }
 }
 
 proof fn thorough_search_is_used(slopes: Slopes, points: [Observation]) {
   require is_permutation(slopes.observations(), points)
   claim not is_left_to_thorough_search(points) or not slopes.has_quick_search()
-
-  permutation_has_same_items(slopes.observations(), points)
 }
 
 proof fn lower_fraction_has_lower_ranks(points: [Observation], a: Fraction, b: Fraction) {
   claim if a.rise() * b.run() < b.rise() * a.run() {
     slopes_up_to(points, a.rise(), a.run()) <= slopes_below(points, b.rise(), b.run())
-  }
-
-  (rise, run, higher_rise, higher_run) = (a.rise(), a.run(), b.rise(), b.run())
-  if rise * higher_run < higher_rise * run {
-    prove every x in points {
-      every y in points {
-        not is_up_to(x, y, rise, run) or is_below(x, y, higher_rise, higher_run)
-      }
-    } by {
-      cross_products_chain(higher_rise, higher_run, y.price - x.price, y.time - x.time, rise, run)
-    }
-
-    up_to_is_pairs(points, rise, run)
-    below_is_pairs(points, higher_rise, higher_run)
-    pairs.at_most(
-      points,
-      (x, y) => is_up_to(x, y, rise, run) or is_up_to(y, x, rise, run),
-      (x, y) => is_below(x, y, higher_rise, higher_run) or is_below(y, x, higher_rise, higher_run),
-    )
   }
 }
 

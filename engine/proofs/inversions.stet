@@ -39,11 +39,7 @@ spec fn has_picked_across(
 proof fn no_flips(words: [u64], mask: u32) {
   require is_ascending(words)
   claim flips(words) == 0
-  claim every pair: Pair { flips_of(words, mask, pair) == 0 } by {
-    pairs.none_pass(words, (a, b) => is_flip_of(a, b, mask, pair))
-  }
-
-  pairs.none_pass(words, is_flipped)
+  claim every pair: Pair { flips_of(words, mask, pair) == 0 }
 }
 
 proof fn part_is_reordered(words: [u64], before: [u64], start: Int, end: Int, mask: u32) {
@@ -75,7 +71,6 @@ proof fn part_is_sorted(
   claim is_permutation(words, before) and has_picked(picked, was, words, before, mask)
   claim flips(words) == flips(before) - flips(before[start..end])
 
-  pairs.reordered_whole(words, before, start, end)
   part_is_reordered(words, before, start, end, mask)
 }
 
@@ -102,38 +97,6 @@ spec fn has_runs(words: [u64], from: Int, to: Int, width: Int, mask: u32) -> Boo
     and every start in from..to { start % width != 0 or has_run_at(words, start, width, mask) }
 }
 
-proof fn multiples_are_apart(a: Int, b: Int, width: Int) {
-  require 0 <= a < b, width > 0, a % width == 0, b % width == 0
-  claim a + width <= b
-
-  prove a / width < b / width
-
-  mul_monotonic(a / width + 1, b / width, width)
-}
-
-proof fn next_multiples(start: Int, width: Int) {
-  require start >= 0, width > 0, start % (2 * width) == 0
-  claim start % width == 0
-    and (start + width) % width == 0
-    and (start + 2 * width) % (2 * width) == 0
-
-  count = start / (2 * width)
-  division_is_unique(start, width, 2 * count, 0)
-  division_is_unique(start + width, width, 2 * count + 1, 0)
-  division_is_unique(start + 2 * width, 2 * width, count + 1, 0)
-}
-
-proof fn run_stays(words: [u64], before: [u64], start: Int, width: Int, mask: u32) {
-  require words.size == before.size, start >= 0, has_run_at(before, start, width, mask)
-  require every at in start..min(start + width, words.size) { words[at] == before[at] }
-  claim has_run_at(words, start, width, mask)
-
-  if start < words.size and width > 0 {
-    end = min(start + width, words.size)
-    prove identical(words[start..end], before[start..end])
-  }
-}
-
 proof fn run_is_added(words: [u64], before: [u64], start: Int, width: Int, mask: u32) {
   spec end = min(start + width, words.size)
 
@@ -142,35 +105,6 @@ proof fn run_is_added(words: [u64], before: [u64], start: Int, width: Int, mask:
   require has_positions(before[start..end], start, mask)
 
   claim has_runs(words, 0, start + width, width, mask)
-
-  permutation_all(
-    words[start..end],
-    before[start..end],
-    word => start <= position(word, mask) < end,
-  )
-  prove has_run_at(words, start, width, mask)
-  prove every at in 0..start + width { at % width != 0 or has_run_at(words, at, width, mask) } by {
-    if at < start {
-      multiples_are_apart(at, start, width)
-      run_stays(words, before, at, width, mask)
-    }
-
-    if at > start { multiples_are_apart(start, at, width) }
-  }
-}
-
-proof fn later_runs_stay(words: [u64], before: [u64], start: Int, width: Int, mask: u32) {
-  require has_runs(before, start, before.size, width, mask), start % (2 * width) == 0
-  require pairs.is_reordered(words, before, start, min(start + 2 * width, words.size))
-  claim has_runs(words, start + 2 * width, words.size, width, mask)
-  claim (start + 2 * width) % (2 * width) == 0
-
-  next_multiples(start, width)
-  prove every at in start + 2 * width..words.size {
-    at % width != 0 or has_run_at(words, at, width, mask)
-  } by {
-    run_stays(words, before, at, width, mask)
-  }
 }
 
 proof fn next_two_runs(words: [u64], start: Int, width: Int, mask: u32) {
@@ -180,11 +114,6 @@ proof fn next_two_runs(words: [u64], start: Int, width: Int, mask: u32) {
   spec both = words[start..min(start + 2 * width, words.size)]
   claim are_two_runs(both[..width], both[width..], start + width, mask)
   claim has_positions(both, start, mask)
-
-  next_multiples(start, width)
-  prove has_run_at(words, start, width, mask) and has_run_at(words, start + width, width, mask)
-  prove is_run(both[..width], start, mask) and is_run(both[width..], start + width, mask)
-  prove identical(both, both[..width] + both[width..])
 }
 
 proof fn last_run_stays(words: [u64], start: Int, width: Int, mask: u32) {
@@ -192,16 +121,6 @@ proof fn last_run_stays(words: [u64], start: Int, width: Int, mask: u32) {
     has_runs(words, 0, start, 2 * width, mask)
   require start >= 0, start % (2 * width) == 0, start + width >= words.size
   claim has_runs(words, 0, words.size, 2 * width, mask)
-
-  next_multiples(start, width)
-  if start < words.size {
-    prove has_run_at(words, start, width, mask)
-    prove has_run_at(words, start, 2 * width, mask)
-  }
-
-  prove every at in start + 1..words.size { at % (2 * width) != 0 } by {
-    multiples_are_apart(start, at, 2 * width)
-  }
 }
 
 // Blocks
@@ -237,12 +156,8 @@ proof fn place_is_rank(words: [u64], sorted: [u64], place: Int) {
   claim lower_in(words, 0, words.size, sorted[place]) == place
 
   word = sorted[place]
-  permutation_all_pairs(sorted, words, (a, b) => a != b)
-  prove is_distinct(sorted)
   lower_is_count(words, 0, words.size, word)
   prove sorted[..place].count(other => other < word) == place
-  prove sorted[place..].count(other => other < word) == 0
-  prove sorted.count(other => other < word) == place
 }
 
 proof fn ranks_are_places(words: [u64], sorted: [u64], ranks: [Int]) {
@@ -254,7 +169,6 @@ proof fn ranks_are_places(words: [u64], sorted: [u64], ranks: [Int]) {
   claim every k in 0..words.size {
     0 <= ranks[k] < sorted.size and sorted[ranks[k]] == words[k]
   } by {
-    permutation_has_same_items(sorted, words)
     if sorted.find(words[k]) is some(place) { place_is_rank(words, sorted, place) }
   }
 }
@@ -270,10 +184,8 @@ proof fn every_place_is_filled(words: [u64], sorted: [u64], ranks: [Int], ranked
 
   claim identical(ranked, sorted)
 
-  permutation_has_same_items(sorted, words)
   prove every place in 0..sorted.size { ranked[place] == sorted[place] } by {
     place_is_rank(words, sorted, place)
-    if words.find(sorted[place]) is some(k) { prove ranks[k] == place }
   }
 }
 
@@ -287,7 +199,6 @@ proof fn passes_are_flips(words: [u64], passed: [Int], start: Int) {
     (word, rest) = (words[start], words[start + 1..])
     passes_are_flips(words, passed, start + 1)
     lower_is_count(words, start + 1, words.size, word)
-    prove identical(words[start..], [word] + rest)
     pairs.first_with_rest(word, rest, is_flipped)
   }
 }
@@ -303,18 +214,12 @@ proof fn split_counts(run: [u64], at: Int, word: u64, mask: u32) {
   claim every pair: Pair {
     passes_of(run[at..], word, mask, pair) <= passes_of(run, word, mask, pair)
   }
-
-  prove run[..at].count(other => is_flipped(other, word)) == 0
-  prove run[at..].count(other => is_flipped(other, word)) == run.size - at
 }
 
 proof fn prefixes_grow(words: [u64], given: [u64], at: Int) {
   require 0 <= at < words.size, at < given.size, words[at] == given[at]
   require is_permutation(words[..at], given[..at])
   claim is_permutation(words[..at + 1], given[..at + 1])
-
-  prove identical(words[..at + 1], words[..at] + [words[at]])
-  prove identical(given[..at + 1], given[..at] + [words[at]])
 }
 
 proof fn word_is_inserted(words: [u64], run: [u64], at: Int, mask: u32) {
@@ -328,14 +233,9 @@ proof fn word_is_inserted(words: [u64], run: [u64], at: Int, mask: u32) {
   claim every pair: Pair {
     flips_of(earlier, mask, pair) + passes_of(run[at..], word, mask, pair)
       <= flips_of(words[..run.size + 1], mask, pair)
-  } by {
-    split_counts(run, at, word, mask)
-    pairs.extended(words, run.size, (a, b) => is_flip_of(a, b, mask, pair))
-    prove passes_of(run, word, mask, pair) == passes_of(earlier, word, mask, pair)
   }
 
   split_counts(run, at, word, mask)
-  pairs.extended(words, run.size, is_flipped)
 }
 
 proof fn one_more_pass(passed: [u64], done: Int, place: Int, word: u64, mask: u32) {
@@ -389,7 +289,6 @@ proof fn merge_is_sorted(left: [u64], right: [u64], i: Int, j: Int) {
   if i < left.size and j < right.size {
     if right[j] < left[i] {
       merge_is_sorted(left, right, i, j + 1)
-      prove identical(right[j..], [right[j]] + right[j + 1..])
     } else {
       merge_is_sorted(left, right, i + 1, j)
       prove identical(left[i..], [left[i]] + left[i + 1..])
@@ -412,16 +311,8 @@ proof fn merge_goes_on(left: [u64], right: [u64], i: Int, j: Int) {
 
   if i > 0 and (j == 0 or left[i - 1] > right[j - 1]) {
     merge_goes_on(left, right, i - 1, j)
-    prove identical(
-      merged_from(left, right, i - 1, j),
-      [left[i - 1]] + merged_from(left, right, i, j),
-    )
   } else if j > 0 {
     merge_goes_on(left, right, i, j - 1)
-    prove identical(
-      merged_from(left, right, i, j - 1),
-      [right[j - 1]] + merged_from(left, right, i, j),
-    )
   }
 }
 
@@ -460,12 +351,7 @@ proof fn kept_fits(left: [u64], right: [u64], j: Int, j_end: Int) {
     <= kept_by(left, right, j) + kept_by(left, right, right.size) - kept_by(left, right, j_end)
     <= 1 << 62
 
-  kept_grows(left, right, 0, j)
   kept_grows(left, right, 0, right.size)
-  kept_grows(left, right, j_end, right.size)
-  kept_grows(left, right, min(j, j_end), max(j, j_end))
-  prove (left.size - right.size) * (left.size - right.size) >= 0
-  product_grows(left.size + right.size, left.size + right.size, max_size, max_size)
 }
 
 proof fn step_forward(left: [u64], right: [u64], i: Int, j: Int) {
@@ -481,7 +367,6 @@ proof fn step_forward(left: [u64], right: [u64], i: Int, j: Int) {
   }
 
   merge_goes_on(left, right, i, j)
-  prove next == merged_from(left, right, i, j)[0]
   if i == left.size or (j < right.size and right[j] < left[i]) {
     split_counts(left, i, right[j], 0)
   }
@@ -506,12 +391,6 @@ proof fn step_back(left: [u64], right: [u64], i: Int, j: Int) {
   }
 }
 
-proof fn cuts_are_in_order(left: [u64], right: [u64], i: Int, j: Int, i_end: Int, j_end: Int) {
-  require can_merge(left, right), is_cut(left, right, i, j), is_cut(left, right, i_end, j_end)
-  require i + j <= i_end + j_end
-  claim i <= i_end and j <= j_end
-}
-
 proof fn rest_is_one_run(left: [u64], right: [u64], i: Int, j: Int, i_end: Int, j_end: Int) {
   require can_merge(left, right), is_cut(left, right, i, j), is_cut(left, right, i_end, j_end)
   require i <= i_end, j <= j_end, i == i_end or j == j_end
@@ -525,7 +404,6 @@ proof fn rest_is_one_run(left: [u64], right: [u64], i: Int, j: Int, i_end: Int, 
   claim kept_by(left, right, j_end) == kept_by(left, right, j) + i * (j_end - j)
 
   if i < i_end {
-    step_forward(left, right, i, j)
     rest_is_one_run(left, right, i + 1, j, i_end, j_end)
   } else if j < j_end {
     step_forward(left, right, i, j)
@@ -552,14 +430,7 @@ proof fn next_is_offered(left: [u64], right: [u64], i: Int, j: Int, first_right:
   }
 
   step_forward(left, right, i, j)
-  if position(word, mask) >= first_right {
-    prove word == right[j]
-    split_counts(left, i, word, mask)
-    prove every pair: Pair {
-      flips_across(left, right[..j + 1], mask, pair)
-        == flips_across(left, right[..j], mask, pair) + passes_of(left, word, mask, pair)
-    }
-  }
+  if position(word, mask) >= first_right { split_counts(left, i, word, mask) }
 }
 
 // The words before `start` are below the whole right run, and none from `end` is below a left word.
@@ -568,20 +439,6 @@ spec fn is_overlap(words: [u64], start: Int, middle: Int, end: Int) -> Bool {
     and 0 < middle < words.size
     and (start == 0 or words[start - 1] < words[middle])
     and (end == words.size or words[end] >= words[middle - 1])
-}
-
-proof fn overlap_is_two_runs(
-  words: [u64],
-  start: Int,
-  middle: Int,
-  end: Int,
-  first_right: Int,
-  mask: u32,
-) {
-  require is_overlap(words, start, middle, end),
-    are_two_runs(words[..middle], words[middle..], first_right, mask)
-  claim are_two_runs(words[start..middle], words[middle..end], first_right, mask)
-  claim can_merge(words[start..middle], words[middle..end])
 }
 
 proof fn overlap_is_enough(
@@ -609,42 +466,10 @@ proof fn overlap_is_enough(
   merged = merged_from(left, right, 0, 0)
   merge_is_sorted(left, right, 0, 0)
   prove identical(words[start..end], merged) and identical(before[start..end], left + right)
-  prove pairs.is_reordered(words, before, start, end)
-  overlap_sorts_all(words, before, start, middle, end)
   pairs.reordered_whole(words, before, start, end)
   part_is_reordered(words, before, start, end, mask)
   no_flips(words, mask)
   flips_are_across(left, right, mask)
-}
-
-proof fn overlap_sorts_all(words: [u64], before: [u64], start: Int, middle: Int, end: Int) {
-  require is_overlap(before, start, middle, end),
-    is_ascending(before[..middle]),
-    is_ascending(before[middle..])
-  require pairs.is_reordered(words, before, start, end), is_ascending(words[start..end])
-  claim is_ascending(words)
-
-  prove every j in 0..middle {
-    every i in 0..j { before[i] <= before[j] }
-  }
-
-  prove every j in middle..before.size {
-    every i in middle..j { before[i] <= before[j] }
-  }
-
-  (low, high) = (
-    if start == 0 { 0 } else { Int(before[start - 1]) },
-    if end == words.size { 1 << 64 } else { Int(before[end]) },
-  )
-  prove every k in start..end { low <= before[k] <= high }
-  prove low <= high
-  permutation_all(words[start..end], before[start..end], word => low <= word <= high)
-  prove every k in start..end { low <= words[k] <= high }
-  prove every k in 0..start { words[k] == before[k] and words[k] <= low }
-  prove every k in end..words.size { words[k] == before[k] and words[k] >= high }
-  prove every j in start..end {
-    every i in start..j { words[i] <= words[j] }
-  }
 }
 
 proof fn flips_are_across(left: [u64], right: [u64], mask: u32) {
@@ -654,8 +479,6 @@ proof fn flips_are_across(left: [u64], right: [u64], mask: u32) {
     flips_of(left + right, mask, pair) == flips_across(left, right, mask, pair)
   } by {
     pairs.joined(left, right, (a, b) => is_flip_of(a, b, mask, pair))
-    no_flips(left, mask)
-    no_flips(right, mask)
   }
 
   pairs.joined(left, right, is_flipped)

@@ -35,7 +35,6 @@ pub proof fn only_clear_pairs_are_settled(
 
   turning_is_accurate(a, a_time, turn, swing)
   turning_is_accurate(b, b_time, turn, swing)
-  margin_is_wide(a, swing, error)
   comparing_is_accurate(from, margin, to)
   if to < from - margin {
     lower_is_clear(
@@ -82,8 +81,6 @@ proof fn turning_rounds(height: F64, time: F64, turn: F64) {
   spec rounded = F64(turned(F32(height), F32(time), turn))
   claim (rounded - (height + time * turn)).abs()
     <= 1.3e-7 * height.abs() + 1.9e-7 * (time * turn.abs()) + 1e-17
-
-  cases height >= 0.0, turn >= 0.0, rounded >= 0.0, height + time * turn >= 0.0
 }
 
 proof fn turning_is_accurate(height: F64, time: F64, turn: F64, swing: F64) {
@@ -101,15 +98,6 @@ proof fn turning_is_accurate(height: F64, time: F64, turn: F64, swing: F64) {
 
   turning_rounds(height, time, turn)
   cases height >= 0.0, turn >= 0.0, height + time * turn >= 0.0
-}
-
-proof fn margin_is_wide(height: F64, swing: F64, error: F64) {
-  require height.abs() <= 1e30, 0.0 <= swing <= 1e31, 1e-15 <= error <= 1e30
-
-  spec margin = margin_at(F32(height), F32(doubt_for(error, swing)))
-  claim 9.5e-7 * (height.abs() + swing) + 1.249 * error <= F64(margin) and 1e-16 <= margin <= 2e30
-
-  cases height >= 0.0
 }
 
 proof fn comparing_is_accurate(from: F32, margin: F32, to: F32) {
@@ -183,7 +171,6 @@ pub proof fn later_points_are_clear(
   }
 
   slack = slack_for(doubt, base_blur)
-  slack_is_wide(doubt, base_blur)
   if F32(reached) > widen(height, slack, rounded_blur(blur)) {
     widening_outruns_blur(height, F32(reached), slack, blur)
     blur_of_rounded(reached, blur)
@@ -197,13 +184,6 @@ pub proof fn later_points_are_clear(
       blur * reached.abs(),
     )
   }
-}
-
-proof fn slack_is_wide(doubt: F64, base_blur: F64) {
-  require 1e-15 <= doubt <= 2e30, 0.0 <= base_blur <= 1e30
-
-  spec slack = slack_for(doubt, base_blur)
-  claim 1e-15 <= slack <= 1e31 and F64(slack) >= 0.9999999 * (2.0 * doubt + base_blur)
 }
 
 proof fn widening_outruns_blur(height: F32, reached: F32, slack: F32, blur: F64) {
@@ -234,14 +214,6 @@ proof fn widening_is_accurate(height: F32, slack: F32, blur: F64) {
   (sum, size) = (height + slack, height.abs() + 2.0 * slack)
   widening_parts_are_accurate(height, slack, blur)
   last_step_is_accurate(sum, size, rounded_blur(blur))
-  parts_widen(
-    F64(height),
-    F64(slack),
-    blur,
-    F64(sum),
-    F64(size) * F64(rounded_blur(blur)),
-    F64(limit),
-  )
 }
 
 proof fn widening_parts_are_accurate(height: F32, slack: F32, blur: F64) {
@@ -264,22 +236,6 @@ proof fn last_step_is_accurate(sum: F32, size: F32, blur: F32) {
   spec extra = F64(size) * F64(blur)
   claim (F64(size.mul_add(blur, sum)) - (extra + F64(sum))).abs()
     <= 6.1e-8 * (extra + F64(sum).abs()) + 1e-30
-
-  cases sum >= 0.0, size.mul_add(blur, sum) >= 0.0, extra + F64(sum) >= 0.0
-}
-
-proof fn parts_widen(height: F64, slack: F64, blur: F64, sum: F64, extra: F64, limit: F64) {
-  spec scale = height.abs() + slack
-
-  require height.abs() <= 2e32, 5e-16 <= slack <= 2e31, 0.0 <= blur <= max_blur
-  require sum.abs() <= 3e32, 0.0 <= extra <= 1e31, limit.abs() <= 4e32
-  require (sum - (height + slack)).abs() <= 6.1e-8 * scale,
-    (blur + 3.8e-6) * scale <= extra <= 0.0011 * scale
-  require (limit - (extra + sum)).abs() <= 6.1e-8 * (extra + sum.abs()) + 1e-30
-
-  claim is_widened(limit, height, slack, blur)
-
-  cases height >= 0.0, sum >= 0.0, limit >= 0.0, height + slack >= 0.0
 }
 
 proof fn limit_outruns_blur(height: F64, slack: F64, blur: F64, limit: F64, reached: F64) {
@@ -324,6 +280,4 @@ proof fn lowest_is_clear(
     lowest >= height + 1e-7 * height.abs() + 1.000001 * slack
   require reached - blurred - 1e-8 * reached.abs() + 1e-30 >= lowest
   claim reached - (blurred + base_blur) > height + doubt
-
-  cases height >= 0.0, reached >= 0.0, lowest >= 0.0
 }

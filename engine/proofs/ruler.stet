@@ -23,20 +23,13 @@ proof fn corners_bound_heights(
 
   claim exact_height(slope, bottom, point) == slope.height_of(point) - slope.height_of(bottom)
   claim 0 <= exact_height(slope, bottom, point) <= exact_height(slope, bottom, top)
-
-  mul_monotonic(point.price - bottom.price, top.price - bottom.price, slope.run)
-  mul_monotonic((point.time - bottom.time).abs(), (top.time - bottom.time).abs(), slope.rise)
 }
 
 proof fn divide_twice(number: Int, first: Int, second: Int) {
   require number >= 0, first >= 0, second >= 0
   claim number / pow2(first + second) == number / pow2(first) / pow2(second)
 
-  (a, b) = (pow2(first), pow2(second))
   pow2_of_sum(first, second)
-  mul_monotonic(number / a % b, b - 1, a)
-  multiply_both_sides(number / a, number / a / b * b + number / a % b, a)
-  division_is_unique(number, a * b, number / a / b, number / a % b * a + number % a)
 }
 
 proof fn words_shift(carry: Int, rest: U128, shift: Int) {
@@ -52,17 +45,10 @@ proof fn words_shift(carry: Int, rest: U128, shift: Int) {
   if shift < 64 {
     pow2_of_sum(shift, 64 - shift)
     extra = carry * pow2(64 - shift)
-    prove extra * unit == carry * (1 << 64)
     division_is_unique(whole, unit, shifted + extra * (1 << 64), rest.value() - shifted * unit)
   } else {
     divide_twice(whole, 64, shift - 64)
-    prove whole / pow2(64) == two_words.value()
   }
-}
-
-pub proof fn all_bits_are_dropped(ruler: Ruler, point: Observation) {
-  require ruler.reaches(point)
-  claim ruler.coarse(point, ruler.bits) == 0
 }
 
 pub proof fn coarse_heights_keep_order(ruler: Ruler, a: Observation, b: Observation, shift: Int) {
@@ -92,10 +78,8 @@ pub proof fn few_bits_compare(
 
   (low, high) =
     (exact_height(ruler.slope, ruler.bottom, a), exact_height(ruler.slope, ruler.bottom, b))
-  prove x == low / pow2(shift) and y == high / pow2(shift) and low / pow2(bits) == high / pow2(bits)
   divide_twice(low, bits, shift + width - bits)
   divide_twice(high, bits, shift + width - bits)
   divide_twice(low, shift, width)
   divide_twice(high, shift, width)
-  prove x / pow2(width) == y / pow2(width)
 }

@@ -42,10 +42,6 @@ proof fn starts_with_all(slopes: [Slope], sample: [Slope], low: Trial, high: Tri
     and low.ranks.start == 0
 
   ranks.ranks_of_verticals(slopes)
-  prove every slope in sample { is_in_range(slope, slopes, low.slope, high.slope) } by {
-    prove sample.count_of(slope) > 0
-    count_of_positive(slopes, slope)
-  }
 }
 
 proof fn ends_have_their_ranks(slopes: [Slope], low: Trial, high: Trial) {
@@ -54,22 +50,6 @@ proof fn ends_have_their_ranks(slopes: [Slope], low: Trial, high: Trial) {
   claim high.ranks.start == high.ranks.end or high.slope.run > 0
 
   ranks.ranks_of_verticals(slopes)
-  prove low.slope.run > 0 or low.slope == straight_down or low.slope == straight_up
-  prove high.slope.run > 0 or high.slope == straight_down or high.slope == straight_up
-}
-
-proof fn sample_in_any_order(
-  sample: [Slope],
-  before: [Slope],
-  slopes: [Slope],
-  low: Slope,
-  high: Slope,
-) {
-  require is_permutation(sample, before), is_sample(before, slopes, low, high)
-  claim is_sample(sample, slopes, low, high) and sample.size == before.size
-
-  permutation_has_same_items(sample, before)
-  prove every slope in sample { sample.count_of(slope) == before.count_of(slope) }
 }
 
 // A sample that's as large as the range is all of it.
@@ -89,7 +69,6 @@ proof fn whole_range_is_listed(
   ranks.ranks_between(slopes, low.slope, found)
   ranks.ranks_between(slopes, found, high.slope)
   ranks.ranks_of_equals(slopes, found)
-  ranks.ranks_of_equals(sample, found)
   sample_has_three_parts(sample, slopes, low.slope, high.slope, found)
   pairs.drawn_count(sample, slopes, slope => is_between(slope, low.slope, found))
   pairs.drawn_count(sample, slopes, slope => is_between(slope, found, high.slope))
@@ -111,18 +90,7 @@ proof fn sample_has_three_parts(
   claim count_between(sample, low, found) == count_below(sample, found)
   claim count_between(sample, found, high) == sample.size - count_up_to(sample, found)
 
-  prove every slope in sample { not slope.lies_below(low) and not high.lies_below(slope) } by {
-    never_below_both_ways(slope, low)
-    never_below_both_ways(slope, high)
-  }
-
-  count_same(sample, slope => is_between(slope, low, found), slope => slope.lies_below(found))
-  pairs.count_shared_out(
-    sample,
-    _ => true,
-    slope => is_between(slope, found, high),
-    slope => not found.lies_below(slope),
-  )
+  prove every slope in sample { not slope.lies_below(low) and not high.lies_below(slope) }
 }
 
 // A move from one end of the range to this trial stays within the range.
@@ -139,7 +107,6 @@ proof fn trial_is_in_reach(slopes: [Slope], low: Trial, high: Trial, from: Slope
   }
 
   ranks.ranks_between(slopes, low.slope, high.slope)
-  never_below_both_ways(trial, trial)
 }
 
 proof fn crossed_slopes_are_in_range(
@@ -168,22 +135,9 @@ proof fn crossed_slopes_are_in_range(
       sample.count_of(slope) <= slopes.count_of(slope) and is_in_range(slope, slopes, low, high)
     } by {
       prove sample.count_of(slope) > 0
-      count_of_positive(slopes, slope)
       prove slope.run > 0 and is_between(slope, from, trial)
-      between_is_in_range(slope, low, high, from, trial)
     }
   }
-}
-
-proof fn between_is_in_range(slope: Slope, low: Slope, high: Slope, from: Slope, trial: Slope) {
-  require slope.is_trial(), low.is_trial(), high.is_trial(), trial.is_trial(), low.lies_below(high)
-  require from == low or from == high, is_between(slope, from, trial)
-  require trial == low or trial == high or (low.lies_below(trial) and trial.lies_below(high))
-  claim low.lies_below(slope) and slope.lies_below(high)
-
-  ranks.is_on_one_side(slope, low, high)
-  if low.lies_below(trial) { ranks.is_on_one_side(slope, low, trial) }
-  if trial.lies_below(high) { ranks.is_on_one_side(slope, trial, high) }
 }
 
 proof fn range_narrows(slopes: [Slope], low: Trial, high: Trial, at: Trial) {
@@ -197,9 +151,6 @@ proof fn range_narrows(slopes: [Slope], low: Trial, high: Trial, at: Trial) {
     ranks.ranks_between(slopes, low.slope, trial)
     ranks.ranks_between(slopes, trial, high.slope)
     ranks.ranks_of_equals(slopes, trial)
-    never_below_both_ways(trial, trial)
-    count_of_positive(slopes, trial)
-    count_range(slopes, other => not other.lies_below(trial) and not trial.lies_below(other))
   }
 }
 
@@ -215,9 +166,6 @@ proof fn lower_part_is_kept(
     trial.is_trial(),
     identical(kept, sample.filter(slope => slope.is_below(trial)))
   claim is_sample(kept, slopes, low, trial) and (trial != high or kept.size == sample.size)
-
-  filter_is(sample, slope => slope.is_below(trial))
-  prove every slope in kept { kept.count_of(slope) <= sample.count_of(slope) }
 }
 
 proof fn upper_part_is_kept(
@@ -232,7 +180,4 @@ proof fn upper_part_is_kept(
     trial.is_trial(),
     identical(kept, sample.filter(slope => trial.is_below(slope)))
   claim is_sample(kept, slopes, trial, high) and (trial != low or kept.size == sample.size)
-
-  filter_is(sample, slope => trial.is_below(slope))
-  prove every slope in kept { kept.count_of(slope) <= sample.count_of(slope) }
 }

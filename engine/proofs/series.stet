@@ -19,11 +19,6 @@ spec fn is_by_price_within_times(given: [Observation]) -> Bool {
   }
 }
 
-proof fn no_steps_back(given: [Observation]) {
-  require every at in 1..given.size { given[at - 1].time <= given[at].time }
-  claim is_by_time(given)
-}
-
 spec fn low_time(given: [Observation], at: Int) -> u16 {
   require 0 <= at < given.size
 
@@ -112,7 +107,6 @@ proof fn one_time_reordered(
   prove identical(new[start..end], after[start..end].map(point => (time, point)))
   prove identical(was[start..end], before[start..end].map(point => (time, point)))
   prove identical(new[..start], was[..start]) and identical(new[end..], was[end..])
-  pairs.reordered_whole(new, was, start, end)
 }
 
 // Counting the pairs of one time
@@ -144,11 +138,7 @@ proof fn streak_is_carried(word: u64, carried: Int, count: Int) {
     == streak_in(word, 0, count - 1) + if count <= ones { carried } else { 0 }
   claim streaks_in(word, carried, count) == streaks_in(word, 0, count) + carried * min(count, ones)
 
-  if count > 0 {
-    streak_is_carried(word, carried, count - 1)
-    prove if count <= ones { has_bit(word, count - 1) } by bits
-    prove if count - 1 == ones { not has_bit(word, count - 1) } by bits
-  }
+  if count > 0 { streak_is_carried(word, carried, count - 1) }
 }
 
 proof fn streak_from(word: u64, carried: Int, start: Int, end: Int) {
@@ -164,7 +154,6 @@ proof fn last_streak(word: u64, carried: Int) {
     == if word == u64.max_value() { carried + 64 } else { (~word).leading_zeros() }
 
   start = 64 - (~word).leading_zeros()
-  prove every k in start..64 { has_bit(word, k) }
   prove (start == 0) == (word == u64.max_value()) and not has_bit(word, start - 1)
   streak_from(word, carried, start, 64)
 }
@@ -189,8 +178,6 @@ proof fn streaks_shorten(word: u64, count: Int) {
 proof fn ones_are_bits(word: u64) {
   claim word.count_ones() == range_list(0, 64).count(k => has_bit(word, k))
 }
-
-proof fn no_streaks(count: Int) { claim streaks_in(0, 0, count) == 0 }
 
 // The number of repeats in a row that end at `at`.
 spec fn streak_at(given: [Observation], at: Int) -> Int {
@@ -223,11 +210,7 @@ proof fn streak_is_count(given: [Observation], at: Int) {
   spec time = given[at].time
   claim streak_at(given, at) == given[..at].count(point => point.time == time)
 
-  if is_repeat(given, at) {
-    streak_is_count(given, at - 1)
-  } else {
-    prove every k in 0..at { given[k].time <= given[at - 1].time }
-  }
+  if is_repeat(given, at) { streak_is_count(given, at - 1) }
 }
 
 proof fn streaks_are_pairs(given: [Observation], end: Int) {
@@ -236,19 +219,14 @@ proof fn streaks_are_pairs(given: [Observation], end: Int) {
   claim repeats_before(given, end) == count_pairs(given[..min(end, given.size)], share_time)
 
   if end > 0 { streaks_are_pairs(given, end - 1) }
-  if 0 < end <= given.size {
-    streak_is_count(given, end - 1)
-    pairs.extended(given, end - 1, share_time)
-  }
+  if 0 < end <= given.size { streak_is_count(given, end - 1) }
 }
 
 proof fn streaks_fit(given: [Observation], end: Int) {
   require is_by_time(given), given.size <= max_observations, end >= 0
   claim 0 <= repeats_before(given, end) <= Int.max_value()
 
-  size = min(end, given.size)
   streaks_are_pairs(given, end)
-  product_grows(size, size, max_observations, max_observations)
 }
 
 proof fn fewer_bits_have_shorter_streaks(
@@ -308,11 +286,6 @@ proof fn marks_part(given: [Observation], repeats: [u64], start: Int, end: Int) 
   require marks_repeats(given, repeats), 0 <= start <= end <= given.size, start % 64 == 0
   require end % 64 == 0 or end == given.size, not is_repeat(given, start)
   claim marks_repeats(given[start..end], repeats[start / 64..(end + 63) / 64])
-
-  words = repeats[start / 64..(end + 63) / 64]
-  prove every word in 0..words.size { marks_word(given[start..end], 64 * word, words[word]) } by {
-    prove marks_word(given, start + 64 * word, repeats[start / 64 + word])
-  }
 }
 
 proof fn parts_add_up(
@@ -370,28 +343,12 @@ proof fn two_parts_fall(given: [Observation], points: [Point], cut: Int, end: In
     timed(given[..end], points[..end]),
     timed(given[..cut], points[..cut]) + timed(given[cut..end], points[cut..end]),
   )
-
-  prove every at in 0..cut {
-    is_fall(given[..end], points[..end], at) == is_fall(given[..cut], points[..cut], at)
-  }
-
-  prove every at in cut..end {
-    is_fall(given[..end], points[..end], at) == is_fall(given[cut..end], points[cut..end], at - cut)
-  }
-
-  prove every at in 0..end - cut {
-    is_fall(given[..end], points[..end], at + cut) == is_fall(given[cut..end], points[cut..end], at)
-  }
 }
 
 proof fn two_parts_share_no_time(given: [Observation], cut: Int, end: Int) {
   require is_by_time(given), 0 <= cut <= end <= given.size, not is_repeat(given, cut)
   claim count_pairs(given[..end], share_time)
     == count_pairs(given[..cut], share_time) + count_pairs(given[cut..end], share_time)
-
-  prove identical(given[..end], given[..cut] + given[cut..end])
-  prove every a in given[..cut] { a.time <= given[cut - 1].time }
-  prove every b in given[cut..end] { b.time >= given[cut].time }
 
   pairs.joined(given[..cut], given[cut..end], share_time)
   pairs.none_across(given[..cut], given[cut..end], share_time)
@@ -479,7 +436,6 @@ proof fn point_has_offsets(
   claim time == quote.time - least.time and price == quote.price - least.price
   claim coarse_time(point) == time >> time_shift and coarse_price(point) == price >> price_shift
 
-  prove time == quote.time - least.time and price == quote.price - least.price
   prove time >> time_shift < 1 << 32 and price >> price_shift < 1 << 32
 }
 
@@ -534,12 +490,6 @@ proof fn points_are_by_price(
 proof fn sorted_by_neighbors(given: [Observation]) {
   require is_by_time(given), is_by_price_within_times(given)
   claim is_sorted(given)
-
-  prove every j in 0..given.size {
-    every i in 0..j {
-      given[i].time != given[j].time or given[i].price <= given[j].price
-    }
-  }
 }
 
 proof fn packing_loses_nothing(
@@ -580,15 +530,11 @@ proof fn packing_loses_nothing(
     prove points == packed
   } else {
     moved_points_are_quotes(given, points, least, time_shift)
-    permutation_has_same_items(quotes, given)
     prove every quote in quotes { bounds.has(quote) and fits(quote, least, time_shift, 0) }
     prove every at in 1..given.size {
       not is_repeat(quotes, at) or quotes[at - 1].price <= quotes[at].price
     } by {
       prove not is_fall(given, points, at)
-      if is_repeat(quotes, at) {
-        points_are_by_price(quotes[at - 1], quotes[at], least, time_shift, 0)
-      }
     }
 
     prove every at in 0..given.size {
@@ -622,6 +568,4 @@ proof fn moved_points_are_quotes(
   }
 
   prove identical(was.map(item => repriced(item, least)), given)
-  permutation_map(new, was, item => repriced(item, least))
-  permutation_all(new, was, item => item.1 == point_of(repriced(item, least), least, time_shift, 0))
 }

@@ -80,7 +80,6 @@ proof fn word_is_made(point: Observation, at: Int, ruler: Ruler, shift: Int, bit
   )
 
   if ruler.reaches(point) {
-    few_bits_compare(ruler, point, point, 0, shift, 0)
     low_bits_of_word(ruler.coarse(point, shift), ruler.read(point, shift), bits)
   }
 }
@@ -88,8 +87,6 @@ proof fn word_is_made(point: Observation, at: Int, ruler: Ruler, shift: Int, bit
 proof fn low_bits_of_word(number: Int, word: u64, bits: Int) {
   require number >= 0, word == number % (1 << 64), 0 <= bits <= 32
   claim word & (u64.max_value() >> bits) == number % pow2(64 - bits)
-
-  cases bits
 }
 
 proof fn words_compare(x: u64, y: u64, bits: Int) {
@@ -151,17 +148,11 @@ proof fn words_stand_for_points(
   spec mask = u32((1 << bits) - 1)
   claim stand_for(words, points, pass.ruler, shift, mask)
 
-  prove every at, word in words {
-    position(word, mask) == at and pass.ruler.reaches(points[at])
-  }
-
   prove every i in 0..words.size {
     every j in 0..words.size {
       compare_as_points(words[i], words[j], points, pass.ruler, shift, mask)
     }
   } by {
-    prove is_word_for(words[i], points[i], i, pass.ruler, shift, bits)
-      and is_word_for(words[j], points[j], j, pass.ruler, shift, bits)
     few_bits_compare(pass.ruler, points[i], points[j], pass.bits, shift, 64 - bits)
     words_compare(words[i], words[j], bits)
   }
@@ -183,8 +174,6 @@ proof fn sorted_words_have_points(
   claim every x in words {
     every y in words { compare_as_points(x, y, before, ruler, shift, mask) }
   }
-
-  permutation_all(words, unsorted, word => unsorted.get(position(word, mask)) == word)
 }
 
 // `points` is what sorting the words of `before` makes of it.
@@ -216,7 +205,6 @@ proof fn word_sort_is_permutation(
   require is_word_sort(points, before, words, unsorted, ruler, shift, mask)
   claim is_permutation(points, before)
 
-  permutation_map(words, unsorted, word => point_at(before, position(word, mask)))
   prove identical(points, words.map(word => point_at(before, position(word, mask))))
   prove identical(before, unsorted.map(word => point_at(before, position(word, mask))))
 }
@@ -239,9 +227,6 @@ proof fn word_sort_is_stable(
 
   word_sort_is_permutation(points, before, words, unsorted, ruler, shift, mask)
   sorted_words_have_points(words, unsorted, before, ruler, shift, mask)
-  prove every point in points {
-    ruler.reaches(point) and ruler.coarse(point, pass.bits) == ruler.coarse(before[0], pass.bits)
-  }
 
   prove every j in 0..points.size {
     every i in 0..j {
@@ -251,9 +236,6 @@ proof fn word_sort_is_stable(
         and can_pass(points[i], points[j], ruler.slope, pass.is_forward)
     }
   } by {
-    prove compare_as_points(words[i], words[j], before, ruler, shift, mask)
-    prove compare_as_points(words[j], words[i], before, ruler, shift, mask)
-    coarse_heights_keep_order(ruler, points[i], points[j], shift)
     (a, b) = (position(words[i], mask), position(words[j], mask))
     prove a >= b or can_pass(before[a], before[b], ruler.slope, pass.is_forward)
   }
@@ -295,7 +277,6 @@ proof fn word_sort_crosses(
     }
   } by {
     prove compare_as_points(unsorted[i], unsorted[j], before, ruler, shift, mask)
-    coarse_heights_keep_order(ruler, before[j], before[i], shift)
   }
 
   pairs.alike(
@@ -335,9 +316,6 @@ proof fn flipped_words_cross(
     every i in 0..j {
       unsorted[i] <= unsorted[j] or is_crossed(before[i], before[j], ruler.slope, none)
     }
-  } by {
-    prove compare_as_points(unsorted[i], unsorted[j], before, ruler, shift, mask)
-    coarse_heights_keep_order(ruler, before[j], before[i], shift)
   }
 }
 
@@ -383,7 +361,6 @@ proof fn picks_are_drawn(picked: [Pair], words: [u64], mask: u32) {
   prove every pair in picked {
     flipped_pairs(words, mask).count_of(pair) == flips_of(words, mask, pair)
   } by {
-    pairs.count_of_is_count(flipped_pairs(words, mask), pair)
     pairs.listed(
       words,
       is_flipped,
@@ -415,7 +392,6 @@ proof fn picks_are_slopes(
   }
 
   prove every pair in picked { is_slope(before, pair) } by {
-    prove picked.count_of(pair) > 0
     pairs.none_pass(unsorted, (a, b) => is_flip_of(a, b, mask, pair))
   }
 }
@@ -437,16 +413,6 @@ proof fn picks_of_one_slope(
 
   flipped_words_cross(unsorted, before, ruler, shift, mask)
   picks_are_drawn(picked, unsorted, mask)
-  pairs.count_of_is_count(slopes_at(before, picked), found)
-  prove slopes_at(before, picked).count(other => identical(other, found))
-      == picked.count(pair => slope_at(before, pair) == found) by {
-    pairs.count_alike(
-      slopes_at(before, picked),
-      other => identical(other, found),
-      picked,
-      pair => slope_at(before, pair) == found,
-    )
-  }
 
   pairs.drawn_count(picked, flipped_pairs(unsorted, mask), pair => slope_at(before, pair) == found)
   pairs.listed(
@@ -519,16 +485,6 @@ spec fn is_all_lower(low: [Observation], high: [Observation], slope: Slope) -> B
   }
 }
 
-proof fn nothing_is_done(rough: [Observation], ties: [Span], sample: [Slope], pass: Pass) {
-  spec slope = pass.ruler.slope
-  claim is_lined_up(rough[..0], slope, pass.is_forward)
-    and adds_ties(ties, ties, rough[..0], pass.first, slope)
-  claim level_slopes(rough[..0], slope) == 0 and crossings(rough[..0], slope, none) == 0
-  claim has_sampled(sample, sample, rough[..0], slope)
-
-  prove lists_ties(ties[ties.size..], rough[..0], pass.first, slope)
-}
-
 proof fn samples_nothing(sample: [Slope], points: [Observation], slope: Slope) {
   claim has_sampled(sample, sample, points, slope)
 }
@@ -555,12 +511,6 @@ proof fn group_is_found(rough: [Observation], start: Int, end: Int, pass: Pass, 
 
   prove every at in 0..start {
     ruler.coarse(rough[at], group.bits) < ruler.coarse(rough[start], group.bits)
-  }
-
-  prove every a in rough[..start] {
-    every b in rough[start..end] { ruler.slope.height_of(a) < ruler.slope.height_of(b) }
-  } by {
-    coarse_heights_keep_order(ruler, a, b, group.bits)
   }
 }
 
@@ -603,13 +553,6 @@ proof fn group_has_few_pairs(points: [Observation], start: Int, end: Int, slope:
     <= crossings(points, slope, none)
   claim level_slopes(points[..start], slope) + level_slopes(points[start..end], slope)
     <= Int.max_value()
-
-  prove identical(points[..end], points[..start] + points[start..end])
-
-  crossings_add_up(points[..start], points[start..end], slope, none)
-  pairs.within_part(points, 0, end, (a, b) => is_crossed(a, b, slope, none))
-  prove 2 * level_slopes(points[..end], slope) <= end * (end - 1)
-  product_grows(end, end, max_observations, max_observations)
 }
 
 proof fn samples_add_up(
@@ -632,29 +575,6 @@ proof fn samples_add_up(
   }
 }
 
-proof fn lines_join(
-  low: [Observation],
-  high: [Observation],
-  was_low: [Observation],
-  was_high: [Observation],
-  slope: Slope,
-  is_forward: Bool,
-) {
-  require is_all_lower(was_low, was_high, slope),
-    is_permutation(low, was_low),
-    is_permutation(high, was_high)
-  require is_lined_up(low, slope, is_forward), is_lined_up(high, slope, is_forward)
-  claim is_lined_up(low + high, slope, is_forward)
-    and is_permutation(low + high, was_low + was_high)
-  claim low.size == 0 or high.size == 0 or not is_level(slope, low[low.size - 1], high[0])
-
-  permutation_has_same_items(low, was_low)
-  permutation_has_same_items(high, was_high)
-  prove every a in low {
-    every b in high { slope.height_of(a) < slope.height_of(b) }
-  }
-}
-
 proof fn added_ties_join(
   ties: [Span],
   middle: [Span],
@@ -668,11 +588,6 @@ proof fn added_ties_join(
   require adds_ties(middle, was, points[..cut], first, slope),
     adds_ties(ties, middle, points[cut..], first + cut, slope)
   claim adds_ties(ties, was, points, first, slope)
-
-  prove was.is_prefix_of(middle) and middle.is_prefix_of(ties)
-
-  ties_join(middle[was.size..], ties[middle.size..], points, cut, first, slope)
-  prove identical(ties[was.size..], middle[was.size..] + ties[middle.size..])
 }
 
 proof fn group_is_done(
@@ -713,11 +628,6 @@ proof fn group_is_done(
     == crossings(low, slope, none) + crossings(high, slope, none)
   claim level_slopes(rough[..end], slope) == level_slopes(low, slope) + level_slopes(high, slope)
 
-  prove identical(rough[..end], low + high)
-    and identical(points[..end], points[..start] + points[start..end])
-  prove identical(points[..end][..start], points[..start])
-    and identical(points[..end][start..], points[start..end])
-  lines_join(points[..start], points[start..end], low, high, slope, pass.is_forward)
   added_ties_join(ties, ties_before, first_ties, points[..end], start, pass.first, slope)
   samples_add_up(sample, sample_before, first_sample, low, high, slope)
   crossings_add_up(low, high, slope, none)

@@ -114,8 +114,6 @@ proof fn partners_only_grow(points: [Observation], at: Int, start: Int, done: In
     partners(points[at], points[start..done], slope)
       <= partners(points[at], points[start..end], slope)
   }
-
-  prove identical(points[start..end], points[start..done] + points[done..end])
 }
 
 proof fn one_more_partner(
@@ -138,9 +136,6 @@ proof fn one_more_partner(
     partners(points[at], points[start..done], slope) + Int(slope == found)
       <= partners(points[at], points[start..other + 1], slope)
   }
-
-  partners_only_grow(points, at, start, done, other)
-  prove identical(points[start..other + 1], points[start..other] + [points[other]])
 }
 
 proof fn first_point_is_done(points: [Observation], at: Int, later: Int) {
@@ -149,8 +144,6 @@ proof fn first_point_is_done(points: [Observation], at: Int, later: Int) {
     partners(points[at], points[later..], slope) + pairs_with(points[at + 1..], slope)
       <= pairs_with(points[at..], slope)
   } by {
-    prove identical(points[at..], [points[at]] + points[at + 1..])
-    prove identical(points[at + 1..], points[at + 1..later] + points[later..])
     pairs.first_with_rest(
       points[at],
       points[at + 1..],
@@ -165,17 +158,12 @@ proof fn starts_lined_up(quotes: [Observation]) {
   claim count_below(all_slopes(quotes), straight_down) == 0
     and count_up_to(all_slopes(quotes), straight_down) == 0
 
-  prove every point in quotes { straight_down.height_of(point) == point.time }
-
   ranks.slopes_are_finite(quotes)
-  ranks.ranks_of_verticals(all_slopes(quotes))
 }
 
 proof fn straight_down_is_by_time(order: [Observation]) {
   require is_lined_up(order, straight_down, true) or is_lined_up(order, straight_down, false)
   claim is_sorted(order)
-
-  prove every point in order { straight_down.height_of(point) == point.time }
 }
 
 // Ties
@@ -217,72 +205,6 @@ spec fn adds_ties(
   was.is_prefix_of(ties) and lists_ties(ties[was.size..], points, first, slope)
 }
 
-proof fn tie_is_added(ties: [Span], tied: [Observation], first: Int, slope: Slope) {
-  require tied.size > 0, is_tie(tied, slope), 0 <= first, first + tied.size <= max_observations
-
-  spec tie = Span { start: first, end: first + tied.size }
-  claim adds_ties(if tied.size == 1 { ties } else { ties + [tie] }, ties, tied, first, slope)
-
-  if tied.size == 1 {
-    prove lists_ties(ties[ties.size..], tied, first, slope)
-  } else {
-    prove every at in 1..tied.size { is_inside([tie], first + at) }
-    prove lists_ties([tie], tied, first, slope)
-    prove identical((ties + [tie])[ties.size..], [tie])
-  }
-}
-
-proof fn ties_join(
-  ties: [Span],
-  more: [Span],
-  points: [Observation],
-  cut: Int,
-  first: Int,
-  slope: Slope,
-) {
-  require 0 <= cut < points.size, cut == 0 or not is_level(slope, points[cut - 1], points[cut])
-  require lists_ties(ties, points[..cut], first, slope),
-    lists_ties(more, points[cut..], first + cut, slope)
-  claim lists_ties(ties + more, points, first, slope)
-
-  all = ties + more
-  prove every tie in ties {
-    is_tie_at(tie, points, first, slope) and tie.end <= first + cut
-  } by {
-    prove is_tie_at(tie, points[..cut], first, slope)
-  }
-
-  prove every tie in more {
-    is_tie_at(tie, points, first, slope) and tie.start >= first + cut
-  } by {
-    prove is_tie_at(tie, points[cut..], first + cut, slope)
-    prove every at in tie.start - first..tie.end - first {
-      is_level(slope, points[cut..][at - cut], points[tie.start - first])
-    }
-  }
-
-  prove every j in 0..all.size {
-    every i in 0..j { all[i].end <= all[j].start }
-  }
-
-  prove every at in 1..points.size {
-    not is_level(slope, points[at - 1], points[at]) or is_inside(all, first + at)
-  } by {
-    inside_either(ties, more, first + at)
-    if at < cut {
-      prove is_level(slope, points[..cut][at - 1], points[..cut][at])
-    }
-
-    if at > cut {
-      prove is_level(slope, points[cut..][at - cut - 1], points[cut..][at - cut])
-    }
-  }
-}
-
-proof fn inside_either(ties: [Span], more: [Span], at: Int) {
-  claim is_inside(ties + more, at) == (is_inside(ties, at) or is_inside(more, at))
-}
-
 // The first `done` ties go in the given direction, and the rest of `order` is as it was.
 spec fn has_left(
   order: [Observation],
@@ -306,61 +228,6 @@ spec fn has_left(
     }
 }
 
-proof fn part_is_lined_up(
-  points: [Observation],
-  start: Int,
-  end: Int,
-  slope: Slope,
-  is_forward: Bool,
-) {
-  require 0 <= start <= end <= points.size
-  claim not is_lined_up(points, slope, is_forward)
-    or is_lined_up(points[start..end], slope, is_forward)
-}
-
-proof fn tie_is_untouched(
-  order: [Observation],
-  was: [Observation],
-  ties: [Span],
-  done: Int,
-  slope: Slope,
-  is_forward: Bool,
-) {
-  require has_left(order, was, ties, done, slope, is_forward),
-    done < ties.size,
-    lists_ties(ties, was, 0, slope)
-  require is_lined_up(was, slope, true) or is_lined_up(was, slope, false)
-
-  spec tie = ties[done]
-  claim 0 <= tie.start < tie.end <= order.size and is_tie(order[tie.start..tie.end], slope)
-  claim is_lined_up(order[tie.start..tie.end], slope, true)
-    or is_lined_up(order[tie.start..tie.end], slope, false)
-
-  prove is_tie_at(tie, was, 0, slope) and (done == 0 or ties[done - 1].end <= tie.start)
-  prove identical(order[tie.start..tie.end], was[tie.start..tie.end])
-  part_is_lined_up(was, tie.start, tie.end, slope, true)
-  part_is_lined_up(was, tie.start, tie.end, slope, false)
-}
-
-proof fn tie_has_one_direction(tied: [Observation], slope: Slope, is_forward: Bool) {
-  require tied.size > 0,
-    is_tie(tied, slope),
-    is_lined_up(tied, slope, true) or is_lined_up(tied, slope, false)
-
-  spec first = tied[0].time
-  spec last = tied[tied.size - 1].time
-  claim if first == last or (first < last) == is_forward {
-    is_lined_up(tied, slope, is_forward)
-  } else {
-    is_lined_up(tied, slope, not is_forward)
-  }
-
-  was_forward = is_lined_up(tied, slope, true)
-  prove is_lined_up(tied, slope, was_forward)
-  prove is_monotonic(tied, was_forward)
-  prove every at in 0..tied.size { min(first, last) <= tied[at].time <= max(first, last) }
-}
-
 proof fn tie_turns(tied: [Observation], was: [Observation], slope: Slope, is_forward: Bool) {
   require slope.is_trial(),
     was.size > 0,
@@ -368,15 +235,6 @@ proof fn tie_turns(tied: [Observation], was: [Observation], slope: Slope, is_for
     is_lined_up(was, slope, not is_forward)
   require identical(tied, was.reversed()), has_slope(was[0], was[was.size - 1])
   claim is_tie(tied, slope) and is_lined_up(tied, slope, is_forward)
-
-  heights_give_side(was[0], was[was.size - 1], slope)
-  prove slope.run > 0
-  prove every j in 0..tied.size {
-    every i in 0..j { precedes(tied[i], tied[j], slope, is_forward) }
-  } by {
-    prove precedes(was[was.size - 1 - j], was[was.size - 1 - i], slope, not is_forward)
-    heights_give_side(tied[i], tied[j], slope)
-  }
 }
 
 proof fn tie_is_left(
@@ -403,21 +261,10 @@ proof fn tie_is_left(
   prove is_tie_at(tie, was, 0, slope) and every k in 0..done { ties[k].end <= tie.start }
   height = slope.height_of(was[tie.start])
   permutation_all(tied, before[tie.start..tie.end], point => slope.height_of(point) == height)
-  prove every at in tie.start..tie.end { slope.height_of(order[at]) == height }
-  prove every at in 0..order.size { tie.has(at) or order[at] == before[at] }
   prove every at in tie.start + 1..tie.end {
     is_in_tie_order(order[at - 1], order[at], is_forward)
   } by {
     prove precedes(tied[at - 1 - tie.start], tied[at - tie.start], slope, is_forward)
-  }
-}
-
-proof fn lined_up_by_neighbors(points: [Observation], slope: Slope, is_forward: Bool) {
-  require every at in 1..points.size { precedes(points[at - 1], points[at], slope, is_forward) }
-  claim is_lined_up(points, slope, is_forward)
-
-  prove every j in 0..points.size {
-    every i in 0..j { precedes(points[i], points[j], slope, is_forward) }
   }
 }
 
@@ -436,14 +283,7 @@ proof fn all_ties_are_left(
   prove every at in 1..order.size { precedes(order[at - 1], order[at], slope, is_forward) } by {
     prove precedes(was[at - 1], was[at], slope, true)
       or precedes(was[at - 1], was[at], slope, false)
-    if lists_ties(ties, was, 0, slope) {
-      prove not is_level(slope, was[at - 1], was[at]) or is_inside(ties, at)
-    } else {
-      heights_give_side(was[at - 1], was[at], slope)
-    }
   }
-
-  lined_up_by_neighbors(order, slope, is_forward)
 }
 
 proof fn other_times_are_slopes(points: [Observation], at: Int, others: Int) {
@@ -452,8 +292,6 @@ proof fn other_times_are_slopes(points: [Observation], at: Int, others: Int) {
   claim count_pairs(points[..at + 1], has_slope) == count_pairs(points[..at], has_slope) + others
 
   last = points[at]
-  pairs.extended(points, at, has_slope)
-  prove points[..others].count(point => has_slope(point, last)) == others
   prove points[others..at].count(point => has_slope(point, last)) == 0
 }
 
@@ -473,13 +311,6 @@ proof fn pair_moves(a: Observation, b: Observation, from: Slope, to: Slope, is_u
 
   heights_give_side(a, b, from)
   heights_give_side(a, b, to)
-  if has_slope(a, b) {
-    if is_upward {
-      ranks.is_on_one_side(slope_of(a, b), from, to)
-    } else {
-      ranks.is_on_one_side(slope_of(a, b), to, from)
-    }
-  }
 }
 
 proof fn move_can_start(
@@ -496,13 +327,6 @@ proof fn move_can_start(
   require every point in was { bounds.has(point) }, order.size <= max_observations
   require every point: Observation { not bounds.has(point) or ruler.reaches(point) }
   claim can_sort(order, ruler, ruler.bits, is_upward) and every point in order { bounds.has(point) }
-
-  permutation_all(order, was, point => bounds.has(point))
-  prove every point in order {
-    ruler.reaches(point) and ruler.coarse(point, ruler.bits) == 0
-  } by {
-    all_bits_are_dropped(ruler, point)
-  }
 
   prove every j in 0..order.size {
     every i in 0..j {
@@ -595,7 +419,6 @@ proof fn crossings_of_one_slope(
   claim crossings(order, to, found) <= copies_between(all_slopes(quotes), found, from, to)
 
   only: Slope? = found
-  prove crossings(order, to, only) == count_pairs(order, (a, b) => is_crossed(a, b, to, only))
   if is_between(found, from, to) {
     ranks.copies_in_any_order(quotes, order, found)
     pairs.alike(
@@ -614,7 +437,6 @@ proof fn pairs_fit(quotes: [Observation]) {
   claim all_slopes(quotes).size <= Int.max_value()
 
   ranks.slopes_are_finite(quotes)
-  product_grows(quotes.size, quotes.size, max_observations, max_observations)
 }
 
 proof fn move_is_ranked(
@@ -648,16 +470,6 @@ proof fn level_pairs_are_equal(quotes: [Observation], order: [Observation], tria
   require is_permutation(order, quotes)
   claim count_up_to(all_slopes(quotes), trial)
     == count_below(all_slopes(quotes), trial) + level_slopes(order, trial)
-
-  prove every a: Observation {
-    every b: Observation {
-      not has_slope(a, b)
-        or is_level(trial, a, b)
-          == (not slope_of(a, b).lies_below(trial) and not trial.lies_below(slope_of(a, b)))
-    }
-  } by {
-    heights_give_side(a, b, trial)
-  }
 
   ranks.ranks_of_equals(all_slopes(quotes), trial)
   ranks.in_any_order(
