@@ -9,7 +9,7 @@ pub spec fn is_coprime(a: Int, b: Int) -> Bool {
 }
 
 // Divides two numbers by all that they have in common.
-pub fn reduce(a: Nat, b: Nat) -> (Nat, Nat) {
+internal fn reduce(a: Nat, b: Nat) -> (Nat, Nat) {
   proved require b.value() > 0
   claim result.0.value() * b.value() == a.value() * result.1.value()
   claim result.1.value() > 0 and is_coprime(result.0.value(), result.1.value())

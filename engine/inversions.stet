@@ -20,7 +20,7 @@ pub type Pair = (u32, u32)
 pub inline fn position(word: u64, mask: u32) -> u32 { u32.wrap(word) & mask }
 
 // Shifts a key up by `bits`, and loses any of it that doesn't fit, to make room for a position.
-pub inline fn word_of(key: u64, at: Int, bits: Int) -> u64 {
+internal inline fn word_of(key: u64, at: Int, bits: Int) -> u64 {
   proved require 0 <= bits <= 32, 0 <= at < 1 << bits
   claim position(result, u32((1 << bits) - 1)) == at by bits
   claim result >> bits == key & (u64.max_value() >> bits) by bits
@@ -49,7 +49,7 @@ pub spec fn flips_of(words: [u64], mask: u32, pair: Pair) -> Int {
 
 // Sorts `words`, whose positions have to start as 0, 1, 2 and so on. Each pair that was out of
 // order is offered to the sampler once, and those that it picks are added to `picked`.
-pub fn sort(
+internal fn sort(
   edit words: [u64],
   edit scratch: [u64],
   mask: u32,

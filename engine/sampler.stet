@@ -43,7 +43,7 @@ pub fn Sampler.counting_only() -> Sampler { Sampler.new(gap: 1, room: 0, seed: 0
 pub fn Sampler.wants_any(self, count: Int) -> Bool { @next_pick - @seen < count }
 
 // Picks the pair that it wants next, and returns its place among those that it hasn't counted.
-pub fn Sampler.pick(edit self) -> Int {
+internal fn Sampler.pick(edit self) -> Int {
   proved require @next_pick < Int.max_value()
   claim result == old @next_pick - @seen
   claim @follows(old self, 0, 1) and @next_pick > old @next_pick

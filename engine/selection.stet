@@ -6,7 +6,7 @@ import ./ranks { are_finite, count_below, count_up_to, has_rank }
 import ./slope { Slope, never_below_both_ways, order_is_total }
 
 // Returns the slope that would be at `place` if the list were sorted, and reorders the list.
-pub fn select(edit slopes: [Slope], place: Int, edit rng: random.Rng) -> Slope {
+internal fn select(edit slopes: [Slope], place: Int, edit rng: random.Rng) -> Slope {
   require 0 <= place < slopes.size
   proved require are_finite(slopes)
   claim is_permutation(slopes, old slopes) and slopes.has(result)
