@@ -5,7 +5,22 @@ part of ruler
 proof fn width_is_enough(number: U128) {
   claim number.value() < pow2(number.bit_width())
 
-  if number.high > 0 { pow2_of_sum(64, number.high.bit_width()) }
+  word_fits_its_width(number.high)
+  word_fits_its_width(number.low)
+  if number.high > 0 {
+    prove number.bit_width() == 64 + number.high.bit_width()
+    pow2_of_sum(64, number.high.bit_width())
+  } else {
+    prove number.bit_width() == number.low.bit_width()
+  }
+}
+
+proof fn word_fits_its_width(word: u64) {
+  claim word < pow2(word.bit_width())
+
+  prove word.bit_width() == 64 or word >> word.bit_width() == 0 by bits
+
+  cases word.bit_width()
 }
 
 proof fn corners_bound_heights(

@@ -394,12 +394,35 @@ proof fn all_crossings(quotes: [Observation], order: [Observation], from: Slope,
   require crosses_between(order, from, to), is_permutation(order, quotes)
   claim crossings(order, to, none) == count_between(all_slopes(quotes), from, to)
 
+  crossings_are_pairs_between(order, from, to, none)
+  pairs_between_are_slopes(quotes, order, from, to)
+}
+
+spec fn pairs_between(order: [Observation], from: Slope, to: Slope) -> Int {
+  count_pairs(order, (a, b) => has_slope_between(a, b, from, to))
+}
+
+proof fn crossings_are_pairs_between(order: [Observation], from: Slope, to: Slope, only: Slope?) {
+  require crosses_between(order, from, to), only is none
+  claim crossings(order, to, only) == pairs_between(order, from, to)
+
   pairs.alike(
     order,
-    (a, b) => is_crossed(a, b, to, none),
+    (a, b) => is_crossed(a, b, to, only),
     order,
     (a, b) => has_slope_between(a, b, from, to),
   )
+}
+
+proof fn pairs_between_are_slopes(
+  quotes: [Observation],
+  order: [Observation],
+  from: Slope,
+  to: Slope,
+) {
+  require is_permutation(order, quotes)
+  claim pairs_between(order, from, to) == count_between(all_slopes(quotes), from, to)
+
   ranks.in_any_order(
     quotes,
     order,
