@@ -73,16 +73,30 @@ The three quartiles of 10 instruments with a million quotes each, and 1,000 with
 
 ## What's proved, and what's tested
 
-Proved, for calls that return:
-- The slope between two observations is exact, and so is the comparison of two such slopes, for any Ints.
-- `median` is none exactly when `count()` is 0, and `at_rank` exactly when the rank is outside `0..count()`.
-- `count()` and `same_time_pairs()` add up to the number of pairs. Which pairs go in which is only tested.
+In short, the counts and the thorough search are proved. The quick search, which gives most answers, is only tested.
 
-Only tested:
-- That the answer is the fraction that sorting every slope would give, whatever the seed. That includes the packing, both merge sorts and the quick search's error bounds. Small inputs are compared with a plain version that does just that (plain.tests), with heavy ties and the extreme Ints among them. The two searches are compared on 10,000 random markets (checks/varied.stet), and answers for a million observations are checked by an independent count (checks/million.stet). laws.stet states the rule as a tested claim.
-- That a search ends and doesn't panic, even with very poor samples.
+**Proved,** for any observations and any seed, in calls that return. laws.stet states these about your own list, and the lemmas are in proofs/ and engine/proofs/.
+- `count()` is the number of pairs at different times, and `same_time_pairs()` the number of the rest.
+- `median` is none exactly when there are no slopes, and `at_rank` exactly when the rank is outside `0..count()`.
+- With fewer than 16 observations, or prices that span 2^32 units or more, an answer is the fraction that sorting every slope would give.
+- So is any other answer, **provided that the quick search gave the right slopes or gave up.** That condition is only tested. The packing, the thorough search, the fractions and the mean of the middle two are all proved.
+- Only one fraction is the right answer, so the seed can't change an answer unless the quick search is wrong.
+- An answer is in lowest terms, with a positive denominator, and `==` compares its value.
 
-Checked at run time:
+These parts are also proved to end without an overflow or any other panic, short of running out of stack or memory: the packing, the thorough search, and making the fraction. After each step, the thorough search holds at most one slope for each observation, or 256 if that's more.
+
+One piece of the quick search is proved: the formulas for its margins cover every rounding to 32-bit floats, compared with the same formulas in 64-bit ones (engine/proofs/neighbors.stet). The bounds that go into those formulas, and the code that uses the margins, are only tested.
+
+**Only tested:**
+- That the quick search is right: its vector merge sort, its count of the slopes of 0, its error bounds and its windows. laws.stet states the rule as a tested claim.
+  - Small inputs are compared with a plain version that sorts every slope (plain.tests), with heavy ties and the extreme Ints among them.
+  - The error bounds and the windows are compared with exact arithmetic, on pairs that are placed at their edges (tilt.tests, neighbors.tests and window.tests).
+  - On 10,000 random markets the two searches are compared, and answers are recounted from the observations (checks/varied.stet). So are answers for a million observations (checks/million.stet). Both run with and without AVX-512, and on one core as well as all.
+- That the quick search, and the samples that `Slopes.new` takes for it, end and don't panic.
+- The memory of whole calls. For nine kinds of market, at 100,000 and at 2 million observations, the peak is at most 110 bytes for each and 16 MB more, including your own list (checks/memory.stet).
+- How a fraction prints, and `to_float()`.
+
+**Checked at run time:**
 - The quick search lists at most two pairs for each observation, and 32,768 more. If it would need more, it tries again or leaves the rank to the thorough search.
-- After each step, the thorough search holds at most one slope for each observation, or 256 if that's more.
+- The quick search's keys drop no more bits than its margins allow for, and a band that it sorts again has shorter keys than before, so that the sort ends. Either failure would be a panic.
 - There are at most 4 billion observations, so that their pairs can be counted in an Int. More than that is a panic.
