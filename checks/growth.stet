@@ -1,10 +1,23 @@
 // The calls whose work test/growth.sh counts.
 
-import medianslope { Observation, Slopes }
+import medianslope { Slopes }
+import ../bench/markets { Market }
 
-// The feed is out for the first sixth of the day, and quotes a price of 0.
-pub fn prepare(count: Size) {
-  _ = Slopes.new(List.filled_by(count, time => {
-    Observation { time, price: if time < count / 6 { 0 } else { 1_000_000 + time % 1000 } }
-  }))
+// When the feed is out, and quotes a price that's far from the real ones.
+pub type Outage = no_outage | opening | closing | flickering
+
+pub fn prepare(market: Market, outage: Outage, count: Size) {
+  var points = market.observations(count)
+  for at, edit point in points {
+    is_out = match outage {
+      :no_outage => false
+      :opening => at < count / 6
+      :closing => at >= count - count / 6
+      :flickering => at % 8 == 1
+    }
+
+    if is_out { point.price = -1_000_000_000 }
+  }
+
+  _ = Slopes.new(points)
 }

@@ -3,14 +3,27 @@
 # machine can't change the result.
 set -e
 
-# Prints the units of work for each of 2^$1 observations.
+# Prints the units of work for each of 2^$2 observations.
 work() {
-  units=$(stet eval checks/growth.stet --cost --for 10m "prepare(1 << $1)" |
+  units=$(stet eval checks/growth.stet --cost --for 10m "prepare($1, 1 << $2)" |
     sed -n '/=> ok$/{n;s/^ *cost: \([0-9]*\) units.*/\1/p;}')
-  echo $((${units:?the call did not return} >> $1))
+  echo $((${units:?the call did not return} >> $2))
 }
 
-small=$(work 16)
-large=$(work 21)
-echo "$small units for each observation, and then $large"
-[ $((16 * large)) -le $((21 * small)) ]
+# Below 2^19 observations, a sketch is short enough for a cheaper kind of sort.
+check() {
+  small=$(work "$1" 19)
+  large=$(work "$1" 22)
+  echo "$1: $small units for each observation, and then $large"
+  if [ $((19 * large)) -gt $((22 * small)) ]; then
+    echo "  That's faster growth than n log n."
+    status=1
+  fi
+}
+
+status=0
+for outage in no_outage opening closing; do check ":ticks, :$outage"; done
+for market in ticks walk wild noisy daily flat straight nearly_straight huge; do
+  check ":$market, :flickering"
+done
+exit $status
