@@ -96,9 +96,9 @@ simd fn Tame.sample(self, series: Series, first: Int, end: Int, steps: Int) -> S
 
   points = series.points
   (stride, longer_steps) = (@count / steps, @count % steps)
-  var start = first * stride + first * longer_steps / steps, leftover = first * longer_steps % steps
-  var passed = 0
-  while passed < @wild.size and @wild[passed] <= start { (start, passed) = (start + 1, passed + 1) }
+  tame_before = first * stride + first * longer_steps / steps
+  var passed = @wild.size.partition_point(number => Int(@wild[number]) - number <= tame_before)
+  var start = tame_before + passed, leftover = first * longer_steps % steps
 
   var sample = Sample { points: [], moves: 0 }, owed = 0
   sample.points.reserve(end - first)
