@@ -1,6 +1,7 @@
 import random
 import ../markets { Market }
 import ./search { Search }
+import ./slope { Observation }
 
 fn is_same(a: Slope, b: Slope) -> Bool { not a.is_below(b) and not b.is_below(a) }
 
@@ -47,4 +48,16 @@ test "it's exact on each side of the level slopes, even if the guide misleads it
   for rank in [level.start / 2, level.start, level.end - 2, (level.end + series.slope_count) / 2] {
     expect agrees(series, guide, rank, 0)
   }
+}
+
+test "it answers when a sort's count is far from a window's" {
+  // Each price is near one of two levels, which are so far apart that many points share a key.
+  var rng = random.new(1)
+  series = Series.new(List.filled_by(300, at => Observation {
+    time: 1000 * at + rng.below(1000),
+    price: 200 * at + rng.below(1 << 16) + (rng.below(2) << 30),
+  }))
+
+  guide = Guide.new(series) else panic("this market suits it")
+  for rank in [20_500, 21_900, 25_100] { expect agrees(series, guide, rank, 0) }
 }
