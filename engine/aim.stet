@@ -78,6 +78,11 @@ pub fn Aim.scaled_up(self, weight: F64, size: Int) -> Aim {
   Aim { steepness: @steepness, density: @density * weight, doubt }
 }
 
+// Keeps the guess, but won't compare the next count with any earlier one.
+pub fn Aim.forget_trials(edit self) {
+  self = Aim { steepness: @steepness, density: @density, doubt: @doubt }
+}
+
 // Learns that the pairs that are steeper than the guess are `shortfall` too few, and guesses again.
 // The count may be off by about `noise`.
 pub fn Aim.correct(edit self, shortfall: F64, noise: F64) {

@@ -175,7 +175,12 @@ fn close_in(series: Series, side: Side, ranks: Span, guess: Aim) -> (Slope, Slop
       }
 
       if listing.find(series, ranks.start, ranks.end - 1) is some(found) { return found }
-      shortfall = F64(ranks.start - listing.steeper - listing.size() / 2)
+      miss = F64(ranks.start - listing.steeper - listing.size() / 2)
+
+      // A sort's count is rough where many keys are tied. A first window that misses by more than
+      // the sort did shows that, and says nothing about the density.
+      if attempt == 0 and miss.abs() > shortfall.abs() { aim.forget_trials() }
+      shortfall = miss
       aim.correct(shortfall, size / 128.0)
       caution *= 2.0
     }
