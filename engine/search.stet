@@ -31,6 +31,8 @@ pub type Search {
   room: Room,
   rng: random.Rng,
 } where sample.size <= room
+  // So what it holds grows with the observations, and never with their pairs.
+  claim @room <= max(@sweep.quotes.size, 256)
   claim is_range(all_slopes(@sweep.quotes), @low, @high)
     and (@sweep.at == @low or @sweep.at == @high)
   claim is_sample(@sample, all_slopes(@sweep.quotes), @low.slope, @high.slope)
@@ -44,7 +46,7 @@ pub spec fn Search.holds(self, rank: Int) -> Bool { @low.ranks.start <= rank < @
 pub spec fn Search.can_find(self, rank: Int) -> Bool { @low.ranks.start <= rank < @high.ranks.end }
 
 pub fn Search.new(series: Series, room: Room, seed: Int) -> Search {
-  require series.slope_count > 0
+  require series.slope_count > 0, room <= max(series.points.size, 256)
   claim result.slopes() == all_slopes(series.quotes)
   claim every rank in 0..series.slope_count { result.holds(rank) }
   claim terminates
