@@ -80,7 +80,7 @@ pub fn Slopes.same_time_pairs(self) -> Int { @series.pair_count() - @count() }
 
 // Returns the middle slope, or the mean of the middle two. It's none if there are no slopes. The
 // seed affects only the running time.
-pub fn Slopes.median(self, seed: Int = 0) -> Fraction? uses Log {
+pub fn Slopes.median(self, seed: Int = 0) -> Fraction? {
   claim (result is none) == (@count() == 0)
   claim if result is some(median)
       and @quick_search_is_right((@count() - 1) / 2, @count() / 2, seed) {
@@ -97,7 +97,7 @@ pub fn Slopes.median(self, seed: Int = 0) -> Fraction? uses Log {
 
 // Returns the slope that would be at index `rank` if they were all sorted, lowest first. It's none
 // if `rank` is outside `0..count()`. The seed affects only the running time.
-pub fn Slopes.at_rank(self, rank: Int, seed: Int = 0) -> Fraction? uses Log {
+pub fn Slopes.at_rank(self, rank: Int, seed: Int = 0) -> Fraction? {
   claim (result is not none) == (0 <= rank < @count())
   claim if result is some(found) and @quick_search_is_right(rank, rank, seed) {
     @is_at_rank(found, rank)
