@@ -54,8 +54,8 @@ Order the observations by their height above a line of some trial slope. As that
 
 Slopes of 0, which are common, are counted by a sort of the prices.
 
-**The thorough search** (engine/search.stet) works in exact integers throughout, and is 10 to 20 times slower. Each round tries a sample's best guess, learns its exact rank, and then moves to just past the wanted rank, sampling on the way (sweep.stet and inversions.stet). It takes over when:
-- the prices span 2^32 units or more, or there are fewer than 16 observations or more than 2^30
+**The thorough search** (engine/search.stet) works in exact integers throughout, and is 10 to 30 times slower. Each round tries a sample's best guess, learns its exact rank, and then moves to just past the wanted rank, sampling on the way (sweep.stet and inversions.stet). It takes over when:
+- the prices span 2^32 units or more, even through one wild quote, or there are fewer than 16 observations or more than 2^30
 - very many slopes are equal or nearly equal to the answer, unless that's 0
 - the rank is among the most extreme, or the quick search's guesses keep missing
 
@@ -92,8 +92,10 @@ One piece of the quick search is proved: the formulas for its margins cover ever
   - Small inputs are compared with a plain version that sorts every slope (plain.tests), with heavy ties and the extreme Ints among them.
   - The error bounds and the windows are compared with exact arithmetic, on pairs that are placed at their edges (tilt.tests, neighbors.tests and window.tests).
   - On 10,000 random markets the two searches are compared, and answers are recounted from the observations (checks/varied.stet). So are answers for a million observations (checks/million.stet). Both run with and without AVX-512, and on one core as well as all.
+  - On 1,500 markets with stairs, sawteeth and other patterns, 200 ranks of each are compared with sorting every slope (checks/patterned.stet).
 - That the quick search, and the samples that `Slopes.new` takes for it, end and don't panic.
 - The memory of whole calls. For nine kinds of market, at 100,000 and at 2 million observations, the peak is at most 110 bytes for each and 16 MB more, including your own list (checks/memory.stet).
+- The running time. The work of `Slopes.new` is counted at half a million and at 4 million observations, and may grow no faster than n log n (test/growth.sh). The quick search has to answer most of what it's asked, even where its sorts count roughly (checks/blurred.stet). Nothing checks how the time of `median` or `at_rank` grows.
 - How a fraction prints, and `to_float()`.
 
 **Checked at run time:**

@@ -1,5 +1,5 @@
-// Times TICKET.md's load: the quartiles of 10 busy instruments and 1,000 quiet ones. The answers go
-// to standard output, so that two builds can be compared, and the times go to standard error.
+// Times a day's quartiles for 10 busy instruments and 1,000 quiet ones. The answers go to standard
+// output, so that two builds can be compared, and the times go to standard error.
 
 import medianslope { Observation, Slopes }
 import random

@@ -5,7 +5,7 @@ import random
 import ./quotes { trading_day }
 
 pub type Market =
-  | ticks            // A day of quotes like those in TICKET.md.
+  | ticks            // A trading day from quotes.stet.
   | walk             // A random walk in cents, at uneven milliseconds.
   | wild             // The same, with one wild quote in a hundred.
   | noisy            // A trend with noise, at nanosecond timestamps.

@@ -1,4 +1,5 @@
-// A made-up trading day of one instrument, as TICKET.md describes it.
+// A made-up trading day of one instrument. One quote in five has the time of the one before, one in
+// five moves by a cent, and one in 200 is wild.
 
 import medianslope { Observation }
 import random
