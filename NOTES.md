@@ -1,17 +1,24 @@
 # Notes
 
 ## Open questions
-- **What is the median of an even number of slopes?** SPEC.md doesn't say. It's the exact mean of the middle two, as is usual for the Theil–Sen estimator. Either one alone can be asked for by its rank.
-- **What are times and prices?** SPEC.md doesn't say. Both are Ints, in units that the caller chooses, since an exact fraction needs exact inputs.
+There are none.
 
 ## Rules that must always hold
 1. The slope that I get for a rank, or as the median, is exactly the fraction that sorting every pairwise slope would give.
 2. Pairs observed at the same time are left out and counted, and every other pair counts once.
-3. The seed never changes my answer.
+3. The seed never changes my answer, and neither it nor the order of my observations changes their trend line.
 4. Memory grows with my observations, and never with their pairs, however unlucky the seed is.
 5. No quote is too wild: any time and any price get an exact answer, with no overflow or rounding.
 6. A search always ends, even if most of the slopes are equal.
+7. At most half of my observations lie strictly above their trend line, and at most half strictly below it.
+8. The wild list has every quote whose absolute residual is strictly greater than both multiple × scatter and the floor, once, and no other, however close the call.
 
 ## Other rules
+- Times and prices are whole numbers, and the median of an even count is always the mean of the middle two.
 - A repeated observation counts each time: its pairs with other times all give slopes, and its pair with its own copy is left out as a same-time pair.
+- In the medians that give a line's intercept and scatter, every observation counts once, including repeats and those that share a time.
+- The wild list has the largest absolute residual first, and ties go by position. Each copy of a repeat is listed.
+- A negative multiple or floor gives none, even for an empty list.
 - A fraction that's a whole number prints without a denominator, as `5` and not `5/1`.
+- A fraction can be written with 0 to 100 decimal places. A tie goes to the even digit, and there's no minus sign when every digit is 0.
+- Fitting and screening a million ordinary quotes takes about a second at most, and grows no faster than n log n.
