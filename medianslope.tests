@@ -126,3 +126,29 @@ test "a slope of 0 isn't mistaken for one that's nearly 0" {
   falling = points.sum(a => points.count(b => a.time < b.time and a.price > b.price))
   expect Slopes.new(points).at_rank(falling).map(found => "{found}") == "0"
 }
+
+fn decimal_text(rise: Int, run: Int, places: Int) -> Text? {
+  slope = Slopes.new(observed([(0, 0), (run, rise)])).median() else panic("the times differ")
+  slope.to_decimal(places)
+}
+
+test decimal_text {
+  1, 8, 2               => "0.12"
+  3, 8, 2               => "0.38"
+  -3, 8, 2              => "-0.38"
+  -1, 1000, 2           => "0.00"
+  -1, 200, 2            => "0.00"
+  -1, 199, 2            => "-0.01"
+  9999, 1000, 2         => "10.00"
+  -5, 2, 0              => "-2"
+  -7, 2, 0              => "-4"
+  -1, 2, 0              => "0"
+  0, 1, 3               => "0.000"
+  1, 3, 20              => "0.33333333333333333333"
+  1, 3, -1              => none
+  1, 3, 101             => none
+  1, 3, Int.min_value() => none
+  1, 3, Int.max_value() => none
+}
+
+expect decimal_text(-2, 3, 100) == "-0.{"6".repeat(99)}7"

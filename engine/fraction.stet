@@ -4,6 +4,8 @@ import big { Integer }
 import ./divisors { is_coprime }
 import ./slope { Slope }
 
+const max_places = 100
+
 // A fraction in lowest terms, with a positive denominator. Its parts are big integers, because
 // those of the mean of two slopes can take 129 bits.
 pub type Fraction { pub readonly numerator: Integer, pub readonly denominator: Integer }
@@ -32,6 +34,21 @@ Fraction is Shown {
 // Returns the nearest float.
 pub fn Fraction.to_float(self) -> F64 {
   @numerator.divide_to_float(@denominator) else panic("a slope is within a float's range")
+}
+
+// Writes the nearest decimal with exactly that many places, such as "-0.75". A tie goes to the even
+// digit. It's none unless `places` is from 0 to 100.
+pub fn Fraction.to_decimal(self, places: Int) -> Text? {
+  claim (result is not none) == (0 <= places <= 100)
+
+  if places < 0 or places > max_places { return none }
+
+  units = @numerator.mul(Integer.from_int(10).pow(places)).div_rounded(@denominator, :half_even)
+    else panic("the denominator isn't zero")
+  sign = if units.negative { "-" } else { "" }
+  digits = units.magnitude.decimal().pad_start(places + 1, '0')
+  point = digits.size - places
+  if places == 0 { "{sign}{digits}" } else { "{sign}{digits[..point]}.{digits[point..]}" }
 }
 
 pub fn of_slope(slope: Slope) -> Fraction {
