@@ -1,5 +1,6 @@
-// The exact median, or any other rank, of the slopes between all pairs of observations. It takes
-// memory in proportion to the observations, and not to their pairs.
+// The exact median, or any other rank, of the slopes between all pairs of observations, and the
+// trend line that has that slope. It takes memory in proportion to the observations, and not to
+// their pairs.
 
 pub module
 
@@ -9,12 +10,16 @@ import ./engine/ranks { all_slopes, has_rank }
 import ./engine/search { Search }
 import ./engine/series { Series }
 import ./engine/slope { Slope }
+import ./engine/trend
 
 // A price at a time. Each is a whole number of any unit, such as cents and milliseconds.
 pub type Observation = slope.Observation
 
-// An exact slope, in units of price per unit of time.
+// An exact number, in units of price, or for a slope, of price per unit of time.
 pub type Fraction = fraction.Fraction
+
+// The line of the median slope through the middle of some observations.
+pub type TrendLine = trend.TrendLine
 
 // Not many more than this would have too many pairs to count in an Int.
 pub const max_observations = series.max_observations
@@ -106,6 +111,15 @@ pub fn Slopes.at_rank(self, rank: Int, seed: Int = 0) -> Fraction? {
   if rank < 0 or rank >= @count() { return none }
 
   fraction.of_slope(@find(rank, rank, seed).0)
+}
+
+// Returns the observations' trend line. It's none if there's no median slope. The seed affects only
+// the running time.
+pub fn Slopes.trend_line(self, seed: Int = 0) -> TrendLine? {
+  claim (result is none) == (@count() == 0)
+
+  median = try @median(seed)
+  trend.fit(@series.observations(), median)
 }
 
 // Returns the slopes of two ranks that are equal or next to each other.

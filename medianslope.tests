@@ -117,6 +117,7 @@ test "neither the seed nor the order of the quotes changes an answer" (market: M
   rank = rng.below(slopes.count())
   expect shuffled.median(seed) == slopes.median()
   expect shuffled.at_rank(rank, seed) == slopes.at_rank(rank)
+  expect shuffled.trend_line(seed) == slopes.trend_line()
 }
 
 test "a slope of 0 isn't mistaken for one that's nearly 0" {
@@ -152,3 +153,90 @@ test decimal_text {
 }
 
 expect decimal_text(-2, 3, 100) == "-0.{"6".repeat(99)}7"
+
+fn fitted(quotes: [(Int, Int)], seed: Int = 0) -> TrendLine? {
+  Slopes.new(observed(quotes)).trend_line(seed)
+}
+
+fn summary(line: TrendLine) -> Text { "{line.slope}, {line.intercept}, {line.scatter}" }
+
+fn line_text(quotes: [(Int, Int)]) -> Text? { fitted(quotes).map(summary) }
+
+const one_wild = [(0, 10000), (2, 10003), (2, 10004), (5, 100080), (7, 10010), (9, 10014)]
+const mirrored = [(0, 100), (0, -100), (1, 230), (1, -230), (2, 100), (2, -100)]
+
+const pegged = [
+  (0, 100),
+  (1, 100),
+  (2, 101),
+  (3, 100),
+  (4, 93),
+  (5, 100),
+  (6, 107),
+  (7, 100),
+  (8, 100),
+]
+
+test line_text {
+  one_wild                 => "55/36, 80001/8, 1/2"
+  pegged                   => "0, 100, 0"
+  mirrored                 => "0, 0, 100"
+  []                       => none
+  [(3, 5)]                 => none
+  [(3, 5), (3, 9), (3, 7)] => none
+}
+
+test "a line gives exact prices, changes and residuals" {
+  line = fitted(one_wild) else panic("the times differ")
+  expect observed(one_wild).map(point => "{line.residual(point)}").join(" ")
+    == "-1/8 -13/72 59/72 6485201/72 -59/72 1/8"
+  expect "{line.price_at(10)}" == "721109/72"
+  expect line.price_at(10).to_decimal(2) == "10015.40"
+  expect "{line.change_over(60)}" == "275/3"
+  expect "{line.change_over(-36)}" == "-55"
+}
+
+test "the steepest line is exact at the farthest time" {
+  (least, most) = (Int.min_value(), Int.max_value())
+  line = fitted([(most - 1, least), (most, most)]) else panic("the times differ")
+  expect summary(line) == "18446744073709551615, -170141183460469231694793815568465002498, 0"
+
+  price = line.price_at(least)
+  expect "{price}" == "-340282366920938463417257747247494332418"
+  expect price.to_decimal(1) == "-340282366920938463417257747247494332418.0"
+  expect price.to_float() == -(2.0.powi(128))
+}
+
+// Compares the line of `quotes` with the plain version's, at those quotes and at `others`.
+fn expect_plain_line(quotes: [(Int, Int)], others: [(Int, Int)], seed: Int) {
+  found = fitted(quotes, seed)
+  expected = plain.trend_line(quotes) else {
+    expect found is none
+    return
+  }
+
+  line = found else panic("the plain version has a line")
+  expect summary(line) == expected.summary()
+  for (time, price) in quotes + others {
+    expect "{line.price_at(time)}" == expected.price_at(time)
+    expect "{line.change_over(time)}" == expected.change_over(time)
+    expect "{line.residual(Observation { time, price })}" == expected.residual((time, price))
+  }
+}
+
+test "the line agrees with the plain version's" (
+  quotes: List<(Int, Int)>,
+  other: (Int, Int),
+  seed: Int,
+) {
+  expect_plain_line(quotes, [other], seed)
+}
+
+test "the line agrees in each kind of market" (seed: Int) {
+  set_time_limit(120s)
+  market = each(Market.all)
+  var rng = random.new(seed)
+  size = 2 + rng.below(24)
+  quotes = List.filled_by(size + 4, at => quote(market, at, edit rng))
+  expect_plain_line(quotes[..size], quotes[size..], seed)
+}

@@ -1,5 +1,5 @@
-// The plain version, written from SPEC.md: list every pairwise slope, and sort them. It shares no
-// code with the package, and gives its fractions as text.
+// The plain version, written from the definitions: list every pairwise slope or residual, and sort
+// them. It shares no code with the package, and gives its fractions as text.
 
 import big { Integer }
 
@@ -24,18 +24,64 @@ pub fn all_pairs(quotes: [(Int, Int)]) -> Pairs {
     }
   }
 
-  slopes.sort_with((a, b) => a.rise.mul(b.run).compare(b.rise.mul(a.run)) < 0)
+  slopes.sort_with(Ratio.is_below)
   Pairs { sorted: slopes, same_time }
 }
 
 pub fn Pairs.at_rank(self, rank: Int) -> Text { reduced(@sorted[rank]) }
 
 pub fn Pairs.median(self) -> Text? {
-  if @sorted.is_empty() { return none }
-
-  (a, b) = (@sorted[(@sorted.size - 1) / 2], @sorted[@sorted.size / 2])
-  reduced(Ratio { rise: a.rise.mul(b.run).add(b.rise.mul(a.run)), run: a.run.mul(b.run).shl(1) })
+  if @sorted.is_empty() { none } else { reduced(median_of(@sorted)) }
 }
+
+pub type Line { slope: Ratio, intercept: Ratio, scatter: Ratio }
+
+pub fn trend_line(quotes: [(Int, Int)]) -> Line? {
+  slopes = all_pairs(quotes).sorted
+  if slopes.is_empty() { return none }
+
+  slope = median_of(slopes)
+  intercept = median_of(quotes.map(((time, price)) => whole(price).minus(slope.times(whole(time)))))
+  line = Line { slope, intercept, scatter: whole(0) }
+  Line { ..line, scatter: median_of(quotes.map(quote => line.gap_to(quote).abs())) }
+}
+
+pub fn Line.summary(self) -> Text {
+  "{reduced(@slope)}, {reduced(@intercept)}, {reduced(@scatter)}"
+}
+
+pub fn Line.price_at(self, time: Int) -> Text { reduced(@height_at(time)) }
+pub fn Line.change_over(self, span: Int) -> Text { reduced(@slope.times(whole(span))) }
+pub fn Line.residual(self, quote: (Int, Int)) -> Text { reduced(@gap_to(quote)) }
+
+fn Line.height_at(self, time: Int) -> Ratio { @intercept.plus(@slope.times(whole(time))) }
+fn Line.gap_to(self, quote: (Int, Int)) -> Ratio { whole(quote.1).minus(@height_at(quote.0)) }
+
+fn median_of(take ratios: List<Ratio>) -> Ratio {
+  ratios.sort_with(Ratio.is_below)
+  sum = ratios[(ratios.size - 1) / 2].plus(ratios[ratios.size / 2])
+  Ratio { rise: sum.rise, run: sum.run.shl(1) }
+}
+
+fn whole(number: Int) -> Ratio {
+  Ratio { rise: Integer.from_int(number), run: Integer.from_int(1) }
+}
+
+fn Ratio.is_below(self, other: Ratio) -> Bool {
+  @rise.mul(other.run).compare(other.rise.mul(@run)) < 0
+}
+
+fn Ratio.plus(self, other: Ratio) -> Ratio {
+  Ratio { rise: @rise.mul(other.run).add(other.rise.mul(@run)), run: @run.mul(other.run) }
+}
+
+fn Ratio.minus(self, other: Ratio) -> Ratio { @plus(other.times(whole(-1))) }
+
+fn Ratio.times(self, other: Ratio) -> Ratio {
+  Ratio { rise: @rise.mul(other.rise), run: @run.mul(other.run) }
+}
+
+fn Ratio.abs(self) -> Ratio { Ratio { rise: @rise.abs(), run: @run } }
 
 fn reduced(ratio: Ratio) -> Text {
   common = ratio.rise.magnitude.gcd(ratio.run.magnitude).to_integer()

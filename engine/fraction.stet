@@ -7,7 +7,7 @@ import ./slope { Slope }
 const max_places = 100
 
 // A fraction in lowest terms, with a positive denominator. Its parts are big integers, because
-// those of the mean of two slopes can take 129 bits.
+// those of the mean of two slopes can take 129 bits, and those of a trend line's values more.
 pub type Fraction { pub readonly numerator: Integer, pub readonly denominator: Integer }
   claim @denominator.value() > 0 and is_coprime(@numerator.value().abs(), @denominator.value())
 
@@ -33,7 +33,7 @@ Fraction is Shown {
 
 // Returns the nearest float.
 pub fn Fraction.to_float(self) -> F64 {
-  @numerator.divide_to_float(@denominator) else panic("a slope is within a float's range")
+  @numerator.divide_to_float(@denominator) else panic("every answer is within a float's range")
 }
 
 // Writes the nearest decimal with exactly that many places, such as "-0.75". A tie goes to the even
@@ -70,7 +70,7 @@ pub fn mean(a: Fraction, b: Fraction) -> Fraction {
   in_lowest_terms(numerator, a.denominator.mul(b.denominator).mul_int(2))
 }
 
-fn in_lowest_terms(numerator: Integer, denominator: Integer) -> Fraction {
+internal fn in_lowest_terms(numerator: Integer, denominator: Integer) -> Fraction {
   proved require denominator.value() > 0
   claim result.rise() * denominator.value() == numerator.value() * result.run()
 

@@ -1,0 +1,72 @@
+// The trend line of a slope, and how far quotes stand off it.
+
+import big { Integer }
+import parallel
+import ./fraction { Fraction, in_lowest_terms }
+import ./middle { twice_median }
+import ./slope { Observation }
+
+// The line whose price is (offset + rise × time) / run. Its prices and residuals are whole numbers
+// of 1 / run, so they can be compared without reducing a fraction for each quote.
+data WholeLine { rise: Integer, offset: Integer, run: Integer }
+
+fn WholeLine.price_at(self, time: Int) -> Integer { @rise.mul_int(time).add(@offset) }
+
+fn WholeLine.residual(self, quote: Observation) -> Integer {
+  @run.mul_int(quote.price).sub(@price_at(quote.time))
+}
+
+// It doesn't keep the observations that it was fitted to.
+pub type TrendLine {
+  pub readonly slope: Fraction,
+  // The median of price - slope × time.
+  pub readonly intercept: Fraction,
+  // The median of the fitted observations' absolute residuals.
+  pub readonly scatter: Fraction,
+  whole: WholeLine,
+}
+
+pub TrendLine is Equal
+
+// Returns the line of this slope that passes through the middle of the quotes.
+pub fn fit(quotes: [Observation], take slope: Fraction) -> TrendLine {
+  require quotes.size > 0
+
+  through_origin = WholeLine {
+    rise: slope.numerator,
+    offset: Integer.from_int(0),
+    run: slope.denominator,
+  }
+
+  heights = parallel.map(quotes, quote => through_origin.residual(quote))
+
+  // The rise and the run are doubled too, since the median may lie halfway between two heights.
+  whole = WholeLine {
+    rise: slope.numerator.mul_int(2),
+    offset: twice_median(heights),
+    run: slope.denominator.mul_int(2),
+  }
+
+  distances = parallel.map(quotes, quote => whole.residual(quote).abs())
+  TrendLine {
+    slope,
+    intercept: in_lowest_terms(whole.offset, whole.run),
+    scatter: in_lowest_terms(twice_median(distances), whole.run.mul_int(2)),
+    whole,
+  }
+}
+
+// Returns intercept + slope × time.
+pub fn TrendLine.price_at(self, time: Int) -> Fraction {
+  in_lowest_terms(@whole.price_at(time), @whole.run)
+}
+
+// Returns slope × span. The span may be negative.
+pub fn TrendLine.change_over(self, span: Int) -> Fraction {
+  in_lowest_terms(@slope.numerator.mul_int(span), @slope.denominator)
+}
+
+// Returns the quote's price less the line's price at its time.
+pub fn TrendLine.residual(self, quote: Observation) -> Fraction {
+  in_lowest_terms(@whole.residual(quote), @whole.run)
+}
