@@ -21,6 +21,9 @@ pub type Fraction = fraction.Fraction
 // The line of the median slope through the middle of some observations.
 pub type TrendLine = trend.TrendLine
 
+// A quote that stands off a trend line, with its position and its signed residual.
+pub type WildQuote = trend.WildQuote
+
 // Not many more than this would have too many pairs to count in an Int.
 pub const max_observations = series.max_observations
 

@@ -240,3 +240,88 @@ test "the line agrees in each kind of market" (seed: Int) {
   quotes = List.filled_by(size + 4, at => quote(market, at, edit rng))
   expect_plain_line(quotes[..size], quotes[size..], seed)
 }
+
+type Multiple = Decimal(2)
+type FineMultiple = Decimal(18)
+
+// Screens `quotes` against the line of `history`, and lists each wild one as "position: residual".
+fn screened<M: Decimal>(
+  history: [(Int, Int)],
+  quotes: [(Int, Int)],
+  multiple: M,
+  floor: Int,
+) -> Text? {
+  line = fitted(history) else panic("the times differ")
+  points = observed(quotes)
+  wild = try line.wild_quotes(points, multiple, floor)
+  expect wild.all(found => found.observation == points[found.position])
+  wild.map(found => "{found.position}: {found.residual}").join(", ")
+}
+
+fn wild_text(history: [(Int, Int)], quotes: [(Int, Int)], multiple: Multiple, floor: Int) -> Text? {
+  screened(history, quotes, multiple, floor)
+}
+
+const later = [(12, 10018), (11, 0), (10, 10019), (11, 0)]
+
+test wild_text {
+  one_wild, one_wild, 4.5, 0            => "3: 6485201/72"
+  one_wild, one_wild.reversed(), 4.5, 0 => "2: 6485201/72"
+  one_wild, one_wild, 1, 0              => "3: 6485201/72, 2: 59/72, 4: -59/72"
+  one_wild, later, 4.5, 0               => "1: -721219/72, 3: -721219/72, 2: 259/72"
+  one_wild, [], 4.5, 0                  => ""
+  one_wild, later, -0.5, 0              => none
+  one_wild, later, 4.5, -1              => none
+  one_wild, [], -0.5, 0                 => none
+  one_wild, [], 4.5, -1                 => none
+  pegged, pegged, 5, 0                  => "4: -7, 6: 7, 2: 1"
+  pegged, pegged, 5, 1                  => "4: -7, 6: 7"
+  pegged, pegged, 5, 7                  => ""
+  pegged, pegged, -0.01, 0              => none
+  mirrored, mirrored, 2.3, 0            => ""
+  mirrored, mirrored, 2.29, 0           => "2: 230, 3: -230"
+}
+
+test "the floor is 0 unless it's given" {
+  line = fitted(one_wild) else panic("the times differ")
+  expect line.wild_quotes(observed(one_wild), Multiple(0))?.size == 6
+}
+
+test "the last place of a multiple counts" {
+  expect screened(mirrored, mirrored, FineMultiple(2.3), 0) == ""
+  expect screened(mirrored, mirrored, FineMultiple(2.299999999999999999), 0) == "2: 230, 3: -230"
+}
+
+test "a quote can pass the highest floor by less than 1 in 2^63" {
+  (least, most) = (Int.min_value(), Int.max_value())
+  quotes = [(least, most), (least + 1, most), (least, -most), (least + 1, -most)]
+  expect wild_text([(least, 0), (most, 1)], quotes, Multiple.units(most), most)
+    == "3: -170141183460469231704017187605319778306/18446744073709551615"
+}
+
+test "the wild quotes agree with the plain version's" (
+  history: List<(Int, Int)>,
+  others: List<(Int, Int)>,
+  multiple: Multiple,
+  floor: Int,
+) {
+  expected = plain.trend_line(history) else return
+  quotes = history + others
+  expect wild_text(history, quotes, multiple, floor)
+    == expected.wild_quotes(quotes, multiple.units, floor)
+}
+
+test "the wild quotes agree in each kind of market" (seed: Int) {
+  set_time_limit(120s)
+  market = each(Market.all)
+  var rng = random.new(seed)
+  size = 2 + rng.below(16)
+  quotes = List.filled_by(size + 8, at => quote(market, at, edit rng))
+  expected = plain.trend_line(quotes[..size]) else return
+
+  // With a multiple of 1 and an odd size, some quote is right on the limit.
+  for (hundredths, floor) in [(100, 0), (0, rng.below(3)), (rng.below(300), rng.below(12))] {
+    expect wild_text(quotes[..size], quotes, Multiple.units(hundredths), floor)
+      == expected.wild_quotes(quotes, hundredths, floor)
+  }
+}

@@ -54,6 +54,22 @@ pub fn Line.price_at(self, time: Int) -> Text { reduced(@height_at(time)) }
 pub fn Line.change_over(self, span: Int) -> Text { reduced(@slope.times(whole(span))) }
 pub fn Line.residual(self, quote: (Int, Int)) -> Text { reduced(@gap_to(quote)) }
 
+// Lists each wild quote as "position: residual". The multiple is given in hundredths.
+pub fn Line.wild_quotes(self, quotes: [(Int, Int)], hundredths: Int, floor: Int) -> Text? {
+  if hundredths < 0 or floor < 0 { return none }
+
+  multiple = Ratio { rise: Integer.from_int(hundredths), run: Integer.from_int(100) }
+  distances = quotes.map(quote => @gap_to(quote).abs())
+  var wild = List.filled_by(quotes.size, at => at)
+  wild.retain(at => multiple.times(@scatter).is_below(distances[at]))
+  wild.retain(at => whole(floor).is_below(distances[at]))
+  wild.sort_with((a, b) => {
+    distances[b].is_below(distances[a]) or (a < b and not distances[a].is_below(distances[b]))
+  })
+
+  wild.map(at => "{at}: {@residual(quotes[at])}").join(", ")
+}
+
 fn Line.height_at(self, time: Int) -> Ratio { @intercept.plus(@slope.times(whole(time))) }
 fn Line.gap_to(self, quote: (Int, Int)) -> Ratio { whole(quote.1).minus(@height_at(quote.0)) }
 

@@ -70,3 +70,56 @@ pub fn TrendLine.change_over(self, span: Int) -> Fraction {
 pub fn TrendLine.residual(self, quote: Observation) -> Fraction {
   in_lowest_terms(@whole.residual(quote), @whole.run)
 }
+
+// `position` is its index in the list that was screened.
+pub data WildQuote { position: Int, observation: Observation, residual: Fraction }
+
+// Returns the quotes whose absolute residual is strictly greater than both multiple × scatter and
+// `floor`, which is in units of price. The farthest comes first, and ties go by position. It's none
+// if the multiple or the floor is negative.
+//
+// The multiple may be of any Decimal type, such as `type Multiple = Decimal(2)`.
+pub fn TrendLine.wild_quotes<Multiple: Decimal>(
+  self,
+  quotes: [Observation],
+  multiple: Multiple,
+  floor: Int = 0,
+) -> List<WildQuote>? {
+  if multiple.units < 0 or floor < 0 { return none }
+
+  limit = @tame_limit(multiple.units, 10.pow(Multiple.places), floor)
+  @whole.quotes_beyond(quotes, limit)
+}
+
+// Returns the farthest that a quote can be from the line and not be wild, in the whole line's
+// units. The multiple is units / scale. Rounding down loses nothing, since residuals are whole
+// numbers.
+fn TrendLine.tame_limit(self, units: Int, scale: Int, floor: Int) -> Integer {
+  by_floor = @whole.run.mul_int(floor)
+  by_scatter = @whole.run.mul(@scatter.numerator)
+      .mul_int(units)
+      .div_rem_floor(@scatter.denominator.mul_int(scale))
+    else panic("the divisor isn't zero")
+  if by_floor.compare(by_scatter.quotient) > 0 { by_floor } else { by_scatter.quotient }
+}
+
+// A wild quote whose residual is still in the whole line's units.
+data Outlier { position: Int, residual: Integer }
+
+fn WholeLine.quotes_beyond(self, quotes: [Observation], limit: Integer) -> List<WildQuote> {
+  var outliers = List<Outlier>()
+  for position, quote in quotes {
+    residual = @residual(quote)
+    if is_farther(residual, limit) { outliers.push(Outlier { position, residual }) }
+  }
+
+  // The sort is stable, so ties stay in order of position.
+  outliers.sort_with((a, b) => is_farther(a.residual, b.residual))
+  parallel.map(outliers, outlier => WildQuote {
+    position: outlier.position,
+    observation: quotes[outlier.position],
+    residual: in_lowest_terms(outlier.residual, @run),
+  })
+}
+
+fn is_farther(a: Integer, b: Integer) -> Bool { a.magnitude.compare(b.magnitude) > 0 }
