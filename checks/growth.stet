@@ -21,3 +21,16 @@ pub fn prepare(market: Market, outage: Outage, count: Size) {
 
   _ = Slopes.new(points)
 }
+
+pub fn find_median(market: Market, count: Size) {
+  _ = Slopes.new(market.observations(count)).median()
+}
+
+type Multiple = Decimal(0)
+
+// A multiple of 1 makes up to half of the quotes wild.
+pub fn screen(market: Market, count: Size) {
+  quotes = market.observations(count)
+  line = Slopes.new(quotes).trend_line() else panic("the times differ")
+  _ = line.wild_quotes(quotes, Multiple(1))
+}
