@@ -6,7 +6,8 @@ import ./engine/fraction
 import ./engine/pairs { count_across, count_pairs }
 import ./engine/ranks { all_slopes, count_below, count_up_to, has_rank }
 import ./engine/slope { Slope, has_slope, share_time }
-import ./medianslope { Fraction, Observation, Slopes }
+import ./engine/trend
+import ./medianslope { Fraction, Observation, Slopes, TrendLine }
 
 // The number of slopes that are below rise / run, where run is positive.
 spec fn slopes_below(points: [Observation], rise: Int, run: Int) -> Int {
@@ -132,4 +133,48 @@ pub fn pair_counts(points: [Observation]) -> (Int, Int) {
   proof slopes_are_counted(slopes.observations(), points)
   proof the_rest_share_a_time(slopes.observations(), points)
   (slopes.count(), slopes.same_time_pairs())
+}
+
+// A trend line, and the slopes that it was asked of.
+pub data Trend { slopes: Slopes, line: TrendLine? }
+
+// None of these depends on the quick search being right. For the slope itself, see `median_of`.
+pub fn trend_of(points: [Observation], seed: Int) -> Trend {
+  claim (result.line is none) == (slope_count(points) == 0)
+  claim if result.line is some(line) {
+    line.slope == result.slopes.median(seed) and line.fits(points)
+  }
+
+  claim if result.line is some(line) {
+    2 * points.count(point => line.scaled_residual(point) > 0) <= points.size
+      and 2 * points.count(point => line.scaled_residual(point) < 0) <= points.size
+  }
+
+  slopes = Slopes.new(points)
+  line = slopes.trend_line(seed)
+  proof slopes_are_counted(slopes.observations(), points)
+  proof if line is some(fitted) {
+    trend.fits_in_any_order(fitted, slopes.observations(), points)
+    trend.fitted_line_halves(fitted, points)
+  }
+
+  Trend { slopes, line }
+}
+
+// So neither the seed nor the order of the observations has a say in a line whose slope is right.
+pub proof fn one_line_is_the_trend(
+  points: [Observation],
+  shuffled: [Observation],
+  a: TrendLine,
+  b: TrendLine,
+) {
+  require is_permutation(points, shuffled)
+  require is_median(points, a.slope), a.fits(points)
+  require is_median(shuffled, b.slope), b.fits(shuffled)
+  claim a == b
+
+  median_in_any_order(points, shuffled, a.slope)
+  one_fraction_is_the_median(shuffled, a.slope, b.slope)
+  trend.fits_in_any_order(a, points, shuffled)
+  trend.one_line_fits(a, b, shuffled)
 }

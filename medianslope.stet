@@ -120,6 +120,7 @@ pub fn Slopes.at_rank(self, rank: Int, seed: Int = 0) -> Fraction? {
 // the running time.
 pub fn Slopes.trend_line(self, seed: Int = 0) -> TrendLine? {
   claim (result is none) == (@count() == 0)
+  claim if result is some(line) { line.slope == @median(seed) and line.fits(@observations()) }
 
   median = try @median(seed)
   trend.fit(@series.observations(), median)

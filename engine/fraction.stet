@@ -14,6 +14,10 @@ pub type Fraction { pub readonly numerator: Integer, pub readonly denominator: I
 pub spec fn Fraction.rise(self) -> Int { @numerator.value() }
 pub spec fn Fraction.run(self) -> Int { @denominator.value() }
 
+pub spec fn Fraction.is_ratio(self, top: Int, bottom: Int) -> Bool {
+  @rise() * bottom == top * @run()
+}
+
 pub spec fn is_value_of(fraction: Fraction, slope: Slope) -> Bool {
   fraction.rise() * slope.run == slope.signed_rise() * fraction.run()
 }

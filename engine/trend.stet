@@ -1,18 +1,30 @@
 // The trend line of a slope, and how far quotes stand off it.
 
+part proofs/trend
+
 import big { Integer }
 import parallel
 import ./fraction { Fraction, in_lowest_terms }
-import ./middle { twice_median }
+import ./middle { are_middle, is_twice_median, twice_median, values }
+import ./pairs
 import ./slope { Observation }
 
 // The line whose price is (offset + rise × time) / run. Its prices and residuals are whole numbers
 // of 1 / run, so they can be compared without reducing a fraction for each quote.
-data WholeLine { rise: Integer, offset: Integer, run: Integer }
+type WholeLine { rise: Integer, offset: Integer, run: Integer }
+  claim @run.value() > 0
+
+WholeLine is Equal
+
+spec fn WholeLine.gap(self, quote: Observation) -> Int {
+  quote.price * @run.value() - quote.time * @rise.value() - @offset.value()
+}
 
 fn WholeLine.price_at(self, time: Int) -> Integer { @rise.mul_int(time).add(@offset) }
 
 fn WholeLine.residual(self, quote: Observation) -> Integer {
+  claim result.value() == @gap(quote)
+
   @run.mul_int(quote.price).sub(@price_at(quote.time))
 }
 
@@ -25,12 +37,51 @@ pub type TrendLine {
   pub readonly scatter: Fraction,
   whole: WholeLine,
 }
+  claim @whole.rise.value() == 2 * @slope.rise() and @whole.run.value() == 2 * @slope.run()
+  claim @intercept.rise() * @whole.run.value() == @whole.offset.value() * @intercept.run()
 
 pub TrendLine is Equal
+
+// Claims count in units of 1 / scale(), which makes the line's prices and residuals whole numbers.
+pub spec fn TrendLine.scale(self) -> Int { @slope.run() * @intercept.run() }
+
+// This is intercept + slope × time.
+pub spec fn TrendLine.scaled_price(self, time: Int) -> Int {
+  @intercept.rise() * @slope.run() + @slope.rise() * @intercept.run() * time
+}
+
+pub spec fn TrendLine.scaled_residual(self, quote: Observation) -> Int {
+  quote.price * @scale() - @scaled_price(quote.time)
+}
+
+// Each quote's price - slope × time, in units of 1 / slope.run().
+pub spec fn heights_of(quotes: [Observation], slope: Fraction) -> [Int] {
+  quotes.map(quote => quote.price * slope.run() - slope.rise() * quote.time)
+}
+
+pub spec fn TrendLine.distances_to(self, quotes: [Observation]) -> [Int] {
+  quotes.map(quote => @scaled_residual(quote).abs())
+}
+
+// Its intercept and its scatter are the medians that they should be, given its slope.
+pub spec fn TrendLine.fits(self, quotes: [Observation]) -> Bool {
+  is_median(@intercept, heights_of(quotes, @slope), @slope.run())
+    and is_median(@scatter, @distances_to(quotes), @scale())
+}
+
+// The numbers are in units of 1 / scale.
+pub spec fn is_median(median: Fraction, numbers: [Int], scale: Int) -> Bool {
+  any lower in numbers {
+    any upper in numbers {
+      are_middle(numbers, lower, upper) and median.is_ratio(lower + upper, 2 * scale)
+    }
+  }
+}
 
 // Returns the line of this slope that passes through the middle of the quotes.
 pub fn fit(quotes: [Observation], take slope: Fraction) -> TrendLine {
   require quotes.size > 0
+  claim result.slope == old slope and result.fits(quotes)
 
   through_origin = WholeLine {
     rise: slope.numerator,
@@ -39,6 +90,7 @@ pub fn fit(quotes: [Observation], take slope: Fraction) -> TrendLine {
   }
 
   heights = parallel.map(quotes, quote => through_origin.residual(quote))
+  prove values(heights) == heights_of(quotes, slope)
 
   // The rise and the run are doubled too, since the median may lie halfway between two heights.
   whole = WholeLine {
@@ -48,26 +100,39 @@ pub fn fit(quotes: [Observation], take slope: Fraction) -> TrendLine {
   }
 
   distances = parallel.map(quotes, quote => whole.residual(quote).abs())
-  TrendLine {
+  prove values(distances) == quotes.map(quote => whole.gap(quote).abs())
+  twice_scatter = twice_median(distances)
+  line = TrendLine {
     slope,
     intercept: in_lowest_terms(whole.offset, whole.run),
-    scatter: in_lowest_terms(twice_median(distances), whole.run.mul_int(2)),
+    scatter: in_lowest_terms(twice_scatter, whole.run.mul_int(2)),
     whole,
   }
+
+  proof intercept_fits(line, quotes)
+  proof scatter_fits(line, quotes, twice_scatter.value())
+  line
 }
 
 // Returns intercept + slope × time.
 pub fn TrendLine.price_at(self, time: Int) -> Fraction {
+  claim result.is_ratio(@scaled_price(time), @scale())
+
   in_lowest_terms(@whole.price_at(time), @whole.run)
 }
 
 // Returns slope × span. The span may be negative.
 pub fn TrendLine.change_over(self, span: Int) -> Fraction {
+  claim result.is_ratio(@slope.rise() * span, @slope.run())
+
   in_lowest_terms(@slope.numerator.mul_int(span), @slope.denominator)
 }
 
 // Returns the quote's price less the line's price at its time.
 pub fn TrendLine.residual(self, quote: Observation) -> Fraction {
+  claim result.is_ratio(@scaled_residual(quote), @scale())
+
+  proof gap_is_residual(self, quote)
   in_lowest_terms(@whole.residual(quote), @whole.run)
 }
 

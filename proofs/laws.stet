@@ -173,3 +173,32 @@ proof fn median_is_mean_of(
     one_fraction_has_a_rank(points, other, upper, count / 2)
   }
 }
+
+proof fn median_in_any_order(points: [Observation], order: [Observation], median: Fraction) {
+  require is_permutation(points, order), is_median(points, median)
+  claim is_median(order, median)
+
+  slopes_are_counted(points, points)
+  slopes_are_counted(points, order)
+  prove every slope: Fraction {
+    slopes_below(points, slope.rise(), slope.run())
+        == slopes_below(order, slope.rise(), slope.run())
+      and slopes_up_to(points, slope.rise(), slope.run())
+        == slopes_up_to(order, slope.rise(), slope.run())
+  } by {
+    counts_in_any_order(points, order, slope.rise(), slope.run())
+  }
+}
+
+proof fn counts_in_any_order(points: [Observation], order: [Observation], rise: Int, run: Int) {
+  require is_permutation(points, order)
+  claim slopes_below(points, rise, run) == slopes_below(order, rise, run)
+  claim slopes_up_to(points, rise, run) == slopes_up_to(order, rise, run)
+
+  below_is_pairs(points, rise, run)
+  below_is_pairs(order, rise, run)
+  up_to_is_pairs(points, rise, run)
+  up_to_is_pairs(order, rise, run)
+  pairs.symmetric(points, order, (a, b) => is_below(a, b, rise, run) or is_below(b, a, rise, run))
+  pairs.symmetric(points, order, (a, b) => is_up_to(a, b, rise, run) or is_up_to(b, a, rise, run))
+}

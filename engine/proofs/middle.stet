@@ -131,7 +131,6 @@ pub proof fn median_halves(numbers: [Int], sum: Int) {
   claim 2 * numbers.count(number => 2 * number < sum) <= numbers.size
 }
 
-pub proof fn one_number_has_a_rank(numbers: [Int], others: [Int], a: Int, b: Int, rank: Int) {
-  require is_permutation(numbers, others)
-  claim if has_rank(numbers, a, rank) and has_rank(others, b, rank) { a == b }
+pub proof fn one_number_has_a_rank(numbers: [Int], a: Int, b: Int, rank: Int) {
+  claim if has_rank(numbers, a, rank) and has_rank(numbers, b, rank) { a == b }
 }

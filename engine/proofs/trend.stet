@@ -1,0 +1,152 @@
+// Ties the whole line's arithmetic to the fractions that callers see.
+
+part of trend
+
+proof fn gap_is_residual(line: TrendLine, quote: Observation) {
+  spec gap = line.whole.gap(quote)
+  spec residual = line.scaled_residual(quote)
+  claim line.scale() > 0 and gap * line.scale() == residual * line.whole.run.value()
+  claim gap.abs() * line.scale() == residual.abs() * line.whole.run.value()
+}
+
+proof fn intercept_fits(line: TrendLine, quotes: [Observation]) {
+  spec heights = heights_of(quotes, line.slope)
+
+  require is_twice_median(heights, line.whole.offset.value())
+
+  claim is_median(line.intercept, heights, line.slope.run())
+}
+
+proof fn scatter_fits(line: TrendLine, quotes: [Observation], sum: Int) {
+  spec gaps = quotes.map(quote => line.whole.gap(quote).abs())
+  spec distances = line.distances_to(quotes)
+  spec run = line.whole.run.value()
+
+  require is_twice_median(gaps, sum), line.scatter.is_ratio(sum, 2 * run)
+
+  claim is_median(line.scatter, distances, line.scale())
+
+  prove every at in 0..quotes.size { gaps[at] * line.scale() == distances[at] * run } by {
+    gap_is_residual(line, quotes[at])
+  }
+
+  middle.median_rescales(gaps, run, distances, line.scale(), sum)
+  prove every lower in distances {
+    every upper in distances {
+      sum * line.scale() != (lower + upper) * run
+        or line.scatter.is_ratio(lower + upper, 2 * line.scale())
+    }
+  } by {
+    ratio_rescales(line.scatter, sum, 2 * run, lower + upper, 2 * line.scale())
+  }
+}
+
+proof fn ratio_rescales(value: Fraction, top: Int, bottom: Int, new_top: Int, new_bottom: Int) {
+  require bottom > 0
+  claim if value.is_ratio(top, bottom) and top * new_bottom == new_top * bottom {
+    value.is_ratio(new_top, new_bottom)
+  }
+}
+
+pub proof fn fits_in_any_order(line: TrendLine, quotes: [Observation], order: [Observation]) {
+  require is_permutation(quotes, order), line.fits(quotes)
+  claim line.fits(order)
+
+  permutation_map(
+    quotes,
+    order,
+    quote => quote.price * line.slope.run() - line.slope.rise() * quote.time,
+  )
+  permutation_map(quotes, order, quote => line.scaled_residual(quote).abs())
+  median_in_any_order(
+    line.intercept,
+    heights_of(quotes, line.slope),
+    heights_of(order, line.slope),
+    line.slope.run(),
+  )
+  median_in_any_order(
+    line.scatter,
+    line.distances_to(quotes),
+    line.distances_to(order),
+    line.scale(),
+  )
+}
+
+proof fn median_in_any_order(median: Fraction, numbers: [Int], order: [Int], scale: Int) {
+  require is_permutation(numbers, order), is_median(median, numbers, scale)
+  claim is_median(median, order, scale)
+
+  permutation_has_same_items(numbers, order)
+  prove every lower in numbers {
+    every upper in numbers {
+      are_middle(numbers, lower, upper) == are_middle(order, lower, upper)
+    }
+  }
+}
+
+pub proof fn fitted_line_halves(line: TrendLine, quotes: [Observation]) {
+  require line.fits(quotes)
+  claim 2 * quotes.count(quote => line.scaled_residual(quote) > 0) <= quotes.size
+  claim 2 * quotes.count(quote => line.scaled_residual(quote) < 0) <= quotes.size
+
+  heights = heights_of(quotes, line.slope)
+  offset = line.whole.offset.value()
+  prove every lower in heights {
+    every upper in heights {
+      not line.intercept.is_ratio(lower + upper, 2 * line.slope.run()) or offset == lower + upper
+    }
+  }
+
+  middle.median_halves(heights, offset)
+  prove every quote in quotes {
+    (line.scaled_residual(quote) > 0) == (line.whole.gap(quote) > 0)
+      and (line.scaled_residual(quote) < 0) == (line.whole.gap(quote) < 0)
+  } by {
+    gap_is_residual(line, quote)
+  }
+
+  pairs.count_alike(
+    quotes,
+    quote => line.scaled_residual(quote) > 0,
+    heights,
+    height => 2 * height > offset,
+  )
+  pairs.count_alike(
+    quotes,
+    quote => line.scaled_residual(quote) < 0,
+    heights,
+    height => 2 * height < offset,
+  )
+}
+
+proof fn one_median(a: Fraction, b: Fraction, numbers: [Int], scale: Int) {
+  require scale > 0, is_median(a, numbers, scale), is_median(b, numbers, scale)
+  claim a == b
+
+  (first, last) = ((numbers.size - 1) / 2, numbers.size / 2)
+  if numbers.first_where(number => middle.has_rank(numbers, number, first)) is some(lower)
+      and numbers.first_where(number => middle.has_rank(numbers, number, last)) is some(upper) {
+    prove every number in numbers {
+      (not middle.has_rank(numbers, number, first) or number == lower)
+        and (not middle.has_rank(numbers, number, last) or number == upper)
+    } by {
+      middle.one_number_has_a_rank(numbers, number, lower, first)
+      middle.one_number_has_a_rank(numbers, number, upper, last)
+    }
+
+    prove a.is_ratio(lower + upper, 2 * scale) and b.is_ratio(lower + upper, 2 * scale)
+    ratio_rescales(a, lower + upper, 2 * scale, b.rise(), b.run())
+    fraction.equals_by_value(a, b)
+  }
+}
+
+pub proof fn one_line_fits(a: TrendLine, b: TrendLine, quotes: [Observation]) {
+  require a.slope == b.slope, a.fits(quotes), b.fits(quotes)
+  claim a == b
+
+  one_median(a.intercept, b.intercept, heights_of(quotes, a.slope), a.slope.run())
+  one_median(a.scatter, b.scatter, a.distances_to(quotes), a.scale())
+  a.whole.rise.equals_by_value(b.whole.rise)
+  a.whole.run.equals_by_value(b.whole.run)
+  a.whole.offset.equals_by_value(b.whole.offset)
+}
