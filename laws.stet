@@ -6,8 +6,8 @@ import ./engine/fraction
 import ./engine/pairs { count_across, count_pairs }
 import ./engine/ranks { all_slopes, count_below, count_up_to, has_rank }
 import ./engine/slope { Slope, has_slope, share_time }
-import ./engine/trend
-import ./medianslope { Fraction, Observation, Slopes, TrendLine }
+import ./engine/trend { Limits, is_wild_list }
+import ./medianslope { Fraction, Observation, Slopes, TrendLine, WildQuote }
 
 // The number of slopes that are below rise / run, where run is positive.
 spec fn slopes_below(points: [Observation], rise: Int, run: Int) -> Int {
@@ -177,4 +177,20 @@ pub proof fn one_line_is_the_trend(
   one_fraction_is_the_median(shuffled, a.slope, b.slope)
   trend.fits_in_any_order(a, points, shuffled)
   trend.one_line_fits(a, b, shuffled)
+}
+
+// Any other Decimal type would do, since `TrendLine.screen` is proved for them all.
+pub type Multiple = Decimal(9)
+
+pub fn wild_in(
+  line: TrendLine,
+  quotes: [Observation],
+  multiple: Multiple,
+  floor: Int,
+) -> List<WildQuote>? {
+  spec limits = Limits { units: multiple.units, units_in_one: 1_000_000_000, floor }
+  claim (result is none) == (multiple < 0 or floor < 0)
+  claim if result is some(wild) { is_wild_list(line, wild, quotes, limits) }
+
+  line.wild_quotes(quotes, multiple, floor)
 }

@@ -150,41 +150,109 @@ pub fn TrendLine.wild_quotes<Multiple: Decimal>(
   multiple: Multiple,
   floor: Int = 0,
 ) -> List<WildQuote>? {
-  if multiple.units < 0 or floor < 0 { return none }
+  @screen(quotes, Limits { units: multiple.units, units_in_one: 10.pow(Multiple.places), floor })
+}
 
-  limit = @tame_limit(multiple.units, 10.pow(Multiple.places), floor)
-  @whole.quotes_beyond(quotes, limit)
+// The multiple is units / units_in_one.
+pub data Limits { units: Int, units_in_one: Int where it > 0, floor: Int }
+
+pub spec fn is_wild(line: TrendLine, quote: Observation, limits: Limits) -> Bool {
+  distance = line.scaled_residual(quote).abs()
+  distance * limits.units_in_one * line.scatter.run()
+      > limits.units * line.scatter.rise() * line.scale()
+    and distance > limits.floor * line.scale()
+}
+
+pub spec fn describes(line: TrendLine, found: WildQuote, quotes: [Observation]) -> Bool {
+  0 <= found.position < quotes.size
+    and found.observation == quotes[found.position]
+    and found.residual.is_ratio(line.scaled_residual(found.observation), line.scale())
+}
+
+pub spec fn lists_before(line: TrendLine, a: WildQuote, b: WildQuote) -> Bool {
+  lead = line.scaled_residual(a.observation).abs() - line.scaled_residual(b.observation).abs()
+  lead > 0 or (lead == 0 and a.position < b.position)
+}
+
+// It has each wild quote once, and no other, with the right details and in the right order.
+pub spec fn is_wild_list(
+  line: TrendLine,
+  wild: [WildQuote],
+  quotes: [Observation],
+  limits: Limits,
+) -> Bool {
+  (every at in 0..quotes.size {
+    wild.count(found => found.position == at) == Int(is_wild(line, quotes[at], limits))
+  })
+    and (every found in wild { describes(line, found, quotes) })
+    and every at in 1..wild.size { lists_before(line, wild[at - 1], wild[at]) }
+}
+
+// This isn't generic, so that it's proved once for every Decimal type, and not by each caller.
+fn TrendLine.screen(self, quotes: [Observation], limits: Limits) -> List<WildQuote>? {
+  claim (result is none) == (limits.units < 0 or limits.floor < 0)
+  claim if result is some(wild) { is_wild_list(self, wild, quotes, limits) }
+
+  if limits.units < 0 or limits.floor < 0 { return none }
+
+  limit = @tame_limit(limits)
+  outliers = @whole.outliers(quotes, limit)
+  wild = parallel.map(outliers, outlier => WildQuote {
+    position: outlier.position,
+    observation: quotes[outlier.position],
+    residual: in_lowest_terms(outlier.residual, @whole.run),
+  })
+
+  proof outliers_are_wild(self, quotes, limits, limit.value(), outliers, wild)
+  wild
 }
 
 // Returns the farthest that a quote can be from the line and not be wild, in the whole line's
-// units. The multiple is units / scale. Rounding down loses nothing, since residuals are whole
-// numbers.
-fn TrendLine.tame_limit(self, units: Int, scale: Int, floor: Int) -> Integer {
-  by_floor = @whole.run.mul_int(floor)
-  by_scatter = @whole.run.mul(@scatter.numerator)
-      .mul_int(units)
-      .div_rem_floor(@scatter.denominator.mul_int(scale))
+// units. Rounding down loses nothing, since residuals are whole numbers of those.
+fn TrendLine.tame_limit(self, limits: Limits) -> Integer {
+  proved require limits.floor >= 0
+  claim result.value() >= 0 and is_tame_limit(self, limits, result.value())
+
+  by_floor = @whole.run.mul_int(limits.floor)
+  product = @whole.run.mul(@scatter.numerator).mul_int(limits.units)
+  by_scatter = product.div_rem_floor(@scatter.denominator.mul_int(limits.units_in_one))
     else panic("the divisor isn't zero")
+  proof larger_limit_decides(
+    self,
+    limits,
+    by_scatter.quotient.value(),
+    by_scatter.remainder.value(),
+  )
   if by_floor.compare(by_scatter.quotient) > 0 { by_floor } else { by_scatter.quotient }
 }
 
 // A wild quote whose residual is still in the whole line's units.
 data Outlier { position: Int, residual: Integer }
 
-fn WholeLine.quotes_beyond(self, quotes: [Observation], limit: Integer) -> List<WildQuote> {
+// Returns the quotes that are farther from the line than `limit`, with the farthest first.
+fn WholeLine.outliers(self, quotes: [Observation], limit: Integer) -> List<Outlier> {
+  proved require limit.value() >= 0
+  claim are_outliers(self, quotes, quotes.size, limit.value(), result)
+  claim is_farthest_first(result)
+
   var outliers = List<Outlier>()
   for position, quote in quotes {
+    invariant are_outliers(self, quotes, position, limit.value(), outliers)
+    invariant every j in 0..outliers.size {
+      every i in 0..j { outliers[i].position < outliers[j].position }
+    }
+
     residual = @residual(quote)
     if is_farther(residual, limit) { outliers.push(Outlier { position, residual }) }
   }
 
   // The sort is stable, so ties stay in order of position.
   outliers.sort_with((a, b) => is_farther(a.residual, b.residual))
-  parallel.map(outliers, outlier => WildQuote {
-    position: outlier.position,
-    observation: quotes[outlier.position],
-    residual: in_lowest_terms(outlier.residual, @run),
-  })
+  outliers
 }
 
-fn is_farther(a: Integer, b: Integer) -> Bool { a.magnitude.compare(b.magnitude) > 0 }
+fn is_farther(a: Integer, b: Integer) -> Bool {
+  claim result == (a.value().abs() > b.value().abs())
+
+  a.magnitude.compare(b.magnitude) > 0
+}

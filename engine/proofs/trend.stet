@@ -150,3 +150,136 @@ pub proof fn one_line_fits(a: TrendLine, b: TrendLine, quotes: [Observation]) {
   a.whole.run.equals_by_value(b.whole.run)
   a.whole.offset.equals_by_value(b.whole.offset)
 }
+
+spec fn is_tame_limit(line: TrendLine, limits: Limits, limit: Int) -> Bool {
+  every quote: Observation {
+    is_wild(line, quote, limits) == (line.whole.gap(quote).abs() > limit)
+  }
+}
+
+proof fn larger_limit_decides(line: TrendLine, limits: Limits, quotient: Int, remainder: Int) {
+  spec run = line.whole.run.value()
+  spec divisor = line.scatter.run() * limits.units_in_one
+
+  require 0 <= remainder < divisor
+  require quotient * divisor + remainder == run * line.scatter.rise() * limits.units
+
+  claim is_tame_limit(line, limits, max(run * limits.floor, quotient))
+
+  prove every quote: Observation {
+    is_wild(line, quote, limits)
+      == (line.whole.gap(quote).abs() > max(run * limits.floor, quotient))
+  } by {
+    gap = line.whole.gap(quote).abs()
+    distance = line.scaled_residual(quote).abs()
+    gap_is_residual(line, quote)
+    comparison_rescales(gap, run, distance, line.scale(), limits.floor, 1)
+    comparison_rescales(
+      gap,
+      run,
+      distance,
+      line.scale(),
+      limits.units * line.scatter.rise(),
+      divisor,
+    )
+    prove (gap > quotient) == (gap * divisor > quotient * divisor + remainder)
+  }
+}
+
+// Two equal ratios are on the same side of top / bottom.
+proof fn comparison_rescales(a: Int, a_scale: Int, b: Int, b_scale: Int, top: Int, bottom: Int) {
+  require a_scale > 0, b_scale > 0, bottom > 0, a * b_scale == b * a_scale
+  claim (a * bottom > top * a_scale) == (b * bottom > top * b_scale)
+
+  slope.cross_products_chain(a, a_scale, b, b_scale, top, bottom)
+  slope.cross_products_chain(b, b_scale, a, a_scale, top, bottom)
+}
+
+// They're the quotes before `end` that are beyond the limit, once each, in any order.
+spec fn are_outliers(
+  line: WholeLine,
+  quotes: [Observation],
+  end: Int,
+  limit: Int,
+  outliers: [Outlier],
+) -> Bool {
+  end <= quotes.size
+    and (every outlier in outliers {
+      0 <= outlier.position < end and outlier.residual.value() == line.gap(quotes[outlier.position])
+    })
+    and every at in 0..end {
+      outliers.count(outlier => outlier.position == at) == Int(line.gap(quotes[at]).abs() > limit)
+    }
+}
+
+spec fn is_farthest_first(outliers: [Outlier]) -> Bool {
+  every at in 1..outliers.size { comes_before(outliers[at - 1], outliers[at]) }
+}
+
+spec fn comes_before(a: Outlier, b: Outlier) -> Bool {
+  lead = a.residual.value().abs() - b.residual.value().abs()
+  lead > 0 or (lead == 0 and a.position < b.position)
+}
+
+spec fn is_made_from(
+  line: TrendLine,
+  found: WildQuote,
+  outlier: Outlier,
+  quotes: [Observation],
+) -> Bool {
+  0 <= outlier.position < quotes.size
+    and found.position == outlier.position
+    and found.observation == quotes[outlier.position]
+    and found.residual.is_ratio(outlier.residual.value(), line.whole.run.value())
+}
+
+proof fn outliers_are_wild(
+  line: TrendLine,
+  quotes: [Observation],
+  limits: Limits,
+  limit: Int,
+  outliers: [Outlier],
+  wild: [WildQuote],
+) {
+  require is_tame_limit(line, limits, limit), is_farthest_first(outliers)
+  require are_outliers(line.whole, quotes, quotes.size, limit, outliers), wild.size == outliers.size
+  require every at in 0..wild.size { is_made_from(line, wild[at], outliers[at], quotes) }
+  claim is_wild_list(line, wild, quotes, limits)
+
+  prove every at in 0..quotes.size {
+    wild.count(found => found.position == at) == Int(is_wild(line, quotes[at], limits))
+  } by {
+    pairs.count_alike(
+      wild,
+      found => found.position == at,
+      outliers,
+      outlier => outlier.position == at,
+    )
+  }
+
+  prove every at in 0..wild.size { describes(line, wild[at], quotes) } by {
+    quote = wild[at].observation
+    gap_is_residual(line, quote)
+    ratio_rescales(
+      wild[at].residual,
+      line.whole.gap(quote),
+      line.whole.run.value(),
+      line.scaled_residual(quote),
+      line.scale(),
+    )
+  }
+
+  prove every at in 1..wild.size { lists_before(line, wild[at - 1], wild[at]) } by {
+    gaps_keep_order(line, wild[at - 1].observation, wild[at].observation)
+  }
+}
+
+proof fn gaps_keep_order(line: TrendLine, a: Observation, b: Observation) {
+  spec by_gap = line.whole.gap(a).abs() - line.whole.gap(b).abs()
+  spec by_residual = line.scaled_residual(a).abs() - line.scaled_residual(b).abs()
+  claim (by_gap > 0) == (by_residual > 0) and (by_gap == 0) == (by_residual == 0)
+
+  gap_is_residual(line, a)
+  gap_is_residual(line, b)
+  prove by_gap * line.scale() == by_residual * line.whole.run.value()
+}
