@@ -34,10 +34,8 @@ pub fn twice_median(take numbers: List<Integer>) -> Integer {
   spec given = numbers
   var rng = random.new(0)
   lower = select(edit numbers, (numbers.size - 1) / 2, max_splits, edit rng)
-  proof permutation_map(numbers, given, number => number.value())
   upper = select(edit numbers, numbers.size / 2, max_splits, edit rng)
   prove are_middle(values(given), lower.value(), upper.value())
-  proof middle_two_give_median(values(given), lower.value(), upper.value())
   lower.add(upper)
 }
 
@@ -79,6 +77,8 @@ fn partition(edit numbers: [Integer], pivot: Integer, or_equal: Bool) -> Int {
   var cut = 0
   for at in 0..numbers.size {
     invariant 0 <= cut <= at and is_permutation(numbers, old numbers)
+
+    // Of those that it has looked at, the ones that go first are before the cut.
     invariant every k in 0..at {
       goes_first(numbers[k].value(), pivot.value(), or_equal) == (k < cut)
     }

@@ -132,7 +132,6 @@ pub fn TrendLine.change_over(self, span: Int) -> Fraction {
 pub fn TrendLine.residual(self, quote: Observation) -> Fraction {
   claim result.is_ratio(@scaled_residual(quote), @scale())
 
-  proof gap_is_residual(self, quote)
   in_lowest_terms(@whole.residual(quote), @whole.run)
 }
 

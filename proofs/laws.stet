@@ -195,6 +195,7 @@ proof fn counts_in_any_order(points: [Observation], order: [Observation], rise: 
   claim slopes_below(points, rise, run) == slopes_below(order, rise, run)
   claim slopes_up_to(points, rise, run) == slopes_up_to(order, rise, run)
 
+  // Each side is a count of pairs, and those are the same in any order.
   below_is_pairs(points, rise, run)
   below_is_pairs(order, rise, run)
   up_to_is_pairs(points, rise, run)

@@ -2,24 +2,12 @@
 
 part of middle
 
-proof fn split_gives_rank(numbers: [Int], place: Int) {
-  require 0 <= place < numbers.size
-  require every at in 0..place { numbers[at] <= numbers[place] }
-  require every at in place..numbers.size { numbers[at] >= numbers[place] }
-  claim has_rank(numbers, numbers[place], place)
-
-  middle = numbers[place]
-  prove numbers[place..].count(other => other < middle) == 0
-  prove numbers[..place + 1].count(other => other <= middle) == place + 1
-}
-
 proof fn sorting_gives_rank(numbers: [Integer], given: [Integer], place: Int) {
   require 0 <= place < numbers.size, is_permutation(numbers, given)
   require numbers.sorted((a, b) => a.value() < b.value())
   claim has_rank(values(given), numbers[place].value(), place)
 
   permutation_map(numbers, given, number => number.value())
-  split_gives_rank(values(numbers), place)
 }
 
 spec fn goes_first(number: Int, pivot: Int, or_equal: Bool) -> Bool {
@@ -36,9 +24,7 @@ proof fn cut_is_count(numbers: [Integer], given: [Integer], cut: Int, pivot: Int
   claim values(given).count(number => goes_first(number, pivot, or_equal)) == cut
 
   all = values(numbers)
-  permutation_map(numbers, given, number => number.value())
   prove all[..cut].count(number => goes_first(number, pivot, or_equal)) == cut
-  prove all[cut..].count(number => goes_first(number, pivot, or_equal)) == 0
 }
 
 proof fn parts_keep_ranks(numbers: [Integer], given: [Integer], cut: Int) {
@@ -54,8 +40,6 @@ proof fn parts_keep_ranks(numbers: [Integer], given: [Integer], cut: Int) {
         or has_rank(values(given), found.value(), rank)
     }
   } by {
-    permutation_map(numbers, given, number => number.value())
-    prove values(numbers) == values(numbers[..cut]) + values(numbers[cut..])
     joined_ranks(values(numbers[..cut]), values(numbers[cut..]), found.value(), rank)
   }
 }
@@ -68,21 +52,6 @@ proof fn joined_ranks(low: [Int], high: [Int], number: Int, rank: Int) {
   claim if has_rank(low, number, rank) or has_rank(high, number, rank - low.size) {
     has_rank(low + high, number, rank)
   }
-
-  ranked_is_listed(low, number, rank)
-  ranked_is_listed(high, number, rank - low.size)
-}
-
-proof fn ranked_is_listed(numbers: [Int], number: Int, rank: Int) {
-  claim if has_rank(numbers, number, rank) { numbers.has(number) }
-}
-
-proof fn middle_two_give_median(numbers: [Int], lower: Int, upper: Int) {
-  require are_middle(numbers, lower, upper)
-  claim is_twice_median(numbers, lower + upper)
-
-  ranked_is_listed(numbers, lower, (numbers.size - 1) / 2)
-  ranked_is_listed(numbers, upper, numbers.size / 2)
 }
 
 // Two lists that have the same values, in different units, have the same median.

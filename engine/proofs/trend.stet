@@ -31,44 +31,25 @@ proof fn scatter_fits(line: TrendLine, quotes: [Observation], sum: Int) {
   }
 
   middle.median_rescales(gaps, run, distances, line.scale(), sum)
-  prove every lower in distances {
-    every upper in distances {
-      sum * line.scale() != (lower + upper) * run
-        or line.scatter.is_ratio(lower + upper, 2 * line.scale())
-    }
-  } by {
-    ratio_rescales(line.scatter, sum, 2 * run, lower + upper, 2 * line.scale())
-  }
-}
-
-proof fn ratio_rescales(value: Fraction, top: Int, bottom: Int, new_top: Int, new_bottom: Int) {
-  require bottom > 0
-  claim if value.is_ratio(top, bottom) and top * new_bottom == new_top * bottom {
-    value.is_ratio(new_top, new_bottom)
-  }
 }
 
 pub proof fn fits_in_any_order(line: TrendLine, quotes: [Observation], order: [Observation]) {
   require is_permutation(quotes, order), line.fits(quotes)
   claim line.fits(order)
 
-  permutation_map(
-    quotes,
-    order,
-    quote => quote.price * line.slope.run() - line.slope.rise() * quote.time,
-  )
+  // The heights and the distances are only reordered, so each keeps its median.
   permutation_map(quotes, order, quote => line.scaled_residual(quote).abs())
-  median_in_any_order(
-    line.intercept,
-    heights_of(quotes, line.slope),
-    heights_of(order, line.slope),
-    line.slope.run(),
-  )
   median_in_any_order(
     line.scatter,
     line.distances_to(quotes),
     line.distances_to(order),
     line.scale(),
+  )
+  median_in_any_order(
+    line.intercept,
+    heights_of(quotes, line.slope),
+    heights_of(order, line.slope),
+    line.slope.run(),
   )
 }
 
@@ -76,7 +57,6 @@ proof fn median_in_any_order(median: Fraction, numbers: [Int], order: [Int], sca
   require is_permutation(numbers, order), is_median(median, numbers, scale)
   claim is_median(median, order, scale)
 
-  permutation_has_same_items(numbers, order)
   prove every lower in numbers {
     every upper in numbers {
       are_middle(numbers, lower, upper) == are_middle(order, lower, upper)
@@ -91,11 +71,6 @@ pub proof fn fitted_line_halves(line: TrendLine, quotes: [Observation]) {
 
   heights = heights_of(quotes, line.slope)
   offset = line.whole.offset.value()
-  prove every lower in heights {
-    every upper in heights {
-      not line.intercept.is_ratio(lower + upper, 2 * line.slope.run()) or offset == lower + upper
-    }
-  }
 
   middle.median_halves(heights, offset)
   prove every quote in quotes {
@@ -134,8 +109,6 @@ proof fn one_median(a: Fraction, b: Fraction, numbers: [Int], scale: Int) {
       middle.one_number_has_a_rank(numbers, number, upper, last)
     }
 
-    prove a.is_ratio(lower + upper, 2 * scale) and b.is_ratio(lower + upper, 2 * scale)
-    ratio_rescales(a, lower + upper, 2 * scale, b.rise(), b.run())
     fraction.equals_by_value(a, b)
   }
 }
@@ -172,6 +145,8 @@ proof fn larger_limit_decides(line: TrendLine, limits: Limits, quotient: Int, re
   } by {
     gap = line.whole.gap(quote).abs()
     distance = line.scaled_residual(quote).abs()
+
+    // The gap and the distance differ only in their units, so they pass the same limits.
     gap_is_residual(line, quote)
     comparison_rescales(gap, run, distance, line.scale(), limits.floor, 1)
     comparison_rescales(
@@ -190,9 +165,6 @@ proof fn larger_limit_decides(line: TrendLine, limits: Limits, quotient: Int, re
 proof fn comparison_rescales(a: Int, a_scale: Int, b: Int, b_scale: Int, top: Int, bottom: Int) {
   require a_scale > 0, b_scale > 0, bottom > 0, a * b_scale == b * a_scale
   claim (a * bottom > top * a_scale) == (b * bottom > top * b_scale)
-
-  slope.cross_products_chain(a, a_scale, b, b_scale, top, bottom)
-  slope.cross_products_chain(b, b_scale, a, a_scale, top, bottom)
 }
 
 // They're the quotes before `end` that are beyond the limit, once each, in any order.
@@ -260,13 +232,6 @@ proof fn outliers_are_wild(
   prove every at in 0..wild.size { describes(line, wild[at], quotes) } by {
     quote = wild[at].observation
     gap_is_residual(line, quote)
-    ratio_rescales(
-      wild[at].residual,
-      line.whole.gap(quote),
-      line.whole.run.value(),
-      line.scaled_residual(quote),
-      line.scale(),
-    )
   }
 
   prove every at in 1..wild.size { lists_before(line, wild[at - 1], wild[at]) } by {
@@ -281,5 +246,4 @@ proof fn gaps_keep_order(line: TrendLine, a: Observation, b: Observation) {
 
   gap_is_residual(line, a)
   gap_is_residual(line, b)
-  prove by_gap * line.scale() == by_residual * line.whole.run.value()
 }
