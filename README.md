@@ -9,10 +9,13 @@ In your project, run `stet add PATH/TO/THIS/FOLDER market/medianslope`. This pro
 ```stet
 import market/medianslope { Observation, Slopes }
 
+type Multiple = Decimal(2)
+
 fn main() {
   // Times are in minutes, and prices are in cents.
   quotes = [(0, 10_000), (2, 10_003), (2, 10_004), (5, 100_080), (7, 10_010), (9, 10_014)]
-  slopes = Slopes.new(quotes.map(((time, price)) => Observation { time, price }))
+  observations = quotes.map(((time, price)) => Observation { time, price })
+  slopes = Slopes.new(observations)
   Console.print("{slopes.count()} slopes, {slopes.same_time_pairs()} left out")
 
   if slopes.median() is some(trend) {
@@ -20,12 +23,24 @@ fn main() {
   }
 
   if slopes.at_rank(slopes.count() - 1) is some(steepest) { Console.print("steepest: {steepest}") }
+
+  line = slopes.trend_line() else return
+  fair_price = line.price_at(10).to_decimal(2) else panic("2 places are allowed")
+  Console.print("fair price at minute 10: {fair_price} cents")
+
+  wild = line.wild_quotes(observations, Multiple(4.5)) else panic("the multiple isn't negative")
+  for quote in wild {
+    off = quote.residual.to_decimal(2) else panic("2 places are allowed")
+    Console.print("wild: quote {quote.position}, at minute {quote.observation.time}, is {off} off")
+  }
 }
 ```
 ```text
 14 slopes, 1 left out
 median: 55/36, or about 1.53 cents a minute
 steepest: 90077/3
+fair price at minute 10: 10015.40 cents
+wild: quote 3, at minute 5, is 90072.24 off
 ```
 
 | Call | What it gives |

@@ -1,11 +1,14 @@
-// Finds the trend of a few quotes, one of which has a misplaced decimal point.
+// Finds the trend of a few quotes, and the one that has a misplaced decimal point.
 
 import medianslope { Observation, Slopes }
+
+type Multiple = Decimal(2)
 
 fn main() {
   // Times are in minutes, and prices are in cents.
   quotes = [(0, 10_000), (2, 10_003), (2, 10_004), (5, 100_080), (7, 10_010), (9, 10_014)]
-  slopes = Slopes.new(quotes.map(((time, price)) => Observation { time, price }))
+  observations = quotes.map(((time, price)) => Observation { time, price })
+  slopes = Slopes.new(observations)
   Console.print("{slopes.count()} slopes, {slopes.same_time_pairs()} left out")
 
   if slopes.median() is some(trend) {
@@ -13,4 +16,14 @@ fn main() {
   }
 
   if slopes.at_rank(slopes.count() - 1) is some(steepest) { Console.print("steepest: {steepest}") }
+
+  line = slopes.trend_line() else return
+  fair_price = line.price_at(10).to_decimal(2) else panic("2 places are allowed")
+  Console.print("fair price at minute 10: {fair_price} cents")
+
+  wild = line.wild_quotes(observations, Multiple(4.5)) else panic("the multiple isn't negative")
+  for quote in wild {
+    off = quote.residual.to_decimal(2) else panic("2 places are allowed")
+    Console.print("wild: quote {quote.position}, at minute {quote.observation.time}, is {off} off")
+  }
 }

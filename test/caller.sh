@@ -13,3 +13,4 @@ sed 's#^import medianslope#import market/medianslope#' "$package/demo/main.stet"
 stet prove > report 2>&1 || { cat report; exit 1; }
 if grep '^Proved' report; then exit 1; fi
 stet run | grep '^median: 55/36'
+stet run | grep '^wild: quote 3,'
