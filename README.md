@@ -1,6 +1,6 @@
 # medianslope
 
-A Stet package that finds the exact median of the slopes between all pairs of observations (the Theil–Sen estimator), which is a price trend that a few wild quotes can't distort. It never stores all the pairs: a million observations have 500 billion, and their median usually takes about 15 ms and 17 MB beyond your own list.
+A Stet package that finds the exact median of the slopes between all pairs of observations (the Theil–Sen estimator), which is a price trend that a few wild quotes can't distort. It never stores all the pairs: a million observations have 500 billion, and their median usually takes about 15 ms and 17 MB beyond your own list. It also gives the trend line, and the wild quotes that stand off it.
 
 ## Using it
 
@@ -50,8 +50,21 @@ wild: quote 3, at minute 5, is 90072.24 off
 | `at_rank(rank, seed = 0)` | The slope at that index in sorted order, where 0 is the lowest. It's none outside `0..count()`. |
 | `count()` | The number of slopes, one for each pair observed at different times. |
 | `same_time_pairs()` | The number of pairs left out because they were observed at the same time. |
+| `trend_line(seed = 0)` | The `TrendLine` of the observations. It's none if there's no median. |
 
-Times and prices can be any Ints, in units of your choice. For a Decimal price, pass its `units`. An answer is a `Fraction` in lowest terms. It prints, compares by `==`, and has `to_float()`, and a `numerator` and a positive `denominator` that are `big.Integer`s.
+| On a `TrendLine` | What it gives |
+|-|-|
+| `slope` | The median slope. |
+| `intercept` | The median of price − slope × time. |
+| `scatter` | The median of the fitted observations' absolute residuals, with no scaling. |
+| `price_at(time)` | intercept + slope × time, for any time. |
+| `change_over(span)` | slope × span, such as the trend per hour. The span may be negative. |
+| `residual(observation)` | Its price less the line's price at its time, whether or not it was fitted. |
+| `wild_quotes(observations, multiple, floor = 0)` | The quotes of any list whose absolute residual is strictly greater than both multiple × scatter and the floor, farthest first. It's none if the multiple or the floor is negative. |
+
+A `WildQuote` has its `position` in the list that you screened, counting from 0, its `observation` and its signed `residual`. The multiple is taken exactly, from a Decimal type of your own with as many places as you need. The floor is in units of price. Give one for a pegged market, whose scatter is 0, or every one-tick move will be wild.
+
+Times and prices can be any Ints, in units of your choice. For a Decimal price, pass its `units`. An answer is a `Fraction` in lowest terms. It prints, compares by `==`, and has `to_float()`, and a `numerator` and a positive `denominator` that are `big.Integer`s. For a report, `to_decimal(places)` rounds it to the nearest, with a tie going to the even digit. That's none unless `places` is from 0 to 100.
 
 The seed affects only the running time. If someone could craft observations to slow you down, pass a seed that they can't guess. They can then at worst use up the quick search's few tries, and force the thorough one (see below).
 
@@ -86,9 +99,18 @@ Here are times for `Slopes.new` and `median` of a day's quotes, on a shared Inte
 
 The three quartiles of 10 instruments with a million quotes each, and 1,000 with 500 to 5,000, take 0.25 s and 51 MB in all. That's 0.6 s on one core, or 0.35 s on four with only AVX2. To time it yourself: `stet build bench/day.stet -o tmp/day && tmp/day > /dev/null`. bench/main.stet times other kinds of market.
 
+**The trend line** (engine/trend.stet) puts every residual over one denominator, so it works in big integers and never in floats. Its two medians come from a quickselect, which sorts what's left if its pivots keep missing (middle.stet). After the slope, fitting and screening take O(n log n) time at worst. Here they are for a day's quotes, with `Slopes.new` and a multiple of 4.5:
+
+| Observations | Four cores | One core | Peak memory |
+|-:|-:|-:|-:|
+| 1 million | 0.2 s | 0.25 s | 130 MB |
+| 50 million | 10 s | 16 s | 7 GB |
+
+Each wild quote costs more, since its residual is put in lowest terms. If all of the million are wild, it takes about 0.5 s and 320 MB. bench/screen.stet times other markets.
+
 ## What's proved, and what's tested
 
-In short, the counts and the thorough search are proved. The quick search, which gives most answers, is only tested.
+In short, the counts and the thorough search are proved, and so are the wild quotes and all of a trend line that follows from its slope. The quick search, which gives most slopes, is only tested.
 
 **Proved,** for any observations and any seed, in calls that return. laws.stet states these about your own list, and the lemmas are in proofs/ and engine/proofs/.
 - `count()` is the number of pairs at different times, and `same_time_pairs()` the number of the rest.
@@ -97,6 +119,13 @@ In short, the counts and the thorough search are proved. The quick search, which
 - So is any other answer, **provided that the quick search gave the right slopes or gave up.** That condition is only tested. The packing, the thorough search, the fractions and the mean of the middle two are all proved.
 - Only one fraction is the right answer, so the seed can't change an answer unless the quick search is wrong.
 - An answer is in lowest terms, with a positive denominator, and `==` compares its value.
+
+These are proved whatever the quick search gives, in laws.stet and engine/trend.stet:
+- There's no trend line exactly when there are no slopes. Its slope is what `median` gives, and its intercept and scatter are the exact medians for that slope.
+- At most half of your observations lie strictly above their line, and at most half strictly below it.
+- `price_at`, `change_over` and `residual` are exact.
+- The wild list has every quote that passes both limits, once, and no other. Each has the right position, observation and residual, the farthest comes first, and ties go by position. It's none exactly when the multiple or the floor is negative. The one line that takes your Decimal apart is proved for 9 places, and tested for 0, 2 and 18.
+- Only one line is right for your observations, in any order. So neither the seed nor the order can change the line **unless the quick search gives a wrong slope.**
 
 These parts are also proved to end without an overflow or any other panic, short of running out of stack or memory: the packing, the thorough search, and making the fraction. After each step, the thorough search holds at most one slope for each observation, or 256 if that's more.
 
@@ -109,9 +138,10 @@ One piece of the quick search is proved: the formulas for its margins cover ever
   - On 10,000 random markets the two searches are compared, and answers are recounted from the observations (checks/varied.stet). So are answers for a million observations (checks/million.stet). Both run with and without AVX-512, and on one core as well as all.
   - On 1,500 markets with stairs, sawteeth and other patterns, 200 ranks of each are compared with sorting every slope (checks/patterned.stet).
 - That the quick search, and the samples that `Slopes.new` takes for it, end and don't panic.
-- The memory of whole calls. For nine kinds of market, at 100,000 and at 2 million observations, the peak is at most 110 bytes for each and 16 MB more, including your own list (checks/memory.stet).
-- The running time. The work of `Slopes.new` is counted at half a million and at 4 million observations, and may grow no faster than n log n (test/growth.sh). The quick search has to answer most of what it's asked, even where its sorts count roughly (checks/blurred.stet). Nothing checks how the time of `median` or `at_rank` grows.
-- How a fraction prints, and `to_float()`.
+- That fitting and screening end and don't panic. Their answers are also compared with the plain version's, and checked for a million quotes of nine kinds (checks/screened.stet).
+- The memory of whole calls. For nine kinds of market, at 100,000 and at 2 million observations, the peak is at most 110 bytes for each and 16 MB more, including your own list (checks/memory.stet). With a line, and a wild list of up to half of the quotes, it's at most 220 bytes for each, at 100,000 and at a million (checks/screened.stet).
+- The running time. The work of `Slopes.new` is counted at half a million and at 4 million observations, and may grow no faster than n log n (test/growth.sh). The same goes for fitting and screening, apart from finding the slope, at 16,000 and half a million. The quick search has to answer most of what it's asked, even where its sorts count roughly (checks/blurred.stet). Nothing checks how the time of `median` or `at_rank` grows.
+- How a fraction prints, `to_float()`, and the digits that `to_decimal` writes.
 
 **Checked at run time:**
 - The quick search lists at most two pairs for each observation, and 32,768 more. If it would need more, it tries again or leaves the rank to the thorough search.
