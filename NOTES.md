@@ -12,10 +12,13 @@ There are none.
 6. A search always ends, even if most of the slopes are equal.
 7. At most half of my observations lie strictly above their trend line, and at most half strictly below it.
 8. The wild list has every quote whose absolute residual is strictly greater than both multiple × scatter and the floor, once, and no other, however close the call.
+9. For a rank, I get every pair that has exactly that slope, once, and no other, and their number is the one that I'm told.
 
 ## Other rules
 - Times and prices are whole numbers, and the median of an even count is always the mean of the middle two.
 - A repeated observation counts each time: its pairs with other times all give slopes, and its pair with its own copy is left out as a same-time pair.
+- A rank has no pairs exactly when it has no slope, and ranks that have the same slope have the same pairs.
+- A pair has its earlier observation first. Pairs come in order of the earlier one's time, then its price, then the later one's time, so the copies of a repeated pair come together.
 - In the medians that give a line's intercept and scatter, every observation counts once, including repeats and those that share a time.
 - The wild list has the largest absolute residual first, and ties go by position. Each copy of a repeat is listed.
 - A negative multiple or floor gives none, even for an empty list.
