@@ -4,6 +4,7 @@
 
 pub module
 
+import ./engine/fans
 import ./engine/fraction
 import ./engine/quick { Guide }
 import ./engine/ranks { all_slopes, has_rank }
@@ -17,6 +18,15 @@ pub type Observation = slope.Observation
 
 // An exact number, in units of price, or for a slope, of price per unit of time.
 pub type Fraction = fraction.Fraction
+
+// Two observations at different times, as `earlier` and `later`.
+pub type Pair = fans.Pair
+
+// The pairs that have one slope. They can be counted, and gone through in order.
+pub type SlopePairs = fans.SlopePairs
+
+// A place among those pairs, which gives the rest of them one at a time.
+pub type PairIter = fans.PairIter
 
 // The line of the median slope through the middle of some observations.
 pub type TrendLine = trend.TrendLine
@@ -114,6 +124,14 @@ pub fn Slopes.at_rank(self, rank: Int, seed: Int = 0) -> Fraction? {
   if rank < 0 or rank >= @count() { return none }
 
   fraction.of_slope(@find(rank, rank, seed).0)
+}
+
+// Returns the pairs whose slope is exactly the one at `rank`. It's none if there's no such slope.
+// The seed affects only the running time.
+pub fn Slopes.pairs_at_rank(self, rank: Int, seed: Int = 0) -> SlopePairs? {
+  if rank < 0 or rank >= @count() { return none }
+
+  fans.pairs_of(@series, @find(rank, rank, seed).0)
 }
 
 // Returns the observations' trend line. It's none if there's no median slope. The seed affects only

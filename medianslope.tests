@@ -325,3 +325,84 @@ test "the wild quotes agree in each kind of market" (seed: Int) {
       == expected.wild_quotes(quotes, hundredths, floor)
   }
 }
+
+// Lists the pairs of a rank, and checks their count.
+fn listed_pairs(quotes: [(Int, Int)], rank: Int, seed: Int) -> List<((Int, Int), (Int, Int))>? {
+  pairs = try Slopes.new(observed(quotes)).pairs_at_rank(rank, seed)
+  listed = pairs.iter().map(pair => {
+    ((pair.earlier.time, pair.earlier.price), (pair.later.time, pair.later.price))
+  })
+
+  expect pairs.count() == listed.size
+  listed
+}
+
+fn pairs_text(quotes: [(Int, Int)], rank: Int) -> Text? {
+  listed = try listed_pairs(quotes, rank, 0)
+  listed.map(((first, second)) => "{first} to {second}").join(", ")
+}
+
+test pairs_text {
+  one_wild, 13                          => "(2, 10003) to (5, 100080)"
+  one_wild, 0                           => "(5, 100080) to (7, 10010)"
+  one_wild, 4                           => "(0, 10000) to (7, 10010), (2, 10004) to (9, 10014)"
+  one_wild, 5                           => "(0, 10000) to (7, 10010), (2, 10004) to (9, 10014)"
+  [(0, 10), (0, 7), (2, 11), (2, 8)], 1 => "(0, 7) to (2, 8), (0, 10) to (2, 11)"
+  one_wild, -1                          => none
+  one_wild, 14                          => none
+  one_wild, Int.min_value()             => none
+  one_wild, Int.max_value()             => none
+  [], 0                                 => none
+  [(3, 5), (3, 9), (3, 7)], 0           => none
+}
+
+test "ranks that have one slope give the same pairs, from every line of that slope" {
+  expect pairs_text([(4, 3), (0, 0), (2, 4), (3, 1), (1, 2)], each(6..10))
+    == "(0, 0) to (1, 2), (0, 0) to (2, 4), (1, 2) to (2, 4), (3, 1) to (4, 3)"
+}
+
+test "a repeated observation makes its pairs once for each copy" {
+  expect pairs_text([(0, 5), (1, 6), (0, 5), (3, 8), (4, 0)], 4)
+    == "(0, 5) to (1, 6), (0, 5) to (1, 6), (0, 5) to (3, 8), (0, 5) to (3, 8), (1, 6) to (3, 8)"
+}
+
+test "the pairs can be gone through again, and an iterator stays at its end" {
+  pairs = Slopes.new(observed(one_wild)).pairs_at_rank(4) else panic("there are 14 slopes")
+  var iter = pairs.iter()
+  expect iter.next()?.later.time == 7 and iter.next()?.later.time == 9
+  expect iter.next() is none and iter.next() is none
+  expect pairs.count() == 2 and pairs.iter().count() == 2
+}
+
+type Small = Int where -2 <= it <= 2
+
+test "the pairs agree with the plain version's" (quotes: List<(Int, Int)>, rank: Int, seed: Int) {
+  near = rank.floor_mod(Slopes.new(observed(quotes)).count() + 2) - 1
+  expect listed_pairs(quotes, near, seed) == plain.pairs_at_rank(quotes, near)
+}
+
+test "the pairs agree on a grid that's full of repeats" (grid: List<(Small, Small)>, rank: Int) {
+  quotes = grid.map(((time, price)) => (Int(time), Int(price)))
+  near = rank.floor_mod(Slopes.new(observed(quotes)).count() + 1)
+  expect listed_pairs(quotes, near, 0) == plain.pairs_at_rank(quotes, near)
+}
+
+fn expect_plain_pairs(quotes: [(Int, Int)], seed: Int) {
+  count = Slopes.new(observed(quotes)).count()
+  for rank in [0, seed.floor_mod(count + 1), count - 1] {
+    expect listed_pairs(quotes, rank, seed) == plain.pairs_at_rank(quotes, rank)
+  }
+}
+
+test "the pairs agree in each kind of market" (seed: Int) {
+  set_time_limit(120s)
+  market = each(Market.all)
+  var rng = random.new(seed)
+  size = 2 + rng.below(30)
+  expect_plain_pairs(List.filled_by(size, at => quote(market, at, edit rng)), seed)
+}
+
+test "the pairs agree in the markets that the quick search is for" (seed: Int) {
+  set_time_limit(120s)
+  expect_plain_pairs(quotes_of(each(markets.Market.all), 16 + seed.floor_mod(20), seed), seed)
+}

@@ -34,6 +34,20 @@ pub fn Pairs.median(self) -> Text? {
   if @sorted.is_empty() { none } else { reduced(median_of(@sorted)) }
 }
 
+// Lists each pair whose slope is the one at `rank`, as its earlier quote and its later one.
+pub fn pairs_at_rank(quotes: [(Int, Int)], rank: Int) -> List<((Int, Int), (Int, Int))>? {
+  slopes = all_pairs(quotes).sorted
+  wanted = try slopes.get(rank)
+  var found = quotes.flat_map(early => quotes.map(late => (early, late)))
+  found.retain(((early, late)) => {
+    rise = Integer.from_int(late.1).sub_int(early.1)
+    run = Integer.from_int(late.0).sub_int(early.0)
+    early.0 < late.0 and rise.mul(wanted.run) == wanted.rise.mul(run)
+  })
+
+  found.sorted_by(((early, late)) => (early.0, early.1, late.0))
+}
+
 pub type Line { slope: Ratio, intercept: Ratio, scatter: Ratio }
 
 pub fn trend_line(quotes: [(Int, Int)]) -> Line? {

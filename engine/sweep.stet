@@ -201,6 +201,15 @@ pub fn Sweep.move_to(edit self, slope: Slope, take sampler: Sampler, edit sample
   @at = Trial { slope, ranks: Span { start, end: start + equal } }
 }
 
+// Returns the observations in order of height under a slope, and then of time.
+pub fn line_up(series: Series, slope: Slope) -> List<Observation> {
+  require series.points.size > 0, slope.run > 0
+
+  var sweep = Sweep.new(series), sample = List<Slope>()
+  sweep.move_to(slope, Sampler.counting_only(), edit sample)
+  take sweep.order
+}
+
 // Puts tied points in the order that they have just above the trial slope (latest first) or just
 // below it, so that the next sort doesn't count their pairs again.
 fn leave_ties(edit order: [Observation], ties: [Span], is_upward: Bool, slope: ProofOnly<Slope>) {

@@ -1,0 +1,99 @@
+// The pairs of observations that have one slope.
+//
+// Two observations have that slope exactly when they lie on one line of it, at different times. A
+// million can lie on one line, so their pairs are never stored. Each observation just has a fan,
+// which says where the later ones on its line are.
+
+import ./series { Series, end_of_time, max_observations }
+import ./slope { Observation, Slope }
+import ./sweep { line_up }
+
+// Two observations at different times.
+pub data Pair { earlier: Observation, later: Observation }
+
+// The pairs that the copies of one observation make with each of the points in `start..end`.
+data Fan { earlier: Observation, copies: u32, start: u32, end: u32 }
+
+fn Fan.count(self) -> Int { Int(@copies) * (@end - @start) }
+
+// The copies of a pair come together, since they're all at one place in the order of pairs.
+fn Fan.pair(self, points: [Observation], at: Int) -> Pair {
+  Pair { earlier: @earlier, later: points[@start + at / @copies] }
+}
+
+// Every pair that has some slope. It takes memory in proportion to the observations.
+pub type SlopePairs { points: List<Observation>, fans: List<Fan>, total: Int }
+
+pub fn pairs_of(series: Series, slope: Slope) -> SlopePairs {
+  require series.points.size > 0, slope.run > 0
+
+  points = line_up(series, slope)
+  var fans = find_fans(points, slope)
+  fans.sort_with((a, b) => is_before(a.earlier, b.earlier))
+  SlopePairs { total: fans.sum(Fan.count), points, fans }
+}
+
+// Returns the number of pairs, without going through them.
+pub fn SlopePairs.count(self) -> Int { @total }
+
+// Goes through the pairs in order of the earlier observation's time, then its price, then the later
+// observation's time. Each is made as it's asked for.
+pub fn SlopePairs.iter(self) -> PairIter { PairIter { points: @points, fans: @fans, given: 0 } }
+
+// It has given that many pairs of the first fan.
+pub type PairIter { points: [Observation], fans: [Fan], given: Int }
+
+pub PairIter is Iterator {
+  fn next(edit self) -> Pair? {
+    fan = try @fans.first()
+    pair = fan.pair(@points, @given)
+    if @given + 1 < fan.count() {
+      @given += 1
+    } else {
+      self = PairIter { points: @points, fans: @fans[1..], given: 0 }
+    }
+
+    pair
+  }
+}
+
+// Returns a fan for each distinct point that has a later one on its line.
+fn find_fans(points: [Observation], slope: Slope) -> List<Fan> {
+  var fans = List<Fan>(), at = 0, end = 0
+  while at < points.size {
+    if at == end { end = end_of_line(points, at, slope) }
+
+    // On one line, the points that share a time are copies.
+    start = end_of_time(points[..end], at)
+    if start < end {
+      fans.push(Fan {
+        earlier: points[at],
+        copies: u32(start - at),
+        start: u32(start),
+        end: u32(end),
+      })
+    }
+
+    at = start
+  }
+
+  fans
+}
+
+// Returns the position of the first point after `start` that's on another line.
+fn end_of_line(points: [Observation], start: Int, slope: Slope) -> Int {
+  var end = start + 1
+  while end < points.size and share_line(points[start], points[end], slope) { end += 1 }
+  end
+}
+
+fn share_line(a: Observation, b: Observation, slope: Slope) -> Bool {
+  if a.time == b.time { return a.price == b.price }
+
+  theirs = Slope.between(a, b)
+  not theirs.is_below(slope) and not slope.is_below(theirs)
+}
+
+fn is_before(a: Observation, b: Observation) -> Bool {
+  a.time < b.time or (a.time == b.time and a.price < b.price)
+}
