@@ -1,4 +1,4 @@
-// The calls whose work test/growth.sh counts.
+// The calls whose work the growth scripts in test/ count.
 
 import medianslope { Slopes }
 import ../bench/markets { Market }
@@ -24,6 +24,18 @@ pub fn prepare(market: Market, outage: Outage, count: Size) {
 
 pub fn find_median(market: Market, count: Size) {
   _ = Slopes.new(market.observations(count)).median()
+}
+
+pub fn find_middle(market: Market, count: Size) {
+  slopes = Slopes.new(market.observations(count))
+  _ = slopes.at_rank(slopes.count() / 2)
+}
+
+// It goes through no more pairs than there are observations.
+pub fn find_pairs(market: Market, count: Size) {
+  slopes = Slopes.new(market.observations(count))
+  pairs = slopes.pairs_at_rank(slopes.count() / 2) else panic("the times differ")
+  _ = pairs.iter().get(min(count, pairs.count()) - 1)
 }
 
 type Multiple = Decimal(0)
