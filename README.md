@@ -22,7 +22,15 @@ fn main() {
     Console.print("median: {trend}, or about {trend.to_float().to_fixed(2)} cents a minute")
   }
 
-  if slopes.at_rank(slopes.count() - 1) is some(steepest) { Console.print("steepest: {steepest}") }
+  top = slopes.count() - 1
+  if slopes.at_rank(top) is some(steepest) { Console.print("steepest: {steepest}") }
+  if slopes.pairs_at_rank(top) is some(pairs) {
+    Console.print("behind it: {pairs.count().with_noun("pair", "pairs")}")
+    for pair in pairs.iter() {
+      (a, b) = (pair.earlier, pair.later)
+      Console.print("from {a.price} at minute {a.time} to {b.price} at minute {b.time}")
+    }
+  }
 
   line = slopes.trend_line() else return
   fair_price = line.price_at(10).to_decimal(2) else panic("2 places are allowed")
@@ -39,6 +47,8 @@ fn main() {
 14 slopes, 1 left out
 median: 55/36, or about 1.53 cents a minute
 steepest: 90077/3
+behind it: 1 pair
+from 10003 at minute 2 to 100080 at minute 5
 fair price at minute 10: 10015.40 cents
 wild: quote 3, at minute 5, is 90072.24 off
 ```

@@ -15,7 +15,15 @@ fn main() {
     Console.print("median: {trend}, or about {trend.to_float().to_fixed(2)} cents a minute")
   }
 
-  if slopes.at_rank(slopes.count() - 1) is some(steepest) { Console.print("steepest: {steepest}") }
+  top = slopes.count() - 1
+  if slopes.at_rank(top) is some(steepest) { Console.print("steepest: {steepest}") }
+  if slopes.pairs_at_rank(top) is some(pairs) {
+    Console.print("behind it: {pairs.count().with_noun("pair", "pairs")}")
+    for pair in pairs.iter() {
+      (a, b) = (pair.earlier, pair.later)
+      Console.print("from {a.price} at minute {a.time} to {b.price} at minute {b.time}")
+    }
+  }
 
   line = slopes.trend_line() else return
   fair_price = line.price_at(10).to_decimal(2) else panic("2 places are allowed")

@@ -14,3 +14,4 @@ stet prove > report 2>&1 || { cat report; exit 1; }
 if grep '^Proved' report; then exit 1; fi
 stet run | grep '^median: 55/36'
 stet run | grep '^wild: quote 3,'
+stet run | grep '^from 10003 at minute 2 to 100080'
