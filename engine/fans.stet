@@ -4,6 +4,8 @@
 // million can lie on one line, so their pairs are never stored. Each observation just has a fan,
 // which says where the later ones on its line are.
 
+part proofs/fans
+
 import ./series { Series, end_of_time, max_observations }
 import ./slope { Observation, Slope }
 import ./sweep { line_up }
@@ -12,17 +14,25 @@ import ./sweep { line_up }
 pub data Pair { earlier: Observation, later: Observation }
 
 // The pairs that the copies of one observation make with each of the points in `start..end`.
-data Fan { earlier: Observation, copies: u32, start: u32, end: u32 }
+data Fan { earlier: Observation, copies: u32, start: u32, end: u32 } where 0 < copies <= start < end
 
 fn Fan.count(self) -> Int { Int(@copies) * (@end - @start) }
 
 // The copies of a pair come together, since they're all at one place in the order of pairs.
 fn Fan.pair(self, points: [Observation], at: Int) -> Pair {
+  proved require @end <= points.size, 0 <= at < @count()
+  claim result == @pairs(points)[at]
+
+  proof spread_at(@earlier, @copies, points[@start..@end], at)
   Pair { earlier: @earlier, later: points[@start + at / @copies] }
 }
 
 // Every pair that has some slope. It takes memory in proportion to the observations.
 pub type SlopePairs { points: List<Observation>, fans: List<Fan>, total: Int }
+  claim are_within(@fans, @points) and @total == listed(@fans, @points).size
+
+// All the pairs, in the order that they're given.
+pub spec fn SlopePairs.all(self) -> [Pair] { listed(@fans, @points) }
 
 pub fn pairs_of(series: Series, slope: Slope) -> SlopePairs {
   require series.points.size > 0, slope.run > 0
@@ -30,22 +40,47 @@ pub fn pairs_of(series: Series, slope: Slope) -> SlopePairs {
   points = line_up(series, slope)
   var fans = find_fans(points, slope)
   fans.sort_with((a, b) => is_before(a.earlier, b.earlier))
+  proof listed_size(fans, points)
   SlopePairs { total: fans.sum(Fan.count), points, fans }
 }
 
 // Returns the number of pairs, without going through them.
-pub fn SlopePairs.count(self) -> Int { @total }
+pub fn SlopePairs.count(self) -> Int {
+  claim result == @all().size
+
+  @total
+}
 
 // Goes through the pairs in order of the earlier observation's time, then its price, then the later
 // observation's time. Each is made as it's asked for.
-pub fn SlopePairs.iter(self) -> PairIter { PairIter { points: @points, fans: @fans, given: 0 } }
+pub fn SlopePairs.iter(self) -> PairIter {
+  claim result.remaining() == @all()
 
-// It has given that many pairs of the first fan.
+  PairIter { points: @points, fans: @fans, given: 0 }
+}
+
+// `given` is the number of the first fan's pairs that it has given.
 pub type PairIter { points: [Observation], fans: [Fan], given: Int }
+  claim are_within(@fans, @points)
+  claim @given == 0 or (@fans.size > 0 and 0 < @given < @fans[0].size())
+
+pub spec fn PairIter.remaining(self) -> [Pair] {
+  all = listed(@fans, @points)
+  if 0 <= @given <= all.size { all[@given..] } else { [] }
+}
 
 pub PairIter is Iterator {
   fn next(edit self) -> Pair? {
+    claim if result is some(pair) {
+      (old self).remaining() == [pair] + @remaining()
+    } else {
+      (old self).remaining().is_empty() and @remaining().is_empty()
+    }
+
+    claim never panics
+
     fan = try @fans.first()
+    proof first_fan_is_listed(@fans, @points)
     pair = fan.pair(@points, @given)
     if @given + 1 < fan.count() {
       @given += 1
@@ -59,6 +94,8 @@ pub PairIter is Iterator {
 
 // Returns a fan for each distinct point that has a later one on its line.
 fn find_fans(points: [Observation], slope: Slope) -> List<Fan> {
+  claim are_within(result, points)
+
   var fans = List<Fan>(), at = 0, end = 0
   while at < points.size {
     if at == end { end = end_of_line(points, at, slope) }
