@@ -2,12 +2,13 @@
 
 part proofs/laws
 
+import ./engine/fans { is_in_order }
 import ./engine/fraction
 import ./engine/pairs { count_across, count_pairs }
 import ./engine/ranks { all_slopes, count_below, count_up_to, has_rank }
 import ./engine/slope { Slope, has_slope, share_time }
 import ./engine/trend { Limits, is_wild_list }
-import ./medianslope { Fraction, Observation, Slopes, TrendLine, WildQuote }
+import ./medianslope { Fraction, Observation, Pair, SlopePairs, Slopes, TrendLine, WildQuote }
 
 // The number of slopes that are below rise / run, where run is positive.
 spec fn slopes_below(points: [Observation], rise: Int, run: Int) -> Int {
@@ -133,6 +134,52 @@ pub fn pair_counts(points: [Observation]) -> (Int, Int) {
   proof slopes_are_counted(slopes.observations(), points)
   proof the_rest_share_a_time(slopes.observations(), points)
   (slopes.count(), slopes.same_time_pairs())
+}
+
+spec fn has_exact_slope(a: Observation, b: Observation, slope: Fraction) -> Bool {
+  a.time < b.time and (b.price - a.price) * slope.run() == slope.rise() * (b.time - a.time)
+}
+
+// Takes each of the firsts with each of the seconds, and keeps the pairs that have this slope.
+spec fn pairs_with(firsts: [Observation], seconds: [Observation], slope: Fraction) -> [Pair] {
+  firsts.flat_map(earlier => {
+    seconds
+      .filter(later => has_exact_slope(earlier, later, slope))
+      .map(later => Pair { earlier, later })
+  })
+}
+
+// The count that a caller is told, the pairs that it then goes through, and the slopes it asked.
+pub data Listing { slopes: Slopes, count: Int, pairs: List<Pair> }
+
+// None of these depends on the quick search being right. For the slope itself, see `slope_at`.
+pub fn pairs_behind(points: [Observation], rank: Int, seed: Int) -> Listing? {
+  claim (result is not none) == (0 <= rank < slope_count(points))
+  claim if result is some(listing) {
+    listing.count == listing.pairs.size and is_in_order(listing.pairs)
+  }
+
+  claim if result is some(listing) and listing.slopes.at_rank(rank, seed) is some(slope) {
+    is_permutation(listing.pairs, pairs_with(points, points, slope))
+  }
+
+  // There's a pair for each rank that has the slope, so a right slope never has an empty list.
+  claim if result is some(listing) and listing.slopes.at_rank(rank, seed) is some(slope) {
+    listing.count
+      == slopes_up_to(points, slope.rise(), slope.run())
+        - slopes_below(points, slope.rise(), slope.run())
+  }
+
+  slopes = Slopes.new(points)
+  proof slopes_are_counted(slopes.observations(), points)
+  found = try slopes.pairs_at_rank(rank, seed)
+  listed = found.iter().list()
+  prove listed == found.all()
+  proof if slopes.at_rank(rank, seed) is some(slope) {
+    pairs_are_the_callers(slopes, points, found, slope)
+  }
+
+  Listing { count: found.count(), pairs: listed, slopes }
 }
 
 // A trend line, and the slopes that it was asked of.

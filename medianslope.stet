@@ -81,6 +81,15 @@ internal spec fn Slopes.is_median(self, median: Fraction) -> Bool {
   }
 }
 
+// They're the pairs whose slope is this fraction.
+internal spec fn Slopes.are_pairs_of(self, pairs: SlopePairs, found: Fraction) -> Bool {
+  any slope: Slope {
+    slope.run > 0
+      and fraction.is_value_of(found, slope)
+      and fans.are_pairs_of(pairs.all(), @series.quotes, slope)
+  }
+}
+
 // The observations may be in any order, and may repeat.
 pub fn Slopes.new(observations: [Observation]) -> Slopes {
   require observations.size <= max_observations
@@ -129,6 +138,12 @@ pub fn Slopes.at_rank(self, rank: Int, seed: Int = 0) -> Fraction? {
 // Returns the pairs whose slope is exactly the one at `rank`. It's none if there's no such slope.
 // The seed affects only the running time.
 pub fn Slopes.pairs_at_rank(self, rank: Int, seed: Int = 0) -> SlopePairs? {
+  claim (result is not none) == (0 <= rank < @count())
+  claim if result is some(pairs) { fans.is_in_order(pairs.all()) }
+  claim if result is some(pairs) and @at_rank(rank, seed) is some(found) {
+    @are_pairs_of(pairs, found)
+  }
+
   if rank < 0 or rank >= @count() { return none }
 
   fans.pairs_of(@series, @find(rank, rank, seed).0)

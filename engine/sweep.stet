@@ -162,6 +162,7 @@ pub fn Sweep.move_to(edit self, slope: Slope, take sampler: Sampler, edit sample
   require @at.slope.is_below(slope) or slope.is_below(@at.slope)
   require sampler.seen == 0, slope.run > 0 or slope.rise == 1
   claim @at.slope == slope and @quotes == old @quotes
+  claim is_lined_up(@order, slope, from.lies_below(slope))
   claim (old sample).is_prefix_of(sample) and sample.size - old sample.size <= old sampler.room
   claim if old sampler.next_pick < count_between(slopes, from, slope) {
     sample.size > old sample.size
@@ -201,9 +202,21 @@ pub fn Sweep.move_to(edit self, slope: Slope, take sampler: Sampler, edit sample
   @at = Trial { slope, ranks: Span { start, end: start + equal } }
 }
 
-// Returns the observations in order of height under a slope, and then of time.
+// In order of height under the slope, and then of time.
+pub spec fn is_by_line(points: [Observation], slope: Slope) -> Bool {
+  every j in 0..points.size {
+    every i in 0..j {
+      slope.height_of(points[i]) < slope.height_of(points[j])
+        or (slope.height_of(points[i]) == slope.height_of(points[j])
+          and points[i].time <= points[j].time)
+    }
+  }
+}
+
+// Returns the observations with those on each line of the slope together, earliest first.
 pub fn line_up(series: Series, slope: Slope) -> List<Observation> {
   require series.points.size > 0, slope.run > 0
+  claim is_permutation(result, series.quotes) and is_by_line(result, slope)
 
   var sweep = Sweep.new(series), sample = List<Slope>()
   sweep.move_to(slope, Sampler.counting_only(), edit sample)

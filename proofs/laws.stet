@@ -203,3 +203,119 @@ proof fn counts_in_any_order(points: [Observation], order: [Observation], rise: 
   pairs.symmetric(points, order, (a, b) => is_below(a, b, rise, run) or is_below(b, a, rise, run))
   pairs.symmetric(points, order, (a, b) => is_up_to(a, b, rise, run) or is_up_to(b, a, rise, run))
 }
+
+proof fn copies_from_one(earlier: Observation, points: [Observation], slope: Fraction, pair: Pair) {
+  decreases points.size
+  claim points
+      .filter(later => has_exact_slope(earlier, later, slope))
+      .map(later => Pair { earlier, later })
+      .count_of(pair)
+    == if pair.earlier == earlier and has_exact_slope(earlier, pair.later, slope) {
+      points.count_of(pair.later)
+    } else {
+      0
+    }
+
+  if points.size > 0 {
+    copies_from_one(earlier, points[..points.size - 1], slope, pair)
+  }
+}
+
+proof fn copies_from(firsts: [Observation], points: [Observation], slope: Fraction, pair: Pair) {
+  decreases firsts.size
+  claim pairs_with(firsts, points, slope).count_of(pair)
+    == if has_exact_slope(pair.earlier, pair.later, slope) {
+      firsts.count_of(pair.earlier) * points.count_of(pair.later)
+    } else {
+      0
+    }
+
+  if firsts.last() is some(last) {
+    copies_from(firsts[..firsts.size - 1], points, slope, pair)
+    copies_from_one(last, points, slope, pair)
+  }
+}
+
+proof fn partners_have_exact_slope(a: Observation, b: Observation, slope: Slope, found: Fraction) {
+  require slope.run > 0, fraction.is_value_of(found, slope)
+  claim fans.is_partner(a, b, slope) == has_exact_slope(a, b, found)
+}
+
+proof fn same_pairs(
+  listed: [Pair],
+  quotes: [Observation],
+  points: [Observation],
+  slope: Slope,
+  found: Fraction,
+) {
+  require is_permutation(quotes, points), fans.are_pairs_of(listed, quotes, slope)
+  require slope.run > 0, fraction.is_value_of(found, slope)
+  claim is_permutation(listed, pairs_with(points, points, found))
+
+  prove every pair: Pair {
+    listed.count_of(pair) == pairs_with(points, points, found).count_of(pair)
+  } by {
+    copies_from(points, points, found, pair)
+    partners_have_exact_slope(pair.earlier, pair.later, slope, found)
+    permutation_count_of(quotes, points, pair.earlier)
+    permutation_count_of(quotes, points, pair.later)
+  }
+}
+
+proof fn pairs_are_the_callers(
+  slopes: Slopes,
+  points: [Observation],
+  given: SlopePairs,
+  found: Fraction,
+) {
+  require is_permutation(slopes.observations(), points), slopes.are_pairs_of(given, found)
+  claim is_permutation(given.all(), pairs_with(points, points, found))
+  claim given.all().size
+    == slopes_up_to(points, found.rise(), found.run())
+      - slopes_below(points, found.rise(), found.run())
+
+  prove every slope: Slope {
+    if slope.run > 0
+        and fraction.is_value_of(found, slope)
+        and fans.are_pairs_of(given.all(), slopes.observations(), slope) {
+      is_permutation(given.all(), pairs_with(points, points, found))
+    }
+  } by {
+    same_pairs(given.all(), slopes.observations(), points, slope, found)
+  }
+
+  permutation_size(given.all(), pairs_with(points, points, found))
+  each_rank_has_a_pair(points, found)
+}
+
+proof fn each_rank_has_a_pair(points: [Observation], slope: Fraction) {
+  spec (rise, run) = (slope.rise(), slope.run())
+  claim pairs_with(points, points, slope).size
+    == slopes_up_to(points, rise, run) - slopes_below(points, rise, run)
+
+  size_from(points, points, slope)
+  prove points.sum(a => points.count(b => is_up_to(a, b, rise, run)))
+    == slopes_up_to(points, rise, run)
+  prove points.sum(a => points.count(b => is_below(a, b, rise, run)))
+    == slopes_below(points, rise, run)
+}
+
+proof fn size_from(firsts: [Observation], points: [Observation], slope: Fraction) {
+  spec (rise, run) = (slope.rise(), slope.run())
+
+  decreases firsts.size
+
+  claim pairs_with(firsts, points, slope).size
+    == firsts.sum(a => points.count(b => is_up_to(a, b, rise, run)))
+      - firsts.sum(a => points.count(b => is_below(a, b, rise, run)))
+
+  if firsts.last() is some(last) {
+    size_from(firsts[..firsts.size - 1], points, slope)
+    pairs.count_shared_out(
+      points,
+      b => is_up_to(last, b, rise, run),
+      b => is_below(last, b, rise, run),
+      b => has_exact_slope(last, b, slope),
+    )
+  }
+}
