@@ -7,7 +7,7 @@
 part proofs/fans
 
 import ./series { Series, end_of_time, max_observations }
-import ./slope { Observation, Slope, heights_give_side }
+import ./slope { Observation, Slope }
 import ./sweep { is_by_line, line_up }
 
 // Two observations at different times.
@@ -28,7 +28,6 @@ fn Fan.pair(self, points: [Observation], at: Int) -> Pair {
   proved require @end <= points.size, 0 <= at < @count()
   claim result == @pairs(points)[at]
 
-  proof spread_at(@earlier, @copies, points[@start..@end], at)
   Pair { earlier: @earlier, later: points[@start + at / @copies] }
 }
 
@@ -78,6 +77,8 @@ pub fn pairs_of(series: Series, slope: Slope) -> SlopePairs {
   proof fans_list_each_pair(fans, points, series.quotes, slope)
   proof sorted_fans_are_in_order(fans, points, slope)
   proof listed_size(fans, points)
+
+  // There are at most half as many pairs as the square of the points, so their total fits an Int.
   proof permutation_sum(fans, found, fan => fan.size())
   prove points.size * points.size <= max_observations * max_observations
   prove fans.sum(fan => fan.size()) <= Int.max_value()
@@ -182,7 +183,6 @@ fn share_line(a: Observation, b: Observation, slope: Slope) -> Bool {
   proved require slope.run > 0
   claim result == (slope.height_of(a) == slope.height_of(b))
 
-  proof heights_give_side(a, b, slope)
   if a.time == b.time { return a.price == b.price }
 
   theirs = Slope.between(a, b)

@@ -257,8 +257,6 @@ proof fn same_pairs(
   } by {
     copies_from(points, points, found, pair)
     partners_have_exact_slope(pair.earlier, pair.later, slope, found)
-    permutation_count_of(quotes, points, pair.earlier)
-    permutation_count_of(quotes, points, pair.later)
   }
 }
 
@@ -284,7 +282,6 @@ proof fn pairs_are_the_callers(
     same_pairs(given.all(), slopes.observations(), points, slope, found)
   }
 
-  permutation_size(given.all(), pairs_with(points, points, found))
   each_rank_has_a_pair(points, found)
 }
 

@@ -25,17 +25,6 @@ spec fn are_within(fans: [Fan], points: [Observation]) -> Bool {
   every fan in fans { fan.end <= points.size }
 }
 
-proof fn spread_at(earlier: Observation, copies: u32, partners: [Observation], at: Int) {
-  require copies > 0, 0 <= at < copies * partners.size
-  decreases partners.size
-  claim 0 <= at / copies < partners.size
-  claim spread(earlier, copies, partners)[at] == Pair { earlier, later: partners[at / copies] }
-
-  if at < copies * (partners.size - 1) {
-    spread_at(earlier, copies, partners[..partners.size - 1], at)
-  }
-}
-
 proof fn listed_size(fans: [Fan], points: [Observation]) {
   require are_within(fans, points)
   decreases fans.size
@@ -47,8 +36,6 @@ proof fn listed_size(fans: [Fan], points: [Observation]) {
 proof fn first_fan_is_listed(fans: [Fan], points: [Observation]) {
   require fans.size > 0
   claim listed(fans, points) == fans[0].pairs(points) + listed(fans[1..], points)
-
-  flat_map_join(fans[..1], fans[1..], fan => fan.pairs(points))
 }
 
 // Finding the fans
@@ -105,14 +92,9 @@ proof fn copies_are_together(points: [Observation], at: Int, start: Int, end: In
   claim points.count_of(points[at]) == start - at
   claim is_boundary(points, start)
 
-  prove every k in at..start { points[k] == points[at] } by {
-    heights_give_side(points[at], points[k], slope)
-  }
-
-  prove every k in 0..points.size { (points[k] == points[at]) == (at <= k < start) }
-  prove points[..at].count_of(points[at]) == 0
+  // On one line, the points that share a time have one price.
+  prove every k in at..start { points[k] == points[at] }
   prove points[at..start].count_of(points[at]) == start - at
-  prove points[start..].count_of(points[at]) == 0
 }
 
 proof fn point_is_done(
@@ -142,11 +124,6 @@ proof fn point_is_done(
   claim are_fans(fans, points, start, slope)
 
   prove start == end or is_partner(points[at], points[start], slope)
-  prove has_partner(points[at], points, slope) == (start < end)
-  prove not points[..at].has(points[at])
-  prove every point: Observation {
-    points[..start].has(point) == (points[..at].has(point) or point == points[at])
-  }
 }
 
 proof fn fans_in_any_order(fans: [Fan], order: [Fan], points: [Observation], slope: Slope) {
@@ -175,9 +152,6 @@ proof fn fan_count(fan: Fan, points: [Observation], slope: Slope, pair: Pair) {
   if is_partner(fan.earlier, pair.later, slope) {
     prove points[..fan.start].count_of(pair.later) == 0
     prove points[fan.end..].count_of(pair.later) == 0
-    prove points[fan.start..fan.end].count_of(pair.later) == points.count_of(pair.later)
-  } else {
-    prove points[fan.start..fan.end].count_of(pair.later) == 0
   }
 }
 
@@ -206,10 +180,6 @@ proof fn fans_list_each_pair(
     listed(fans, points).count_of(pair) == copies_of(pair, quotes, slope)
   } by {
     listed_count(fans, points, slope, pair)
-    permutation_count_of(points, quotes, pair.earlier)
-    permutation_count_of(points, quotes, pair.later)
-    count_of_positive(points, pair.earlier)
-    count_of_positive(points, pair.later)
   }
 }
 
@@ -253,10 +223,6 @@ proof fn sorted_fans_are_in_order(fans: [Fan], points: [Observation], slope: Slo
   require is_by_line(points, slope), are_fans(fans, points, points.size, slope)
   require fans.sorted((a, b) => is_before(a.earlier, b.earlier))
   claim is_in_order(listed(fans, points))
-
-  prove every j in 0..fans.size {
-    every i in 0..j { fans[i].earlier != fans[j].earlier }
-  }
 
   listed_is_in_order(fans, points, slope)
 }
