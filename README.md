@@ -1,6 +1,6 @@
 # medianslope
 
-A Stet package that finds the exact median of the slopes between all pairs of observations (the Theil–Sen estimator), which is a price trend that a few wild quotes can't distort. It never stores all the pairs: a million observations have 500 billion, and their median usually takes about 15 ms and 17 MB beyond your own list. It also gives the trend line, and the wild quotes that stand off it.
+A Stet package that finds the exact median of the slopes between all pairs of observations (the Theil–Sen estimator), which is a price trend that a few wild quotes can't distort. It never stores all the pairs: a million observations have 500 billion, and their median usually takes about 15 ms and 17 MB beyond your own list. It also gives the pairs behind any slope, the trend line, and the wild quotes that stand off it.
 
 ## Using it
 
@@ -58,9 +58,17 @@ wild: quote 3, at minute 5, is 90072.24 off
 | `Slopes.new(observations)` | The slopes of up to 4 billion observations, which may repeat and be in any order. |
 | `median(seed = 0)` | The middle slope, or the mean of the middle two. It's none if there are no slopes. |
 | `at_rank(rank, seed = 0)` | The slope at that index in sorted order, where 0 is the lowest. It's none outside `0..count()`. |
+| `pairs_at_rank(rank, seed = 0)` | The `SlopePairs` whose slope is exactly the one at that rank. It's none exactly when `at_rank` is. |
 | `count()` | The number of slopes, one for each pair observed at different times. |
 | `same_time_pairs()` | The number of pairs left out because they were observed at the same time. |
 | `trend_line(seed = 0)` | The `TrendLine` of the observations. It's none if there's no median. |
+
+| On a `SlopePairs` | What it gives |
+|-|-|
+| `count()` | The number of pairs, at once. |
+| `iter()` | Each `Pair` in turn, as its `earlier` and `later` observations. They come in order of the earlier one's time, then its price, then the later one's time. |
+
+A repeated observation makes its pairs once for each copy. For the pairs behind the median, ask for the ranks `(count() - 1) / 2` and `count() / 2` of your `Slopes`. A million quotes at a flat price have 500 billion pairs with one slope, so each pair is made only when you come to it. Look at `count()` before you go through them all, or collect them with `iter().list()`.
 
 | On a `TrendLine` | What it gives |
 |-|-|
@@ -109,6 +117,8 @@ Here are times for `Slopes.new` and `median` of a day's quotes, on a shared Inte
 
 The three quartiles of 10 instruments with a million quotes each, and 1,000 with 500 to 5,000, take 0.25 s and 51 MB in all. That's 0.6 s on one core, or 0.35 s on four with only AVX2. To time it yourself: `stet build bench/day.stet -o tmp/day && tmp/day > /dev/null`. bench/main.stet times other kinds of market.
 
+**The pairs behind a slope** (engine/fans.stet) are those that lie on one line of that slope. One exact sort by height puts each line's observations together, and each observation then notes where the later ones on its line are. After the slope, that takes O(n log n) time and O(n) memory, however many pairs there are, and going through them takes about 6 ns a pair. For the middle rank of a million observations, the whole call takes 0.1 to 0.6 s, depending on the market, and for 50 million it takes 7 to 40 s and up to 5 GB. bench/pairs.stet times it.
+
 **The trend line** (engine/trend.stet) puts every residual over one denominator, so it works in big integers and never in floats. Its two medians come from a quickselect, which sorts what's left if its pivots keep missing (middle.stet). After the slope, fitting and screening take O(n log n) time at worst. Here they are for a day's quotes, with `Slopes.new` and a multiple of 4.5:
 
 | Observations | Four cores | One core | Peak memory |
@@ -120,7 +130,7 @@ Each wild quote costs more, since its residual is put in lowest terms. If all of
 
 ## What's proved, and what's tested
 
-In short, the counts and the thorough search are proved, and so are the wild quotes and all of a trend line that follows from its slope. The quick search, which gives most slopes, is only tested.
+In short, the counts and the thorough search are proved, and so are the wild quotes, and the pairs and the trend line that follow from a slope. The quick search, which gives most slopes, is only tested.
 
 **Proved,** for any observations and any seed, in calls that return. laws.stet states these about your own list, and the lemmas are in proofs/ and engine/proofs/.
 - `count()` is the number of pairs at different times, and `same_time_pairs()` the number of the rest.
@@ -130,14 +140,16 @@ In short, the counts and the thorough search are proved, and so are the wild quo
 - Only one fraction is the right answer, so the seed can't change an answer unless the quick search is wrong.
 - An answer is in lowest terms, with a positive denominator, and `==` compares its value.
 
-These are proved whatever the quick search gives, in laws.stet and engine/trend.stet:
+These are proved whatever the quick search gives, in laws.stet, engine/fans.stet and engine/trend.stet:
+- `pairs_at_rank` is none exactly when the rank is outside `0..count()`. Going through it gives every pair whose slope is exactly what `at_rank` gives for that rank and seed, once, and no other, in the stated order.
+- Their `count()` is the number that you get by going through them, and the number of ranks that have that slope.
 - There's no trend line exactly when there are no slopes. Its slope is what `median` gives, and its intercept and scatter are the exact medians for that slope.
 - At most half of your observations lie strictly above their line, and at most half strictly below it.
 - `price_at`, `change_over` and `residual` are exact.
 - The wild list has every quote that passes both limits, once, and no other. Each has the right position, observation and residual, the farthest comes first, and ties go by position. It's none exactly when the multiple or the floor is negative. The one line that takes your Decimal apart is proved for 9 places, and tested for 0, 2 and 18.
 - Only one line is right for your observations, in any order. So neither the seed nor the order can change the line **unless the quick search gives a wrong slope.**
 
-These parts are also proved to end without an overflow or any other panic, short of running out of stack or memory: the packing, the thorough search, and making the fraction. After each step, the thorough search holds at most one slope for each observation, or 256 if that's more.
+These parts are also proved to end without an overflow or any other panic, short of running out of stack or memory: the packing, the thorough search, making the fraction, and finding and counting a slope's pairs. Taking the next pair never panics. After each step, the thorough search holds at most one slope for each observation, or 256 if that's more.
 
 One piece of the quick search is proved: the formulas for its margins cover every rounding to 32-bit floats, compared with the same formulas in 64-bit ones (engine/proofs/neighbors.stet). The bounds that go into those formulas, and the code that uses the margins, are only tested.
 
@@ -149,8 +161,9 @@ One piece of the quick search is proved: the formulas for its margins cover ever
   - On 1,500 markets with stairs, sawteeth and other patterns, 200 ranks of each are compared with sorting every slope (checks/patterned.stet).
 - That the quick search, and the samples that `Slopes.new` takes for it, end and don't panic.
 - That fitting and screening end and don't panic. Their answers are also compared with the plain version's, and checked for a million quotes of nine kinds (checks/screened.stet).
-- The memory of whole calls. For nine kinds of market, at 100,000 and at 2 million observations, the peak is at most 110 bytes for each and 16 MB more, including your own list (checks/memory.stet). With a line, and a wild list of up to half of the quotes, it's at most 220 bytes for each, at 100,000 and at a million (checks/screened.stet).
-- The running time. The work of `Slopes.new` is counted at half a million and at 4 million observations, and may grow no faster than n log n (test/growth.sh). The same goes for fitting and screening, apart from finding the slope, at 16,000 and half a million. The quick search has to answer most of what it's asked, even where its sorts count roughly (checks/blurred.stet). Nothing checks how the time of `median` or `at_rank` grows.
+- The pairs behind a slope are also compared with the plain version's, and checked and recounted for a million quotes of nine kinds (checks/paired.stet).
+- The memory of whole calls. For nine kinds of market, at 100,000 and at 2 million observations, the peak is at most 110 bytes for each and 16 MB more, including your own list (checks/memory.stet). With a line, and a wild list of up to half of the quotes, it's at most 220 bytes for each, at 100,000 and at a million (checks/screened.stet). With the pairs behind a slope, it's at most 130, at those two sizes (checks/paired.stet).
+- The running time. The work of `Slopes.new` is counted at half a million and at 4 million observations, and may grow no faster than n log n (test/growth.sh). The same goes for fitting and screening, and for finding a slope's pairs, apart from finding the slope, at 16,000 and half a million (test/growth-screened.sh and test/growth-paired.sh). The quick search has to answer most of what it's asked, even where its sorts count roughly (checks/blurred.stet). Nothing checks how the time of `median` or `at_rank` grows.
 - How a fraction prints, `to_float()`, and the digits that `to_decimal` writes.
 
 **Checked at run time:**
