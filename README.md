@@ -130,26 +130,28 @@ Each wild quote costs more, since its residual is put in lowest terms. If all of
 
 ## What's proved, and what's tested
 
-In short, the counts and the thorough search are proved, and so are the wild quotes, and the pairs and the trend line that follow from a slope. The quick search, which gives most slopes, is only tested.
+In short, the counts and the thorough search are proved. The quick search, which gives most slopes, is only tested. The pairs, the trend line and the wild quotes are proved right for the slope that was found, so a wrong slope would make them wrong too.
 
-**Proved,** for any observations and any seed, in calls that return. laws.stet states these about your own list, and the lemmas are in proofs/ and engine/proofs/.
+**Proved,** for any observations and any seed, as long as the call ends without a panic. laws.stet states these about your own list, and the lemmas are in proofs/ and engine/proofs/.
 - `count()` is the number of pairs at different times, and `same_time_pairs()` the number of the rest.
 - `median` is none exactly when there are no slopes, and `at_rank` exactly when the rank is outside `0..count()`.
-- With fewer than 16 observations, or prices that span 2^32 units or more, an answer is the fraction that sorting every slope would give.
-- So is any other answer, **provided that the quick search gave the right slopes or gave up.** That condition is only tested. The packing, the thorough search, the fractions and the mean of the middle two are all proved.
+- With fewer than 16 observations, or prices that span 2^32 units or more, the quick search isn't used. Then `median` and `at_rank` give the fraction that sorting every slope would give.
+- They give it for any other observations too, **provided that the quick search gave the right slopes or gave up.** That condition is only tested. The packing, the thorough search, the fractions and the mean of the middle two are all proved.
 - Only one fraction is the right answer, so the seed can't change an answer unless the quick search is wrong.
 - An answer is in lowest terms, with a positive denominator, and `==` compares its value.
 
-These are proved whatever the quick search gives, in laws.stet, engine/fans.stet and engine/trend.stet:
+These are proved for the slope that was found, in laws.stet, engine/fans.stet and engine/trend.stet:
 - `pairs_at_rank` is none exactly when the rank is outside `0..count()`. Going through it gives every pair whose slope is exactly what `at_rank` gives for that rank and seed, once, and no other, in the stated order.
-- Their `count()` is the number that you get by going through them, and the number of ranks that have that slope.
+- The pairs' `count()` is the number that you get by going through them, and the number of ranks that have that slope.
 - There's no trend line exactly when there are no slopes. Its slope is what `median` gives, and its intercept and scatter are the exact medians for that slope.
 - At most half of your observations lie strictly above their line, and at most half strictly below it.
 - `price_at`, `change_over` and `residual` are exact.
-- The wild list has every quote that passes both limits, once, and no other. Each has the right position, observation and residual, the farthest comes first, and ties go by position. It's none exactly when the multiple or the floor is negative. The one line that takes your Decimal apart is proved for 9 places, and tested for 0, 2 and 18.
+- The wild list has every quote that's farther from the line than both multiple × scatter and the floor, once, and no other. Each has the right position, observation and residual, the farthest comes first, and ties go by position. It's none exactly when the multiple or the floor is negative. That's proved for a multiple whose Decimal type has 9 places. Types with 0, 2 and 18 places are tested.
 - Only one line is right for your observations, in any order. So neither the seed nor the order can change the line **unless the quick search gives a wrong slope.**
 
 These parts are also proved to end without an overflow or any other panic, short of running out of stack or memory: the packing, the thorough search, making the fraction, and finding and counting a slope's pairs. Taking the next pair never panics. After each step, the thorough search holds at most one slope for each observation, or 256 if that's more.
+
+How soon a call ends isn't proved. Observations that are crafted against a known seed, such as the default of 0, can make the thorough search take quadratic time: about a minute for a million.
 
 One piece of the quick search is proved: the formulas for its margins cover every rounding to 32-bit floats, compared with the same formulas in 64-bit ones (engine/proofs/neighbors.stet). The bounds that go into those formulas, and the code that uses the margins, are only tested.
 
