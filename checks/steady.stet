@@ -1,11 +1,8 @@
 // Checks the answers and the times of some large steady trends, on one core.
-//
-// The yardstick is the same quotes with their times added to their prices. That only raises every
-// slope by 1, but the prices then span so much that it's all left to the thorough search.
 
 import medianslope { Observation, Slopes }
 import ../bench/steady { Steady }
-import ./timing
+import ./trends { most_on_one_core, slowness }
 
 type Multiple = Decimal(1)
 
@@ -21,10 +18,6 @@ const in_nanoseconds = Steady {
 }
 
 const with_zero_time = Steady { ..in_nanoseconds, has_zero_time: true }
-
-// This many times the yardstick on one core is about twice on four, where the quick search takes a
-// third as long and the thorough one takes the same.
-const most_on_one_core = 4.0
 
 fn main() -> u8 {
   var faults = List<Text>()
@@ -55,12 +48,6 @@ fn fault_in_median(market: Steady, median: Str, limit: F64) -> Text? {
   }
 
   slowness(quotes, limit, slopes => { _ = slopes.median() })
-}
-
-fn slowness(quotes: [Observation], limit: F64, call: readonly fn(Slopes)) -> Text? {
-  raised = quotes.map(quote => Observation { ..quote, price: quote.price + quote.time })
-  ratio = try timing.excess(limit, () => call(Slopes.new(quotes)), () => call(Slopes.new(raised)))
-  "it takes {ratio.to_fixed(1)} times as long as its yardstick"
 }
 
 fn wild_positions(quotes: [Observation]) -> List<Int> {
