@@ -1,10 +1,11 @@
-// Compares the times of two calls. It's for the work that `stet eval --cost` can't weigh, since that
-// counts vector code a lane at a time.
+// Compares the times of two calls. It's for the work that `stet eval --cost` can't weigh, since
+// that counts vector code a lane at a time.
 
 import unix { Process }
 
-// Returns how many times as long `call` takes as `yardstick`, if that's more than `limit`. It goes by
-// processor time, and by the best of a few tries, so that a busy machine doesn't change the verdict.
+// Returns how many times as long `call` takes as `yardstick`, if that's more than `limit`. It goes
+// by processor time, and by the best of a few tries, so that a busy machine doesn't change the
+// verdict.
 pub fn excess(limit: F64, call: fn(), yardstick: fn()) -> F64? {
   var best = F64.infinity(), best_yardstick = F64.infinity()
   for _ in 0..4 {

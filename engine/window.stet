@@ -16,7 +16,7 @@ import ./tilt { Side, Tilt, reversed_without_slope, to_float }
 // Too many points are level with each other, or too many pairs are in or near the window.
 pub type TooCrowded {}
 
-// Every slope in the window is listed, with perhaps a few from outside it. `steeper` counts the
+// Every slope in the window is listed, with perhaps some from just outside it. `steeper` counts the
 // slopes that aren't listed, and are steeper than the window.
 pub type Listing { pub readonly steeper: Int, parts: List<Part>, window: Window, side: Side }
 
@@ -78,7 +78,8 @@ fn find_close(series: Series, gauge: Gauge, sorted: Ordering, first: Size, end: 
 }
 
 // Takes the close pairs out of the count, and finds their depths. Those of one time have no slope,
-// so they're counted as an exact order would have them, and dropped.
+// so they're counted as an exact order would have them, and dropped. So are those that turn out to
+// be outside the window, which on a steady trend can be far more than those in it.
 simd fn Part.judge(edit self, series: Series, side: Side, window: Window) {
   (sign, steepest) = (side.sign, window.middle + window.radius)
   scale = F64(max_depth + 1) / (2.0 * window.radius)
@@ -96,9 +97,13 @@ simd fn Part.judge(edit self, series: Series, side: Side, window: Window) {
     if start == end {
       change += Int(drop > 0.0)
     } else {
+      // A depth is off by far less than 1.
+      depth = (steepest - drop / F64(end - start)) * scale
+      (is_steeper, is_shallower) = (depth < -1.0, depth > F64(max_depth + 2))
+      change += Int(is_steeper)
       @pairs[kept] = (a, b)
-      depths[kept] = (steepest - drop / F64(end - start)) * scale
-      kept += 1
+      depths[kept] = depth
+      kept += Int(not (is_steeper | is_shallower))
     }
   }
 

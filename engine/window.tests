@@ -63,6 +63,18 @@ test "it looks as far ahead as it has to, from one stretch or part into the next
   expect listing.size() == count
 }
 
+test "it lists none of a tie that's outside the window, though floats leave it in doubt" {
+  // Each early quote falls by 1 in 2^20 to its partner. The last makes such times look the same.
+  early =
+    List.filled_by(100, at => Observation { time: (at % 2) << 20, price: 10 * (at / 2) - at % 2 })
+  series = Series.new(early + [Observation { time: 1 << 60, price: 0 }])
+  (middle, steeper) = each((1.25 / F64(1 << 20), 1225), (0.75 / F64(1 << 20), 1275))
+  tilt = Tilt.new(series, :falling, middle)
+  window = Window { middle, radius: middle / 8.0 }
+  listing = Listing.new(series, tilt, tilt.sort(series.points), window)
+  expect listing.size() == 0 and listing.steeper == steeper
+}
+
 test "it gives up on points that are all in line" {
   series = Series.new(List.filled_by(each(300, 5000), time => Observation { time, price: -time }))
   tilt = Tilt.new(series, :falling, 1.0)
