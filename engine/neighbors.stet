@@ -66,6 +66,8 @@ pub type Stretch {
   // The first `mark_count` marks are in use.
   marks: List<Mark> = [],
   mark_count: Size = 0,
+  // The number of times that it has compared a row of 16 points with another, over all its loads.
+  pub readonly comparisons: Int = 0,
 }
 
 pub fn Stretch.new() -> Stretch { Stretch {} }
@@ -243,6 +245,7 @@ pub simd fn Stretch.compare(edit self, count: Size, has_last: Bool, gauge: Gauge
     }
 
     for k in 0..16 { changes[k] += F64(passed[k].mul_add(direction, change[k])) }
+    @comparisons += next - at - 1
   }
 
   @mark_count = marked

@@ -2,7 +2,8 @@
 //
 // Samples of growing size narrow down a trial slope. A merge sort under it counts the slopes below
 // it, and a window of the slopes around the wanted rank is then listed. An answer is exact, but
-// this gives none if its floats can't tell the slopes apart, as when very many are equal.
+// this gives none if its floats can't tell the slopes apart, as when very many are equal, or once
+// its misses have cost about as much as the thorough search would.
 
 import ./aim { Aim }
 import ./neighbors { Window }
@@ -76,12 +77,14 @@ fn sketch_of(series: Series) -> Sketch? {
 pub fn Guide.find(self, series: Series, first: Int, last: Int, seed: Int) -> (Slope, Slope)? {
   require 0 <= first <= last < series.slope_count
 
+  var budget = cost_of_thorough_search(F64(series.points.size))
+
   // Slopes of 0 are often too many to list, so they're counted, unless the rank seems far from
   // them.
   var tried: Side? = none
   if not @near_level.has(first) {
     side: Side = if first < @near_level.start { :falling } else { :rising }
-    if @find_on(side, series, first, last, seed) is some(found) { return found }
+    if @find_on(side, series, first, last, seed, edit budget) is some(found) { return found }
     tried = side
   }
 
@@ -99,7 +102,7 @@ pub fn Guide.find(self, series: Series, first: Int, last: Int, seed: Int) -> (Sl
     return none
   }
 
-  if side == tried { none } else { @find_on(side, series, first, last, seed) }
+  if side == tried { none } else { @find_on(side, series, first, last, seed, edit budget) }
 }
 
 fn Guide.find_on(
@@ -109,6 +112,7 @@ fn Guide.find_on(
   first: Int,
   last: Int,
   seed: Int,
+  edit budget: F64,
 ) -> (Slope, Slope)? {
   top = series.slope_count - 1
   ranks = if side is :falling {
@@ -118,7 +122,7 @@ fn Guide.find_on(
   }
 
   aim = try aim_for(series, @sketches, side, F64(ranks.start), seed)
-  (steeper, other) = try close_in(series, side, ranks, aim)
+  (steeper, other) = try close_in(series, side, ranks, aim, edit budget)
   if side is :falling { (steeper, other) } else { (other, steeper) }
 }
 
@@ -150,14 +154,23 @@ fn aim_for(series: Series, sketches: [Sketch], side: Side, target: F64, seed: In
   best.scaled_up(sketch.weight, size)
 }
 
-// Returns the slopes at the two ends of `ranks`, which count from the steepest.
-fn close_in(series: Series, side: Side, ranks: Span, guess: Aim) -> (Slope, Slope)? {
+// Returns the slopes at the two ends of `ranks`, which count from the steepest. It takes the cost
+// of each try that misses out of `budget`.
+fn close_in(
+  series: Series,
+  side: Side,
+  ranks: Span,
+  guess: Aim,
+  edit budget: F64,
+) -> (Slope, Slope)? {
   size = F64(series.points.size)
 
   // The first sort or the second nearly always does it. Each window that misses makes the next
   // wider.
   var aim = guess, caution = 1.0
   for _ in 0..10 {
+    if budget <= 0.0 { return none }
+    budget -= cost_of_sort(size)
     tilt = Tilt.new(series, side, aim.steepness)
     sorted = tilt.sort(series.points)
     var shortfall = F64(ranks.start - (sorted.reversed - reversed_without_slope(series, side)))
@@ -167,14 +180,18 @@ fn close_in(series: Series, side: Side, ranks: Span, guess: Aim) -> (Slope, Slop
       margin = margin_for(shortfall, aim, size)
       if is_worth_sorting(shortfall, margin, size) { break }
 
+      if budget <= 0.0 { return none }
       middle = aim.steepness
       radius = (caution * margin / aim.density).clamp(middle / F64(1 << 36), middle)
-      listing = Listing.new(series, tilt, sorted, Window { middle, radius }) catch TooCrowded(_) {
+      window = Window { middle, radius }
+      listing = Listing.new(series, tilt, sorted, window) catch TooCrowded(crowded) {
+        budget -= crowded.cost
         if attempt == 0 { return none }
         break
       }
 
       if listing.find(series, ranks.start, ranks.end - 1) is some(found) { return found }
+      budget -= listing.cost
       miss = F64(ranks.start - listing.steeper - listing.size() / 2)
 
       // A sort's count is rough where many keys are tied. A first window that misses by more than
@@ -194,9 +211,14 @@ fn margin_for(shortfall: F64, aim: Aim, size: F64) -> F64 {
   1.5 * aim.doubt * shortfall.abs() + 3.0 * shortfall.abs().sqrt() + size / 128.0 + 8.0
 }
 
-// Says whether another sort would cost less than the way to a window and the pairs in it. The costs
-// are measured ones, in about nanoseconds.
+// Says whether another sort would cost less than the way to a window and the pairs in it.
 fn is_worth_sorting(shortfall: F64, margin: F64, size: F64) -> Bool {
-  sorting = size * (if size <= 8192.0 { 4.0 } else { 10.0 }) + 1000.0
-  2.5 * shortfall.abs() + 30.0 * margin > sorting
+  2.5 * shortfall.abs() + 30.0 * margin > cost_of_sort(size)
 }
+
+// Costs are measured ones, in about nanoseconds of one core.
+fn cost_of_sort(size: F64) -> F64 {
+  size * (if size <= 8192.0 { 4.0 } else { 10.0 }) + 1000.0
+}
+
+fn cost_of_thorough_search(size: F64) -> F64 { size * 300.0 + 10_000.0 }

@@ -61,3 +61,17 @@ test "it answers when a sort's count is far from a window's" {
   guide = Guide.new(series) else panic("this market suits it")
   for rank in [20_500, 21_900, 25_100] { expect agrees(series, guide, rank, 0) }
 }
+
+test "it gives up once its budget is spent, however its tries miss" (market: Market, seed: Int) {
+  set_time_limit(120s)
+  var rng = random.new(seed)
+  series = Series.new(market.observations(100, edit rng))
+  guide = Guide.new(series) else return
+  rank = rng.below(series.slope_count)
+  side = each(Side.all)
+
+  // A window needs a sort first, and that uses up the budget.
+  var budget = 1.0
+  expect guide.find_on(side, series, rank, rank, seed, edit budget) is none
+  expect budget > -cost_of_sort(100.0)
+}

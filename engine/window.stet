@@ -14,11 +14,19 @@ import ./slope { Slope }
 import ./tilt { Side, Tilt, reversed_without_slope, to_float }
 
 // Too many points are level with each other, or too many pairs are in or near the window.
-pub type TooCrowded {}
+// `cost` is what it took to find that out.
+pub data TooCrowded { cost: F64 }
 
 // Every slope in the window is listed, with perhaps some from just outside it. `steeper` counts the
 // slopes that aren't listed, and are steeper than the window.
-pub type Listing { pub readonly steeper: Int, parts: List<Part>, window: Window, side: Side }
+pub type Listing {
+  pub readonly steeper: Int,
+  // About how many nanoseconds of one core it took to make.
+  pub readonly cost: F64,
+  parts: List<Part>,
+  window: Window,
+  side: Side,
+}
 
 // The pairs that start in one part of the order.
 type Part {
@@ -27,6 +35,8 @@ type Part {
   pairs: List<(u32, u32)> = [],
   // About where each pair is in the window, from 0 at its steep end to `max_depth` at the other.
   depths: List<u16> = [],
+  is_too_crowded: Bool = false,
+  cost: F64 = 0.0,
 }
 
 const max_depth = 4095
@@ -45,12 +55,15 @@ pub fn Listing.new(series: Series, tilt: Tilt, sorted: Ordering, window: Window)
   parts = parallel.filled_by(size.ceil_div(part_size), number => {
     start = number * part_size
     var part = find_close(series, gauge, sorted, start, min(start + part_size, size))
-    part.judge(series, tilt.side, window)
+    if not part.is_too_crowded { part.judge(series, tilt.side, window) }
     part
   })
 
+  cost = parts.sum(part => part.cost)
+  if parts.any(part => part.is_too_crowded) { fail TooCrowded { cost } }
+
   change = parts.sum(part => part.change) - reversed_without_slope(series, tilt.side)
-  Listing { steeper: sorted.reversed + change, parts, window, side: tilt.side }
+  Listing { steeper: sorted.reversed + change, cost, parts, window, side: tilt.side }
 }
 
 // Compares each point in `first..end` of the order with its neighbors.
@@ -64,16 +77,19 @@ fn find_close(series: Series, gauge: Gauge, sorted: Ordering, first: Size, end: 
     size = min(stretch_size, end - start)
     stretch.load(series.points, gauge, (edit order) => sorted.read(start, size + reach, edit order))
     if stretch.compare(size, start + size + reach >= series.points.size, gauge) is some(change) {
-      if part.pairs.size + stretch.close_count() > end - first + part_size { fail TooCrowded {} }
+      if part.pairs.size + stretch.close_count() > end - first + part_size { break }
       part.change += change
       stretch.list_close(edit part.pairs)
       start += size
     } else {
-      if reach >= max_reach { fail TooCrowded {} }
+      if reach >= max_reach { break }
       reach *= 4
     }
   }
 
+  part.is_too_crowded = start < end
+  part.cost =
+    3.0 * F64(start - first) + 2.0 * F64(stretch.comparisons) + 25.0 * F64(part.pairs.size)
   part
 }
 

@@ -79,7 +79,20 @@ test "it gives up on points that are all in line" {
   series = Series.new(List.filled_by(each(300, 5000), time => Observation { time, price: -time }))
   tilt = Tilt.new(series, :falling, 1.0)
   window = Window { middle: 1.0, radius: 0.1 }
-  expect Listing.new(series, tilt, tilt.sort(series.points), window) fails TooCrowded {}
+  expect Listing.new(series, tilt, tilt.sort(series.points), window) fails TooCrowded { .. }
+}
+
+test "it reports more cost for points that are nearer to a line, even if it gives up" {
+  costs = [1 << 20, 1 << 4, 1].map(noise => {
+    var rng = random.new(1)
+    series =
+      Series.new(List.filled_by(300, time => Observation { time, price: rng.below(noise) - time }))
+    tilt = Tilt.new(series, :falling, 1.0)
+    window = Window { middle: 1.0, radius: 0.001 }
+    Listing.new(series, tilt, tilt.sort(series.points), window).cost catch crowded { crowded.cost }
+  })
+
+  expect 0.0 < costs[0] < min(costs[1], costs[2])
 }
 
 test "a window that reaches 0 doesn't rank a slope that's just past it" {
