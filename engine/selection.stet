@@ -1,5 +1,6 @@
 // Finds the slope of a rank in a list. The library's selection has no claim about order.
 
+import cost
 import random
 import ./pairs
 import ./ranks { are_finite, count_below, count_up_to, has_rank }
@@ -11,6 +12,9 @@ internal fn select(edit slopes: [Slope], place: Int, edit rng: random.Rng) -> Sl
   proved require are_finite(slopes)
   claim is_permutation(slopes, old slopes) and slopes.has(result)
   claim has_rank(old slopes, result, place)
+
+  // This is as much as a sort may take. It holds for any slopes and any draws.
+  claim cost.steps() <= 2000 * slopes.size * slopes.size.bit_width()
 
   var start = 0, end = slopes.size
   loop {
