@@ -48,7 +48,8 @@ fn first_sample(count: Size, seed: u64) -> List<Link> {
   links
 }
 
-// The links are so few that they seldom make a cycle, so one price settles all that are linked to it.
+// The links are so few that they seldom make a cycle, so one price settles all that are linked to
+// it.
 fn prices_for(count: Size, links: [Link], edit rng: random.Rng) -> List<Int> {
   var partners = List.filled(count, List<(Int, Int)>())
   for link in links {

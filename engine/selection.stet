@@ -6,6 +6,10 @@ import ./pairs
 import ./ranks { are_finite, count_below, count_up_to, has_rank }
 import ./slope { Slope, never_below_both_ways, order_is_total }
 
+// The splits usually go over the list about three times in all. Past this many, what's left is
+// sorted, since whoever knows the seed can make every pivot a poor one.
+const max_passes = 16
+
 // Returns the slope that would be at `place` if the list were sorted, and reorders the list.
 internal fn select(edit slopes: [Slope], place: Int, edit rng: random.Rng) -> Slope {
   require 0 <= place < slopes.size
@@ -16,14 +20,25 @@ internal fn select(edit slopes: [Slope], place: Int, edit rng: random.Rng) -> Sl
   // This is as much as a sort may take. It holds for any slopes and any draws.
   claim cost.steps() <= 2000 * slopes.size * slopes.size.bit_width()
 
-  var start = 0, end = slopes.size
+  var start = 0, end = slopes.size, looked_at = 0
   loop {
     invariant 0 <= start <= place < end <= slopes.size and is_permutation(slopes, old slopes)
 
     // The slopes that have been set aside are all below the part that's left, or all above it.
     invariant has_ranks_from(slopes[start..end], start, old slopes)
+    invariant 0 <= looked_at <= (max_passes + 1) * slopes.size
+      and cost.steps() <= 70 * looked_at + 10
     decreases end - start
 
+    if looked_at > max_passes * slopes.size {
+      spec unsorted = slopes[start..end]
+      proof can_be_sorted(unsorted)
+      slopes[start..end].sort_with(Slope.is_below)
+      proof sorting_gives_rank(slopes[start..end], unsorted, place - start)
+      return slopes[place]
+    }
+
+    looked_at += end - start
     pivot = slopes[start + rng.below(end - start)]
     var lower = split(edit slopes, start, end, pivot, or_equal: false, proof_only(old slopes))
 
@@ -111,6 +126,39 @@ spec fn has_ranks_from(part: [Slope], start: Int, all: [Slope]) -> Bool {
     count_below(all, slope) == start + count_below(part, slope)
       and count_up_to(all, slope) == start + count_up_to(part, slope)
   }
+}
+
+proof fn can_be_sorted(slopes: [Slope]) {
+  require are_finite(slopes)
+  claim is_strict_weak_order(slopes, Slope.is_below)
+
+  prove every a in slopes {
+    every b in slopes { not (a.is_below(b) and b.is_below(a)) }
+  } by {
+    never_below_both_ways(a, b)
+  }
+
+  prove every a in slopes {
+    every b in slopes {
+      every c in slopes { not a.is_below(c) or a.is_below(b) or b.is_below(c) }
+    }
+  } by {
+    order_is_total(a, c, b)
+  }
+}
+
+proof fn sorting_gives_rank(slopes: [Slope], unsorted: [Slope], place: Int) {
+  require 0 <= place < slopes.size, is_permutation(slopes, unsorted), are_finite(unsorted)
+  require slopes.sorted(Slope.is_below)
+  claim has_rank(unsorted, slopes[place], place) and unsorted.has(slopes[place])
+
+  found = slopes[place]
+  permutation_has_same_items(slopes, unsorted)
+  never_below_both_ways(found, found)
+  prove count_below(slopes[place..], found) == 0
+  prove count_up_to(slopes[..place + 1], found) == place + 1
+  prove count_below(slopes, found) <= place
+  prove count_up_to(slopes, found) > place
 }
 
 proof fn parts_keep_ranks(
