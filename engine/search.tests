@@ -34,3 +34,55 @@ test "it recovers from a sample that has only the lowest slopes, or only the hig
   found = search.find(series.slope_count / 2)
   expect not found.is_falling and found.rise == 99 * found.run
 }
+
+// Narrows the range as `find` does, for at most `most` rounds, and returns how many it took.
+fn Search.count_rounds(edit self, rank: Int, most: Int) -> Int {
+  for round in 0..most {
+    if @known(rank) is none and not @sample.is_empty() { @probe(rank) }
+    if @known(rank) is not none { return round }
+    @leap(rank)
+  }
+
+  most
+}
+
+// Bursts of 64 quotes that are far apart. Each falls in a straight line, by its own drop.
+fn bursts(drops: [Int]) -> Series {
+  var rng = random.new(1), points = List<Observation>()
+  for burst, drop in drops {
+    level = rng.below(1 << 56)
+    for at in 0..64 {
+      points.push(Observation { time: (burst << 48) + at, price: level - drop * at })
+    }
+  }
+
+  Series.new(points)
+}
+
+// Replays a search, and makes some bursts in each sample of its range the steepest that are left.
+// The leap that trusts that sample then crosses only those, and the next has to sample again.
+fn against_samples(burst_count: Size, samples: Int, rank: Int, seed: Int) -> Series {
+  // Until a burst is made steep, its drop says which it is.
+  var drops = List.filled_by(burst_count, burst => burst_count + burst)
+  var seen = Set<Int>(), steep = 1 << 20
+  for number in 0..samples {
+    var search = Search.new(bursts(drops), 64 * burst_count, seed), chosen = 0
+    _ = search.count_rounds(rank, 2 * number)
+    for slope in search.sample {
+      burst = Int(slope.rise / slope.run) - burst_count
+      if slope.run < 64 and burst < burst_count and seen.add(burst) and chosen < 8 {
+        (drops[burst], steep, chosen) = (steep, steep - 1, chosen + 1)
+      }
+    }
+  }
+
+  bursts(drops)
+}
+
+test "quotes that are crafted against its samples can't keep it going" {
+  set_time_limit(120s)
+  (seed, rank) = (0, 120_000)
+  series = against_samples(burst_count: 1024, samples: 6, rank, seed)
+  var search = Search.new(series, series.points.size, seed)
+  expect search.count_rounds(rank, 100) <= 7
+}
