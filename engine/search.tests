@@ -86,3 +86,14 @@ test "quotes that are crafted against its samples can't keep it going" {
   var search = Search.new(series, series.points.size, seed)
   expect search.count_rounds(rank, 100) <= 7
 }
+
+test "nor can they with another known seed, at another size or rank" {
+  set_time_limit(120s)
+  seed = each(-3..0)
+  var rng = random.new(seed)
+  burst_count = rng.between(600, 1200)
+  rank = rng.between(100 * burst_count, 128 * burst_count)
+  series = against_samples(burst_count, samples: each(2, 5), rank, seed)
+  var search = Search.new(series, series.points.size, seed)
+  expect search.count_rounds(rank, 100) <= 7
+}
