@@ -21,6 +21,10 @@ import ./sweep { Span, Sweep, Trial }
 // The most slopes that a search may hold at once.
 pub type Room = Size where it >= 1
 
+// A search seldom needs this many leaps, unless its quotes were crafted against its draws. It then
+// draws from a hash of the quotes, so that changing one to suit a draw changes that draw.
+const leaps_per_seed = 4
+
 // The range is the slopes strictly between `low` and `high`. The sweep is at one of those two, and
 // `sample` has some of the range, with no pair twice.
 pub type Search {
@@ -30,6 +34,8 @@ pub type Search {
   sample: List<Slope>,
   room: Room,
   rng: random.Rng,
+  // The number of leaps since `rng` was seeded.
+  leaps: Int where 0 <= it < leaps_per_seed = 0,
 } where sample.size <= room
   // So what it holds grows with the observations, and never with their pairs.
   claim @room <= max(@sweep.quotes.size, 256)
@@ -138,6 +144,9 @@ fn Search.leap(edit self, rank: Int) {
   } else {
     (if is_upward { @high.slope } else { @low.slope }, @width())
   }
+
+  @leaps = (@leaps + 1) % leaps_per_seed
+  if @leaps == 0 { @rng = random.new(@sweep.digest(salt: @rng.next())) }
 
   @sample.clear()
   sampler = sampler_for(crossed, @room, edit @rng)

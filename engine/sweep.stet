@@ -6,6 +6,7 @@
 
 part proofs/sweep, proofs/stable
 
+import sha256 { Sha256 }
 import ./inversions { Pair, flips, flips_of, is_ascending, is_flip_of, is_flipped, position }
 import ./pairs { count_pairs }
 import ./ranks {
@@ -73,6 +74,18 @@ pub fn Sweep.new(series: Series) -> Sweep {
       picked: [],
     },
   }
+}
+
+// Returns a hash of the observations, which nobody can steer by choosing them.
+pub fn Sweep.digest(self, salt: u64) -> u64 {
+  var hash = Sha256.new()
+  hash.add(salt.le_bytes())
+  for point in @order {
+    hash.add(u64.wrap(point.time).le_bytes())
+    hash.add(u64.wrap(point.price).le_bytes())
+  }
+
+  hash.digest().load_le64(0)
 }
 
 // Offers the sampler every pair that has a slope, and adds the slopes that it picks to `sample`.
