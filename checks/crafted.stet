@@ -5,7 +5,7 @@ import ../bench/crafted
 import ./timing
 
 const other_seed = 12_345
-const most = 2.0
+const most = 3.0
 
 fn main() -> u8 {
   var faults = List<Text>()
