@@ -1,7 +1,7 @@
 # Notes
 
 ## Open questions
-There are none.
+1. **Must a steady trend keep within twice the time of its raised copy when that copy is quick too?** The raised copy has each quote's time added to its price. Usually its prices then span 2^32 or more, and it takes the thorough search's time, which I took to be the yardstick. If the times span less, the quick search may answer for the copy and not for the trend, as at a rank in the lowest 1% of a falling trend. A million quotes then take 0.3 s against 0.03 s, as they always have.
 
 ## Rules that must always hold
 1. The slope that I get for a rank, or as the median, is exactly the fraction that sorting every pairwise slope would give.
@@ -24,4 +24,6 @@ There are none.
 - A negative multiple or floor gives none, even for an empty list.
 - A fraction that's a whole number prints without a denominator, as `5` and not `5/1`.
 - A fraction can be written with 0 to 100 decimal places. A tie goes to the even digit, and there's no minus sign when every digit is 0.
-- Fitting and screening a million ordinary quotes takes about a second at most, and grows no faster than n log n.
+- Fitting and screening a million ordinary quotes takes about a second at most, and grows no faster than n log n. That includes a steady trend with any noise, and quotes that are crafted against the pivots of the slope's search.
+- For any noise, rank and seed, a steady trend, rising or falling, takes at most about twice as long on four cores as the same quotes with their times added to their prices (but see question 1).
+- Quotes that are crafted against a known seed, including the default of 0, take at most a few times as long as with another seed, and their time grows no faster than about n log n. README.md says what each known kind of crafting costs.

@@ -84,7 +84,16 @@ A `WildQuote` has its `position` in the list that you screened, counting from 0,
 
 Times and prices can be any Ints, in units of your choice. For a Decimal price, pass its `units`. An answer is a `Fraction` in lowest terms. It prints, compares by `==`, and has `to_float()`, and a `numerator` and a positive `denominator` that are `big.Integer`s. For a report, `to_decimal(places)` rounds it to the nearest, with a tie going to the even digit. That's none unless `places` is from 0 to 100.
 
-The seed affects only the running time. If someone could craft observations to slow you down, pass a seed that they can't guess. They can then at worst use up the quick search's few tries, and force the thorough one (see below).
+The seed affects only the running time, and you needn't keep it secret. Someone who crafts your observations can slow a call by a few times, though no way is known for them to stall it. These times are for a million:
+
+| What they do | What it costs | Does a secret seed stop it? |
+|-|-|-|
+| Force the thorough search (see below), as one very wild quote does | 0.1 to 0.5 s, in place of 15 ms | No |
+| Spoil that search's pivots | 0.4 s, in place of 0.25 s | Yes |
+| Spoil its first samples | 0.9 s, in place of 0.2 s | Yes |
+| Spoil the pivots of the trend line's medians, which ignore the seed | 1.7 s to fit and screen, in place of 0.5 s. Their limit on splits allows about 3 s. | No |
+
+Those costs can add up, and each grows no faster than about n log n.
 
 A call on more than a few thousand observations uses any idle cores. Set `STET_CORES=1` to keep a program to one.
 
@@ -104,6 +113,10 @@ Slopes of 0, which are common, are counted by a sort of the prices.
 - the prices span 2^32 units or more, even through one wild quote, or there are fewer than 16 observations or more than 2^30
 - very many slopes are equal or nearly equal to the answer, unless that's 0
 - the rank is among the most extreme, or the quick search's guesses keep missing
+
+The quick search starts nothing new once it has cost about as much as the thorough one would. So on four cores, a steady trend of 100,000 quotes or more takes at most about twice as long as the thorough search alone, however little noise it has. On one core that's about three times.
+
+The thorough search selects from a sample by a quickselect, which sorts what's left if its pivots keep missing (selection.stet). It seldom needs a fourth round, and from then on its draws come from a SHA-256 hash of the observations, so that nobody can choose observations to suit them.
 
 The expected time is O(n log n), and the memory is O(n) with any seed.
 
@@ -151,7 +164,7 @@ These are proved for the slope that was found, in laws.stet, engine/fans.stet an
 
 These parts are also proved to end without an overflow or any other panic, short of running out of stack or memory: the packing, the thorough search, making the fraction, and finding and counting a slope's pairs. Taking the next pair never panics. After each step, the thorough search holds at most one slope for each observation, or 256 if that's more.
 
-How soon a call ends isn't proved. Observations that are crafted against a known seed, such as the default of 0, can make the thorough search take quadratic time: about a minute for a million.
+Selecting a slope from one of the thorough search's samples is proved to take O(n log n) steps, for any slopes and any seed. How many rounds the search takes, and so how soon a call ends, is only tested.
 
 One piece of the quick search is proved: the formulas for its margins cover every rounding to 32-bit floats, compared with the same formulas in 64-bit ones (engine/proofs/neighbors.stet). The bounds that go into those formulas, and the code that uses the margins, are only tested.
 
@@ -165,7 +178,8 @@ One piece of the quick search is proved: the formulas for its margins cover ever
 - That fitting and screening end and don't panic. Their answers are also compared with the plain version's, and checked for a million quotes of nine kinds (checks/screened.stet).
 - The pairs behind a slope are also compared with the plain version's, and checked and recounted for a million quotes of nine kinds (checks/paired.stet).
 - The memory of whole calls. For nine kinds of market, at 100,000 and at 2 million observations, the peak is at most 110 bytes for each and 16 MB more, including your own list (checks/memory.stet). With a line, and a wild list of up to half of the quotes, it's at most 220 bytes for each, at 100,000 and at a million (checks/screened.stet). With the pairs behind a slope, it's at most 130, at those two sizes (checks/paired.stet).
-- The running time. The work of `Slopes.new` is counted at half a million and at 4 million observations, and may grow no faster than n log n (test/growth.sh). The same goes for fitting and screening, and for finding a slope's pairs, apart from finding the slope, at 16,000 and half a million (test/growth-screened.sh and test/growth-paired.sh). The quick search has to answer most of what it's asked, even where its sorts count roughly (checks/blurred.stet). Nothing checks how the time of `median` or `at_rank` grows.
+- The running time. The work of `Slopes.new` is counted at half a million and at 4 million observations, and may grow no faster than n log n (test/growth.sh). The same goes for fitting and screening, and for finding a slope's pairs, apart from finding the slope, at 16,000 and half a million (test/growth-screened.sh and test/growth-paired.sh). The quick search has to answer most of what it's asked, even where its sorts count roughly (checks/blurred.stet).
+- The time of `median` and `at_rank`. On one core, steady trends of a million quotes, with any noise, rank and seed, may take at most four times as long as the thorough search (checks/trends.stet, and checks/steady.stet for some known ones). test/trends.sh tries 80, and slow/trends.sh, which you have to run by hand, a thousand more. Up to a million quotes that are crafted against a seed's pivots may take three times as long as with another seed (checks/crafted.stet). Those that are crafted against its samples may take seven rounds (search.tests). Crafting against the trend line's pivots was only timed by hand.
 - How a fraction prints, `to_float()`, and the digits that `to_decimal` writes.
 
 **Checked at run time:**
