@@ -32,7 +32,6 @@ internal fn select(edit slopes: [Slope], place: Int, edit rng: random.Rng) -> Sl
 
     if looked_at > max_passes * slopes.size {
       spec unsorted = slopes[start..end]
-      proof can_be_sorted(unsorted)
       slopes[start..end].sort_with(Slope.is_below)
       proof sorting_gives_rank(slopes[start..end], unsorted, place - start)
       return slopes[place]
@@ -128,32 +127,12 @@ spec fn has_ranks_from(part: [Slope], start: Int, all: [Slope]) -> Bool {
   }
 }
 
-proof fn can_be_sorted(slopes: [Slope]) {
-  require are_finite(slopes)
-  claim is_strict_weak_order(slopes, Slope.is_below)
-
-  prove every a in slopes {
-    every b in slopes { not (a.is_below(b) and b.is_below(a)) }
-  } by {
-    never_below_both_ways(a, b)
-  }
-
-  prove every a in slopes {
-    every b in slopes {
-      every c in slopes { not a.is_below(c) or a.is_below(b) or b.is_below(c) }
-    }
-  } by {
-    order_is_total(a, c, b)
-  }
-}
-
 proof fn sorting_gives_rank(slopes: [Slope], unsorted: [Slope], place: Int) {
   require 0 <= place < slopes.size, is_permutation(slopes, unsorted), are_finite(unsorted)
   require slopes.sorted(Slope.is_below)
   claim has_rank(unsorted, slopes[place], place) and unsorted.has(slopes[place])
 
   found = slopes[place]
-  permutation_has_same_items(slopes, unsorted)
   never_below_both_ways(found, found)
   prove count_below(slopes[place..], found) == 0
   prove count_up_to(slopes[..place + 1], found) == place + 1
