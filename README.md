@@ -164,7 +164,7 @@ These are proved for the slope that was found, in laws.stet, engine/fans.stet an
 
 These parts are also proved to end without an overflow or any other panic, short of running out of stack or memory: the packing, the thorough search, making the fraction, and finding and counting a slope's pairs. Taking the next pair never panics. After each step, the thorough search holds at most one slope for each observation, or 256 if that's more.
 
-Selecting a slope from one of the thorough search's samples is proved to take O(n log n) steps, for any slopes and any seed. How many rounds the search takes, and so how soon a call ends, is only tested.
+How soon a call ends isn't proved. When the thorough search selects from a sample, the parts that it splits are proved to add up to at most 17 times the sample, for any slopes and any seed. The time of the sort that may follow, and the number of rounds, are only tested.
 
 One piece of the quick search is proved: the formulas for its margins cover every rounding to 32-bit floats, compared with the same formulas in 64-bit ones (engine/proofs/neighbors.stet). The bounds that go into those formulas, and the code that uses the margins, are only tested.
 

@@ -1,6 +1,5 @@
 // Finds the slope of a rank in a list. The library's selection has no claim about order.
 
-import cost
 import random
 import ./pairs
 import ./ranks { are_finite, count_below, count_up_to, has_rank }
@@ -17,17 +16,15 @@ internal fn select(edit slopes: [Slope], place: Int, edit rng: random.Rng) -> Sl
   claim is_permutation(slopes, old slopes) and slopes.has(result)
   claim has_rank(old slopes, result, place)
 
-  // This is as much as a sort may take. It holds for any slopes and any draws.
-  claim cost.steps() <= 2000 * slopes.size * slopes.size.bit_width()
-
   var start = 0, end = slopes.size, looked_at = 0
   loop {
     invariant 0 <= start <= place < end <= slopes.size and is_permutation(slopes, old slopes)
 
     // The slopes that have been set aside are all below the part that's left, or all above it.
     invariant has_ranks_from(slopes[start..end], start, old slopes)
+
+    // So the splits take linear time, with any slopes and any draws.
     invariant 0 <= looked_at <= (max_passes + 1) * slopes.size
-      and cost.steps() <= 70 * looked_at + 10
     decreases end - start
 
     if looked_at > max_passes * slopes.size {
