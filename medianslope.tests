@@ -406,3 +406,56 @@ test "the pairs agree in the markets that the quick search is for" (seed: Int) {
   set_time_limit(120s)
   expect_plain_pairs(quotes_of(each(markets.Market.all), 16 + seed.floor_mod(20), seed), seed)
 }
+
+fn rank_text(quotes: [(Int, Int)], rank: Int, seed: Int = 0) -> Text? {
+  Slopes.new(observed(quotes)).at_rank(rank, seed).map(found => "{found}")
+}
+
+const below_zero = [(-6, 11), (-4, 4), (-3, -37), (-1, -3), (0, -8), (2, -13)]
+
+test "times and prices can be negative" {
+  expect counts(below_zero) == (15, 0)
+  expect rank_text(below_zero, 0) == "-41" and rank_text(below_zero, 14) == "17"
+
+  line = fitted(below_zero) else panic("the times differ")
+  expect summary(line) == "-3, -15/2, 1/2"
+  expect "{line.change_over(0)}" == "0"
+  expect wild_text(below_zero, below_zero, 4.5, 0) == "2: -77/2"
+}
+
+test "a feed that's loaded twice has the same line, and four copies of each pair" {
+  twice = below_zero.list() + below_zero.list()
+  expect counts(twice) == (60, 6)
+  expect fitted(twice) == fitted(below_zero)
+  expect wild_text(twice, twice, 4.5, 0) == "2: -77/2, 8: -77/2"
+  expect listed_pairs(twice, 30, 0)
+    == List.filled(4, ((-6, 11), (2, -13))) + List.filled(4, ((-4, 4), (0, -8)))
+}
+
+test "the median can be a slope that no pair has" {
+  quotes = [(0, 0), (1, 1), (2, 5), (4, 6)]
+  expect median_text(quotes) == "19/12"
+  expect rank_text(quotes, 2) == "3/2" and pairs_text(quotes, 2) == "(0, 0) to (4, 6)"
+  expect rank_text(quotes, 3) == "5/3" and pairs_text(quotes, 3) == "(1, 1) to (4, 6)"
+  expect line_text(quotes) == "19/12, -1/6, 7/24"
+}
+
+test "two quotes have a line, which can screen others" {
+  (history, others) = ([(0, 100), (4, 102)], [(1, 100), (2, 101), (3, 103)])
+  expect line_text(history) == "1/2, 100, 0"
+  expect wild_text(history, history, 0, 0) == ""
+  expect wild_text(history, others, 1000, 0) == "2: 3/2, 0: -1/2"
+  expect wild_text(history, others, 1000, 1) == "2: 3/2"
+}
+
+test "the answers are exact on each side of a price span of 2^32, with any seed" {
+  (last_price, steepest) = each((4_294_967_295, "4294967099"), (4_294_967_296, "4294967100"))
+  seed = each(0, Int.min_value(), Int.max_value())
+  quotes = List.filled_by(15, time => (time, time * time)) + [(15, last_price)]
+  expect Slopes.new(observed(quotes)).median(seed).map(median => "{median}") == "15"
+  expect fitted(quotes, seed).map(summary) == "15, -40, 14"
+  expect rank_text(quotes, 119, seed) == steepest
+
+  pairs = listed_pairs(quotes, 60, seed) else panic("there are 120 slopes")
+  expect pairs.size == 7 and pairs[0] == ((1, 1), (14, 196))
+}
