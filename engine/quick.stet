@@ -10,7 +10,7 @@ import ./neighbors { Window }
 import ./series { Series }
 import ./sketch { Sketch }
 import ./slope { Slope }
-import ./sweep { Span }
+import ./span { Span }
 import ./tilt { Side, Tilt, can_tilt, count_steeper, level_ranks, reversed_without_slope }
 import ./window { Listing, TooCrowded }
 

@@ -16,7 +16,8 @@ import ./sampler { Sampler }
 import ./selection
 import ./series { Series }
 import ./slope { Slope, straight_down, straight_up }
-import ./sweep { Span, Sweep, Trial }
+import ./span { Span }
+import ./sweep { Sweep, Trial }
 
 // The most slopes that a search may hold at once.
 pub type Room = Size where it >= 1

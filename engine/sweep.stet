@@ -16,11 +16,7 @@ import ./ruler { Bounds, Ruler, coarse_heights_keep_order, few_bits_compare }
 import ./sampler { Sampler }
 import ./series { Series, end_of_time, is_sorted, max_observations }
 import ./slope { Observation, Slope, has_slope, heights_give_side, slope_of, straight_down }
-
-// The numbers in `start..end`.
-pub data Span { start: Int, end: Int }
-
-pub fn Span.has(self, number: Int) -> Bool { @start <= number < @end }
+import ./span { Span }
 
 // A slope, and the ranks of the pairwise slopes that equal it. So `ranks.start` of them are lower.
 pub data Trial { slope: Slope, ranks: Span }

@@ -8,7 +8,7 @@ import ./network
 import ./ordering { KeyBits, Ordering }
 import ./series { Point, Series, coarse_price, coarse_time }
 import ./slope { Slope }
-import ./sweep { Span }
+import ./span { Span }
 
 pub table Side | sign: F64 {
   falling      | 1.0
