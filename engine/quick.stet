@@ -6,13 +6,14 @@
 // its misses have cost about as much as the thorough search would.
 
 import ./aim { Aim }
+import ./budget { Budget, cost_of_sort, likely_cost_of_window }
 import ./neighbors { Window }
 import ./series { Series }
 import ./sketch { Sketch }
 import ./slope { Slope }
 import ./span { Span }
 import ./tilt { Side, Tilt, can_tilt, count_steeper, level_ranks, reversed_without_slope }
-import ./window { Listing, TooCrowded }
+import ./window { Listing }
 
 // Each sketch is of the one before. `near_level` has the ranks whose slopes may well be 0.
 pub type Guide { sketches: List<Sketch>, near_level: Span }
@@ -77,7 +78,7 @@ fn sketch_of(series: Series) -> Sketch? {
 pub fn Guide.find(self, series: Series, first: Int, last: Int, seed: Int) -> (Slope, Slope)? {
   require 0 <= first <= last < series.slope_count
 
-  var budget = cost_of_thorough_search(F64(series.points.size))
+  var budget = Budget.new(series.points.size)
 
   // Slopes of 0 are often too many to list, so they're counted, unless the rank seems far from
   // them.
@@ -112,7 +113,7 @@ fn Guide.find_on(
   first: Int,
   last: Int,
   seed: Int,
-  edit budget: F64,
+  edit budget: Budget,
 ) -> (Slope, Slope)? {
   top = series.slope_count - 1
   ranks = if side is :falling {
@@ -161,7 +162,7 @@ fn close_in(
   side: Side,
   ranks: Span,
   guess: Aim,
-  edit budget: F64,
+  edit budget: Budget,
 ) -> (Slope, Slope)? {
   size = F64(series.points.size)
 
@@ -169,8 +170,8 @@ fn close_in(
   // wider.
   var aim = guess, caution = 1.0
   for _ in 0..10 {
-    if budget <= 0.0 { return none }
-    budget -= cost_of_sort(size)
+    if budget.is_spent() { return none }
+    budget.pay(cost_of_sort(series.points.size))
     tilt = Tilt.new(series, side, aim.steepness)
     sorted = tilt.sort(series.points)
     var shortfall = F64(ranks.start - (sorted.reversed - reversed_without_slope(series, side)))
@@ -178,20 +179,18 @@ fn close_in(
 
     for attempt in 0..3 {
       margin = margin_for(shortfall, aim, size)
-      if is_worth_sorting(shortfall, margin, size) { break }
+      if likely_cost_of_window(shortfall.abs(), margin) > cost_of_sort(series.points.size) { break }
 
-      if budget <= 0.0 { return none }
+      if budget.is_spent() { return none }
       middle = aim.steepness
       radius = (caution * margin / aim.density).clamp(middle / F64(1 << 36), middle)
       window = Window { middle, radius }
-      listing = Listing.new(series, tilt, sorted, window) catch TooCrowded(crowded) {
-        budget -= crowded.cost
+      listing = Listing.new(series, tilt, sorted, window, edit budget) else {
         if attempt == 0 { return none }
         break
       }
 
       if listing.find(series, ranks.start, ranks.end - 1) is some(found) { return found }
-      budget -= listing.cost
       miss = F64(ranks.start - listing.steeper - listing.size() / 2)
 
       // A sort's count is rough where many keys are tied. A first window that misses by more than
@@ -210,15 +209,3 @@ fn close_in(
 fn margin_for(shortfall: F64, aim: Aim, size: F64) -> F64 {
   1.5 * aim.doubt * shortfall.abs() + 3.0 * shortfall.abs().sqrt() + size / 128.0 + 8.0
 }
-
-// Says whether another sort would cost less than the way to a window and the pairs in it.
-fn is_worth_sorting(shortfall: F64, margin: F64, size: F64) -> Bool {
-  2.5 * shortfall.abs() + 30.0 * margin > cost_of_sort(size)
-}
-
-// Costs are measured ones, in about nanoseconds of one core.
-fn cost_of_sort(size: F64) -> F64 {
-  size * (if size <= 8192.0 { 4.0 } else { 10.0 }) + 1000.0
-}
-
-fn cost_of_thorough_search(size: F64) -> F64 { size * 300.0 + 10_000.0 }

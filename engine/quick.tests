@@ -71,7 +71,8 @@ test "it gives up once its budget is spent, however its tries miss" (market: Mar
   side = each(Side.all)
 
   // A window needs a sort first, and that uses up the budget.
-  var budget = 1.0
+  var budget = Budget.new(100)
+  budget.pay(budget.left - 1.0)
   expect guide.find_on(side, series, rank, rank, seed, edit budget) is none
-  expect budget > -cost_of_sort(100.0)
+  expect budget.left > -cost_of_sort(100)
 }

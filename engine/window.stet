@@ -7,26 +7,16 @@
 import masks
 import parallel
 import sorted
+import ./budget { Budget, cost_of_window }
 import ./neighbors { Gauge, Stretch, Window, max_reach }
 import ./ordering { Ordering }
 import ./series { Series }
 import ./slope { Slope }
 import ./tilt { Side, Tilt, reversed_without_slope, to_float }
 
-// Too many points are level with each other, or too many pairs are in or near the window.
-// `cost` is what it took to find that out.
-pub data TooCrowded { cost: F64 }
-
 // Every slope in the window is listed, with perhaps some from just outside it. `steeper` counts the
 // slopes that aren't listed, and are steeper than the window.
-pub type Listing {
-  pub readonly steeper: Int,
-  // About how many nanoseconds of one core it took to make.
-  pub readonly cost: F64,
-  parts: List<Part>,
-  window: Window,
-  side: Side,
-}
+pub type Listing { pub readonly steeper: Int, parts: List<Part>, window: Window, side: Side }
 
 // The pairs that start in one part of the order.
 type Part {
@@ -35,9 +25,10 @@ type Part {
   pairs: List<(u32, u32)> = [],
   // About where each pair is in the window, from 0 at its steep end to `max_depth` at the other.
   depths: List<u16> = [],
-  is_too_crowded: Bool = false,
-  cost: F64 = 0.0,
 }
+
+// What came of comparing one part's points. It has no part if they were too crowded to finish.
+data Scan { part: Part?, cost: F64 }
 
 const max_depth = 4095
 
@@ -47,27 +38,36 @@ const part_size = 1 << 15
 // Heights are measured afresh for each stretch of this many points, so that F32s can hold them.
 const stretch_size = 1024
 
-pub fn Listing.new(series: Series, tilt: Tilt, sorted: Ordering, window: Window) -> Listing {
+// It's none if the window is too crowded: too many points are level with each other, or too many
+// pairs are in or near it. Either way, it pays for the work that it did.
+pub fn Listing.new(
+  series: Series,
+  tilt: Tilt,
+  sorted: Ordering,
+  window: Window,
+  edit budget: Budget,
+) -> Listing? {
   require window.middle / F64(1 << 36) <= window.radius <= window.middle
 
   gauge = Gauge.new(series, tilt, window)
   size = series.points.size
-  parts = parallel.filled_by(size.ceil_div(part_size), number => {
+  scans = parallel.filled_by(size.ceil_div(part_size), number => {
     start = number * part_size
-    var part = find_close(series, gauge, sorted, start, min(start + part_size, size))
-    if not part.is_too_crowded { part.judge(series, tilt.side, window) }
-    part
+    var scan = find_close(series, gauge, sorted, start, min(start + part_size, size))
+    if edit scan.part is some(part) { part.judge(series, tilt.side, window) }
+    scan
   })
 
-  cost = parts.sum(part => part.cost)
-  if parts.any(part => part.is_too_crowded) { fail TooCrowded { cost } }
+  budget.pay(scans.sum(scan => scan.cost))
+  var parts = List<Part>()
+  for scan in take scans { parts.push(try take scan.part) }
 
   change = parts.sum(part => part.change) - reversed_without_slope(series, tilt.side)
-  Listing { steeper: sorted.reversed + change, cost, parts, window, side: tilt.side }
+  Listing { steeper: sorted.reversed + change, parts, window, side: tilt.side }
 }
 
 // Compares each point in `first..end` of the order with its neighbors.
-fn find_close(series: Series, gauge: Gauge, sorted: Ordering, first: Size, end: Size) -> Part {
+fn find_close(series: Series, gauge: Gauge, sorted: Ordering, first: Size, end: Size) -> Scan {
   var part = Part {}, stretch = Stretch.new(), start = first, reach = 64
   while start < end {
     // Each pass either moves on, or looks four times as far.
@@ -87,10 +87,8 @@ fn find_close(series: Series, gauge: Gauge, sorted: Ordering, first: Size, end: 
     }
   }
 
-  part.is_too_crowded = start < end
-  part.cost =
-    3.0 * F64(start - first) + 2.0 * F64(stretch.comparisons) + 25.0 * F64(part.pairs.size)
-  part
+  cost = cost_of_window(start - first, stretch.comparisons, part.pairs.size)
+  Scan { part: if start < end { none } else { part }, cost }
 }
 
 // Takes the close pairs out of the count, and finds their depths. Those of one time have no slope,

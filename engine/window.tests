@@ -13,6 +13,15 @@ fn steepest_first(points: [Observation], side: Side) -> List<Slope> {
 
 fn is_same(a: Slope, b: Slope) -> Bool { not a.is_below(b) and not b.is_below(a) }
 
+fn try_listing(series: Series, tilt: Tilt, window: Window) -> Listing? {
+  var budget = Budget.new(series.points.size)
+  Listing.new(series, tilt, tilt.sort(series.points), window, edit budget)
+}
+
+fn listing_of(series: Series, tilt: Tilt, window: Window) -> Listing {
+  try_listing(series, tilt, window) else panic("the window isn't crowded")
+}
+
 test "it finds the slopes in a window, and never gives a wrong one" (side: Side, seed: Int) {
   set_time_limit(120s)
   var rng = random.new(seed)
@@ -27,7 +36,7 @@ test "it finds the slopes in a window, and never gives a wrong one" (side: Side,
   tilt = Tilt.new(series, side, side.steepness(slopes[if rng.chance(0.3) { rank } else { from }]))
   middle = side.steepness(slopes[rank])
   window = Window { middle, radius: middle / F64(1 << rng.between(1, 36)) }
-  listing = Listing.new(series, tilt, tilt.sort(series.points), window)
+  listing = listing_of(series, tilt, window)
 
   expect listing.find(series, rank, rank) is not none
   for first in max(listing.steeper - 1, 0)..min(
@@ -58,7 +67,7 @@ test "it looks as far ahead as it has to, from one stretch or part into the next
   )
   tilt = Tilt.new(series, :falling, 2.1)
   window = Window { middle: 2.0, radius: 0.00001 }
-  listing = Listing.new(series, tilt, tilt.sort(series.points), window)
+  listing = listing_of(series, tilt, window)
   expect listing.steeper == count * (count - 1) / 2
   expect listing.size() == count
 }
@@ -71,7 +80,7 @@ test "it lists none of a tie that's outside the window, though floats leave it i
   (middle, steeper) = each((1.25 / F64(1 << 20), 1225), (0.75 / F64(1 << 20), 1275))
   tilt = Tilt.new(series, :falling, middle)
   window = Window { middle, radius: middle / 8.0 }
-  listing = Listing.new(series, tilt, tilt.sort(series.points), window)
+  listing = listing_of(series, tilt, window)
   expect listing.size() == 0 and listing.steeper == steeper
 }
 
@@ -79,17 +88,19 @@ test "it gives up on points that are all in line" {
   series = Series.new(List.filled_by(each(300, 5000), time => Observation { time, price: -time }))
   tilt = Tilt.new(series, :falling, 1.0)
   window = Window { middle: 1.0, radius: 0.1 }
-  expect Listing.new(series, tilt, tilt.sort(series.points), window) fails TooCrowded { .. }
+  expect try_listing(series, tilt, window) is none
 }
 
-test "it reports more cost for points that are nearer to a line, even if it gives up" {
+test "it pays more for points that are nearer to a line, even if it gives up" {
   costs = [1 << 20, 1 << 4, 1].map(noise => {
     var rng = random.new(1)
     series =
       Series.new(List.filled_by(300, time => Observation { time, price: rng.below(noise) - time }))
     tilt = Tilt.new(series, :falling, 1.0)
     window = Window { middle: 1.0, radius: 0.001 }
-    Listing.new(series, tilt, tilt.sort(series.points), window).cost catch crowded { crowded.cost }
+    var budget = Budget.new(300)
+    _ = Listing.new(series, tilt, tilt.sort(series.points), window, edit budget)
+    Budget.new(300).left - budget.left
   })
 
   expect 0.0 < costs[0] < min(costs[1], costs[2])
@@ -101,7 +112,7 @@ test "a window that reaches 0 doesn't rank a slope that's just past it" {
   quotes = [(0, 0), (1, 0), (1 << 60, 1)]
   series = Series.new(quotes.map(((time, price)) => Observation { time, price }))
   tilt = Tilt.new(series, :falling, 1.0)
-  listing = Listing.new(series, tilt, tilt.sort(series.points), Window { middle: 1.0, radius: 1.0 })
+  listing = listing_of(series, tilt, Window { middle: 1.0, radius: 1.0 })
   expect listing.find(series, 0, 0) is none
 }
 
@@ -144,7 +155,7 @@ test "each pair is listed or rightly counted, however near it is to an end of th
   }
 
   tilt = Tilt.new(series, side, trial)
-  listing = Listing.new(series, tilt, tilt.sort(series.points), window)
+  listing = listing_of(series, tilt, window)
 
   listed =
     listing.parts.flat_map(part => part.pairs.map(((a, b)) => (Int(min(a, b)), Int(max(a, b)))))
@@ -180,7 +191,7 @@ test "it ranks slopes that floats put in the wrong order, across two bins of dep
   middle = 1000.0 / F64(step)
   tilt = Tilt.new(series, :falling, middle)
   window = Window { middle, radius: middle / F64(1 << 36) }
-  listing = Listing.new(series, tilt, tilt.sort(series.points), window)
+  listing = listing_of(series, tilt, window)
   for rank, slope in steepest_first(points, :falling) {
     expect listing.find(series, rank, rank) is some((found, _)) and is_same(found, slope)
   }
