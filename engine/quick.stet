@@ -6,14 +6,13 @@
 // its misses have cost about as much as the thorough search would.
 
 import ./aim { Aim }
-import ./budget { Budget, cost_of_sort, likely_cost_of_window }
-import ./neighbors { Window }
+import ./approach { close_in }
+import ./budget { Budget }
 import ./series { Series }
 import ./sketch { Sketch }
 import ./slope { Slope }
 import ./span { Span }
-import ./tilt { Side, Tilt, can_tilt, count_steeper, level_ranks, reversed_without_slope }
-import ./window { Listing }
+import ./tilt { Side, can_tilt, count_noise, count_steeper, level_ranks }
 
 // Each sketch is of the one before. `near_level` has the ranks whose slopes may well be 0.
 pub type Guide { sketches: List<Sketch>, near_level: Span }
@@ -132,7 +131,6 @@ fn aim_for(series: Series, sketches: [Sketch], side: Side, target: F64, seed: In
   decreases sketches.size
 
   sketch = sketches.first() else return Aim.from_sample(series, side, target, seed)
-  size = sketch.series.points.size
   var rest = target - sketch.hidden(side)
   guess_of_wild = F64(sketch.wild?.slope_count else 0) / 2.0
   if rest <= guess_of_wild { return none }
@@ -147,65 +145,10 @@ fn aim_for(series: Series, sketches: [Sketch], side: Side, target: F64, seed: In
   var best = aim, least_miss = F64.infinity()
   for _ in 0..8 {
     shortfall = rest / sketch.weight - F64(count_steeper(sketch.series, side, aim.steepness))
-    aim.correct(shortfall, F64(size) / 128.0)
+    aim.correct(shortfall, count_noise(sketch.series))
     if shortfall.abs() < least_miss { (best, least_miss) = (aim, shortfall.abs()) }
     if shortfall.abs() * aim.doubt <= tolerance { break }
   }
 
-  best.scaled_up(sketch.weight, size)
-}
-
-// Returns the slopes at the two ends of `ranks`, which count from the steepest. It takes the cost
-// of each try that misses out of `budget`.
-fn close_in(
-  series: Series,
-  side: Side,
-  ranks: Span,
-  guess: Aim,
-  edit budget: Budget,
-) -> (Slope, Slope)? {
-  size = F64(series.points.size)
-
-  // The first sort or the second nearly always does it. Each window that misses makes the next
-  // wider.
-  var aim = guess, caution = 1.0
-  for _ in 0..10 {
-    if budget.is_spent() { return none }
-    budget.pay(cost_of_sort(series.points.size))
-    tilt = Tilt.new(series, side, aim.steepness)
-    sorted = tilt.sort(series.points)
-    var shortfall = F64(ranks.start - (sorted.reversed - reversed_without_slope(series, side)))
-    aim.correct(shortfall, size / 128.0)
-
-    for attempt in 0..3 {
-      margin = margin_for(shortfall, aim, size)
-      if likely_cost_of_window(shortfall.abs(), margin) > cost_of_sort(series.points.size) { break }
-
-      if budget.is_spent() { return none }
-      middle = aim.steepness
-      radius = (caution * margin / aim.density).clamp(middle / F64(1 << 36), middle)
-      window = Window { middle, radius }
-      listing = Listing.new(series, tilt, sorted, window, edit budget) else {
-        if attempt == 0 { return none }
-        break
-      }
-
-      if listing.find(series, ranks.start, ranks.end - 1) is some(found) { return found }
-      miss = F64(ranks.start - listing.steeper - listing.size() / 2)
-
-      // A sort's count is rough where many keys are tied. A first window that misses by more than
-      // the sort did shows that, and says nothing about the density.
-      if attempt == 0 and miss.abs() > shortfall.abs() { aim.forget_trials() }
-      shortfall = miss
-      aim.correct(shortfall, size / 128.0)
-      caution *= 2.0
-    }
-  }
-
-  none
-}
-
-// Returns the number of pairs to list on each side of the guess, after a trial that missed.
-fn margin_for(shortfall: F64, aim: Aim, size: F64) -> F64 {
-  1.5 * aim.doubt * shortfall.abs() + 3.0 * shortfall.abs().sqrt() + size / 128.0 + 8.0
+  best.scaled_up(sketch.weight, sketch.series.points.size)
 }

@@ -1,5 +1,6 @@
 import random
 import ../markets { Market }
+import ./budget { cost_of_sort }
 import ./search { Search }
 import ./slope { Observation }
 

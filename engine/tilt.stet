@@ -36,6 +36,11 @@ pub fn count_steeper(series: Series, side: Side, steepness: F64) -> Int {
   reversed - reversed_without_slope(series, side)
 }
 
+// Returns about how far off a sort's count of the steeper pairs may be. Points that are nearly
+// level can share a key, and then keep their order whichever is the higher. This is only an
+// estimate, which guides the aim and the width of a window, so no answer depends on it.
+pub fn count_noise(series: Series) -> F64 { F64(series.points.size) / 128.0 }
+
 // Returns the exact ranks of the slopes that are 0.
 pub fn level_ranks(series: Series) -> Span {
   require can_tilt(series)

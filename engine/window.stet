@@ -32,11 +32,20 @@ data Scan { part: Part?, cost: F64 }
 
 const max_depth = 4095
 
+// A window's radius is at least this fraction of its middle. In a much narrower one, an F64's
+// rounding of a slope could change its depth by 1.
+const narrowest = 1.0 / F64(1 << 36)
+
 // A core takes this many points at a time, and lists at most twice as many pairs.
 const part_size = 1 << 15
 
 // Heights are measured afresh for each stretch of this many points, so that F32s can hold them.
 const stretch_size = 1024
+
+// Returns the window that's nearest to this one, of those that can be listed.
+pub fn window_around(middle: F64, radius: F64) -> Window {
+  Window { middle, radius: radius.clamp(middle * narrowest, middle) }
+}
 
 // It's none if the window is too crowded: too many points are level with each other, or too many
 // pairs are in or near it. Either way, it pays for the work that it did.
@@ -47,7 +56,7 @@ pub fn Listing.new(
   window: Window,
   edit budget: Budget,
 ) -> Listing? {
-  require window.middle / F64(1 << 36) <= window.radius <= window.middle
+  require window.middle * narrowest <= window.radius <= window.middle
 
   gauge = Gauge.new(series, tilt, window)
   size = series.points.size

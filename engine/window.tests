@@ -190,7 +190,7 @@ test "it ranks slopes that floats put in the wrong order, across two bins of dep
   series = Series.new(points)
   middle = 1000.0 / F64(step)
   tilt = Tilt.new(series, :falling, middle)
-  window = Window { middle, radius: middle / F64(1 << 36) }
+  window = Window { middle, radius: middle * narrowest }
   listing = listing_of(series, tilt, window)
   for rank, slope in steepest_first(points, :falling) {
     expect listing.find(series, rank, rank) is some((found, _)) and is_same(found, slope)
