@@ -10,3 +10,15 @@ test "it finds each rank, among many equal slopes" (ratios: List<(Bool, Small, S
     expect not found.is_below(expected) and not expected.is_below(found)
   }
 }
+
+test "it finds each rank of some integers, however soon it has to sort what's left" (
+  small: List<i8>,
+  seed: Int,
+) {
+  passes = u8(each(0..4))
+  var numbers = small.map(number => Integer.from_int(number)), rng = random.new(seed)
+  for place, expected in small.sorted() {
+    rng.shuffle(edit numbers)
+    expect select(edit numbers, place, edit rng, passes) == Integer.from_int(expected)
+  }
+}

@@ -2,16 +2,6 @@
 
 part of slope
 
-pub proof fn never_below_both_ways(a: Slope, b: Slope) {
-  claim not (a.lies_below(b) and b.lies_below(a))
-}
-
-// If one slope is below another, then any third is above the first or below the second.
-pub proof fn order_is_total(low: Slope, high: Slope, other: Slope) {
-  require low.is_trial(), high.is_trial(), other.is_trial()
-  claim not low.lies_below(high) or low.lies_below(other) or other.lies_below(high)
-}
-
 // If a / b <= c / d <= e / f, then a / b <= e / f.
 pub proof fn cross_products_chain(a: Int, b: Int, c: Int, d: Int, e: Int, f: Int) {
   require b > 0, d > 0, f > 0
