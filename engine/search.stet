@@ -73,7 +73,9 @@ pub fn Search.new(series: Series, room: Room, seed: Int) -> Search {
 
 // Returns the slope that has `rank` slopes before it in sorted order. A new search can find any
 // rank. After that it can find the next one up, which usually takes no more narrowing.
-pub fn Search.find(edit self, rank: Int) -> Slope {
+//
+// `after_round` is shown the sample at the end of each round, so that a test can follow the search.
+pub fn Search.find(edit self, rank: Int, after_round: fn([Slope]) = ignore) -> Slope {
   require @low.ranks.start <= rank < @high.ranks.end
   claim has_rank(@slopes(), result, rank) and @slopes() == (old self).slopes()
   claim if (old self).holds(rank) and rank + 1 < @slopes().size { @can_find(rank + 1) }
@@ -90,8 +92,11 @@ pub fn Search.find(edit self, rank: Int) -> Slope {
     if not @sample.is_empty() { @probe(rank) }
     if @known(rank) is some(slope) { return slope }
     @leap(rank)
+    after_round(@sample)
   }
 }
+
+pub fn ignore(_sample: [Slope]) {}
 
 // Returns the slope of a rank, if that takes no more narrowing.
 fn Search.known(edit self, rank: Int) -> Slope? {

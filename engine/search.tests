@@ -35,15 +35,16 @@ test "it recovers from a sample that has only the lowest slopes, or only the hig
   expect not found.is_falling and found.rise == 99 * found.run
 }
 
-// Narrows the range as `find` does, for at most `most` rounds, and returns how many it took.
-fn Search.count_rounds(edit self, rank: Int, most: Int) -> Int {
-  for round in 0..most {
-    if @known(rank) is none and not @sample.is_empty() { @probe(rank) }
-    if @known(rank) is not none { return round }
-    @leap(rank)
-  }
+// Runs a search, and returns the sample that it starts with and the one after each round.
+fn samples_of(series: Series, rank: Int, seed: Int) -> List<List<Slope>> {
+  var search = Search.new(series, series.points.size, seed)
+  var samples: List<List<Slope>> = [search.sample]
+  _ = search.find(rank, sample => samples.push(sample.list()))
+  samples
+}
 
-  most
+fn count_rounds(series: Series, rank: Int, seed: Int) -> Int {
+  samples_of(series, rank, seed).size - 1
 }
 
 // Bursts of 64 quotes that are far apart. Each falls in a straight line, by its own drop.
@@ -66,9 +67,9 @@ fn against_samples(burst_count: Size, samples: Int, rank: Int, seed: Int) -> Ser
   var drops = List.filled_by(burst_count, burst => burst_count + burst)
   var seen = Set<Int>(), steep = 1 << 20
   for number in 0..samples {
-    var search = Search.new(bursts(drops), 64 * burst_count, seed), chosen = 0
-    _ = search.count_rounds(rank, 2 * number)
-    for slope in search.sample {
+    replayed = samples_of(bursts(drops), rank, seed)
+    var chosen = 0
+    for slope in replayed[min(2 * number, replayed.size - 1)] {
       burst = Int(slope.rise / slope.run) - burst_count
       if slope.run < 64 and burst < burst_count and seen.add(burst) and chosen < 8 {
         (drops[burst], steep, chosen) = (steep, steep - 1, chosen + 1)
@@ -83,8 +84,7 @@ test "quotes that are crafted against its samples can't keep it going" {
   set_time_limit(120s)
   (seed, rank) = (0, 120_000)
   series = against_samples(burst_count: 1024, samples: 6, rank, seed)
-  var search = Search.new(series, series.points.size, seed)
-  expect search.count_rounds(rank, 100) <= 7
+  expect count_rounds(series, rank, seed) <= 7
 }
 
 test "nor can they with another known seed, at another size or rank" {
@@ -94,6 +94,5 @@ test "nor can they with another known seed, at another size or rank" {
   burst_count = rng.between(600, 1200)
   rank = rng.between(100 * burst_count, 128 * burst_count)
   series = against_samples(burst_count, samples: each(2, 5), rank, seed)
-  var search = Search.new(series, series.points.size, seed)
-  expect search.count_rounds(rank, 100) <= 7
+  expect count_rounds(series, rank, seed) <= 7
 }
