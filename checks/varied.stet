@@ -8,6 +8,7 @@ import ../engine/quick { Guide }
 import ../engine/search { Search }
 import ../engine/series { Series }
 import ../engine/slope { Observation, Slope }
+import ./compare { is_same }
 import ./recount { count_below, has_rank, same_time_pairs }
 
 // Its argument is the number of markets to try.
@@ -61,8 +62,6 @@ fn passes_recount(points: [Observation], seed: Int) -> Bool {
   rank = (near + rng.between(-2, 1)).clamp(0, count - 1)
   slopes.at_rank(rank, seed) is some(slope) and has_rank(points, count, slope, rank)
 }
-
-fn is_same(a: Slope, b: Slope) -> Bool { not a.is_below(b) and not b.is_below(a) }
 
 // Returns a number from 1 to 2^bits, which is as likely to have few bits as many.
 fn any_scale(bits: Int, edit rng: random.Rng) -> Int { 1 + rng.below(1 << rng.between(0, bits)) }

@@ -1,10 +1,9 @@
 import random
+import ../checks/compare { is_same }
 import ../markets { Market }
 import ./budget { cost_of_sort }
 import ./search { Search }
 import ./slope { Observation }
-
-fn is_same(a: Slope, b: Slope) -> Bool { not a.is_below(b) and not b.is_below(a) }
 
 // Checks the quick search against the thorough one, and returns whether it gave an answer.
 fn agrees(series: Series, guide: Guide, rank: Int, seed: Int) -> Bool {

@@ -15,22 +15,6 @@ pub spec fn Bounds.has(self, point: Observation) -> Bool {
   @least.time <= point.time <= @most.time and @least.price <= point.price <= @most.price
 }
 
-pub fn Bounds.of(observations: [Observation]) -> Bounds {
-  require observations.size > 0
-  claim every point in observations {
-    result.least.time <= point.time <= result.most.time
-      and result.least.price <= point.price <= result.most.price
-  }
-
-  var least = observations[0], most = observations[0]
-  for point in observations {
-    least = Observation { time: min(least.time, point.time), price: min(least.price, point.price) }
-    most = Observation { time: max(most.time, point.time), price: max(most.price, point.price) }
-  }
-
-  Bounds { least, most }
-}
-
 // The line goes through `bottom`, the corner of the bounds that's lowest under this slope, so that
 // no height is negative. Every height fits in `bits` bits.
 pub type Ruler { pub readonly slope: Slope, bottom: Observation, pub readonly bits: BitCount }

@@ -1,4 +1,5 @@
 import big { Integer }
+import ./helpers { bounds_of }
 
 // Works out price * run - time * rise, from the ruler's corner, in big integers.
 fn plain_height(ruler: Ruler, point: Observation) -> Integer {
@@ -10,7 +11,7 @@ fn plain_height(ruler: Ruler, point: Observation) -> Integer {
 }
 
 fn expect_plain_heights(slope: Slope, points: [Observation]) {
-  ruler = Ruler.new(slope, Bounds.of(points))
+  ruler = Ruler.new(slope, bounds_of(points))
   for point in points {
     expected = plain_height(ruler, point)
     expect not expected.negative and expected.magnitude.bit_length() <= ruler.bits
@@ -28,6 +29,6 @@ test "heights are exact when they take 129 bits" {
   ends = [Int.min_value(), 0, Int.max_value()]
   points = ends.flat_map(time => ends.map(price => Observation { time, price }))
   slope = Slope { is_falling: each(false, true), rise: u64.max_value(), run: u64.max_value() - 1 }
-  expect Ruler.new(slope, Bounds.of(points)).bits == 129
+  expect Ruler.new(slope, bounds_of(points)).bits == 129
   expect_plain_heights(slope, points)
 }

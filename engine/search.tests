@@ -1,3 +1,4 @@
+import ./helpers { list_slopes }
 import ./slope { Observation }
 
 type Tiny = Int where 1 <= it <= 40
@@ -10,11 +11,7 @@ test "it finds every rank, and keeps within even a tiny room" (room: Tiny, side:
     price: rng.below(side),
   }))
 
-  points = series.observations()
-  slopes = points.flat_map(a => {
-    points.filter(b => a.time < b.time).map(b => Slope.between(a, b))
-  })
-
+  slopes = list_slopes(series.observations())
   for rank in 0..slopes.size {
     var search = Search.new(series, room, Int.wrap(rng.next()))
     found = search.find(rank)

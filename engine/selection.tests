@@ -1,3 +1,5 @@
+import ../checks/compare { is_same }
+
 type Small = Int where 1 <= it <= 4
 
 test "it finds each rank, among many equal slopes" (ratios: List<(Bool, Small, Small)>, seed: Int) {
@@ -6,8 +8,7 @@ test "it finds each rank, among many equal slopes" (ratios: List<(Bool, Small, S
   var sorted = copy slopes, rng = random.new(seed)
   sorted.sort_with(Slope.is_below)
   for place, expected in sorted {
-    found = select(edit slopes, place, edit rng)
-    expect not found.is_below(expected) and not expected.is_below(found)
+    expect is_same(select(edit slopes, place, edit rng), expected)
   }
 }
 

@@ -1,4 +1,5 @@
 import random
+import ./helpers { bounds_of }
 
 fn expect_same_observations(given: [Observation]) {
   series = Series.new(given)
@@ -14,7 +15,7 @@ fn expect_same_observations(given: [Observation]) {
 
   expect series.slope_count == series.pair_count() - pairs_within(per_time.values())
   expect series.twin_count == pairs_within(per_quote.values())
-  if not given.is_empty() { expect series.bounds == Bounds.of(given) }
+  if not given.is_empty() { expect series.bounds == bounds_of(given) }
 }
 
 fn pairs_within(groups: [Int]) -> Int { groups.sum(size => size * (size - 1) / 2) }

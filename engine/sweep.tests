@@ -1,9 +1,6 @@
 import random
+import ./helpers { list_slopes }
 import ./slope { straight_up }
-
-fn list_slopes(points: [Observation]) -> List<Slope> {
-  points.flat_map(a => points.filter(b => a.time < b.time).map(b => Slope.between(a, b)))
-}
 
 fn in_fixed_order(slopes: [Slope]) -> List<Slope> {
   slopes.sorted_by(slope => (slope.is_falling, slope.rise, slope.run))

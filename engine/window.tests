@@ -1,17 +1,16 @@
 import random
+import ../checks/compare { is_same }
 import ../markets { Market }
 import ./exact
+import ./helpers { list_slopes }
 import ./slope { Observation }
 
 fn steepest_first(points: [Observation], side: Side) -> List<Slope> {
-  var slopes =
-    points.flat_map(a => points.filter(b => a.time < b.time).map(b => Slope.between(a, b)))
+  var slopes = list_slopes(points)
   slopes.sort_with(Slope.is_below)
   if side is :rising { slopes.reverse() }
   slopes
 }
-
-fn is_same(a: Slope, b: Slope) -> Bool { not a.is_below(b) and not b.is_below(a) }
 
 fn try_listing(series: Series, tilt: Tilt, window: Window) -> Listing? {
   var budget = Budget.new(series.points.size)
