@@ -1,7 +1,7 @@
 // Checks that quotes which are crafted against a seed take little longer with it than with another.
 
 import medianslope { Slopes }
-import ../bench/crafted
+import ./inputs/crafted
 import ./timing
 
 const other_seed = 12_345

@@ -1,8 +1,8 @@
 // Checks the answers and the times of some large steady trends, on one core.
 
 import medianslope { Observation, Slopes }
-import ../bench/steady { Steady }
-import ./trends { most_on_one_core, slowness }
+import ./inputs/steady { Steady }
+import ./yardstick { most_on_one_core, slowness }
 
 type Multiple = Decimal(1)
 

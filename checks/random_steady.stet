@@ -1,17 +1,9 @@
 // Checks that no steady trend takes much longer than its yardstick, on one core. It draws the
 // spacing, the rise or fall, the noise, the rank and the seed.
-//
-// The yardstick is the same quotes with their times added to their prices. That only raises every
-// slope by 1, but the prices then span so much that it's all left to the thorough search.
 
-import medianslope { Observation, Slopes }
 import random
-import ../bench/steady { Steady }
-import ./timing
-
-// This many times the yardstick on one core is about twice on four, where the quick search takes a
-// third as long and the thorough one takes the same.
-pub const most_on_one_core = 4.0
+import ./inputs/steady { Steady }
+import ./yardstick { most_on_one_core, slowness }
 
 // Its arguments are the first market to try, and the one to stop before.
 fn main() -> u8 {
@@ -30,12 +22,6 @@ fn main() -> u8 {
   }
 
   u8(slow > 0)
-}
-
-pub fn slowness(quotes: [Observation], limit: F64, call: readonly fn(Slopes)) -> Text? {
-  raised = quotes.map(quote => Observation { ..quote, price: quote.price + quote.time })
-  ratio = try timing.excess(limit, () => call(Slopes.new(quotes)), () => call(Slopes.new(raised)))
-  "it takes {ratio.to_fixed(1)} times as long as its yardstick"
 }
 
 // Most rises are round, since those give one slope to the most pairs.
