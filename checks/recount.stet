@@ -11,10 +11,29 @@ pub fn same_time_pairs(points: [Observation]) -> Int {
 
 // `count` is the number of slopes.
 pub fn has_rank(points: [Observation], count: Int, slope: Fraction, rank: Int) -> Bool {
+  (rise, run) = parts_of(slope)
+  count_below(points, rise, run) <= rank < count - count_above(points, rise, run)
+}
+
+// Counts the slopes that are neither below nor above this one, out of `count`.
+pub fn count_equal(points: [Observation], count: Int, slope: Fraction) -> Int {
+  (rise, run) = parts_of(slope)
+  count - count_below(points, rise, run) - count_above(points, rise, run)
+}
+
+// Returns a slope's rise and its run.
+pub fn parts_of(slope: Fraction) -> (i128, i128) {
   rise = slope.numerator.to_i128() else panic("two prices differ by less than 2^64")
   run = slope.denominator.to_i128() else panic("two times differ by less than 2^64")
-  upside_down = points.map(point => Observation { ..point, price: -point.price })
-  count_below(points, rise, run) <= rank < count - count_below(upside_down, -rise, run)
+  (rise, run)
+}
+
+pub fn count_above(points: [Observation], rise: i128, run: i128) -> Int {
+  count_below(upside_down(points), -rise, run)
+}
+
+pub fn upside_down(points: [Observation]) -> List<Observation> {
+  points.map(point => Observation { ..point, price: -point.price })
 }
 
 // Counts the pairs whose later point is lower, once the trend rise / run is taken out.

@@ -1,30 +1,21 @@
-// Checks the line and the wild quotes of one large market, and the peak memory of finding them. A
-// process has only one peak, so test/screened.sh runs this once for each market and size.
+// Checks the line and the wild quotes of one large market, and the peak memory of finding them.
 
 import big { Integer }
 import medianslope { Fraction, Observation, Slopes, TrendLine, WildQuote }
-import unix { Process }
-import ../bench/markets { Market }
+import ./peak { Run }
 
 type Multiple = Decimal(0)
 
-// Each limit is in bytes, and includes the caller's own list, and a wild list of half its size.
+// This is in bytes, and includes the caller's own list, and a wild list of half its size.
 const most_per_observation = 220
-const most_besides = 16 << 20
 
-// Its arguments are a market's name, and the number of observations.
 fn main() -> u8 {
-  [name, number] = Env.args() else panic("it takes two arguments")
-  market = Market.from_name(name) else panic("there's no such market")
-  count = number.to_int() else panic("the count isn't a number")
-
-  quotes = market.observations(count)
+  run = Run.from_args()
+  quotes = run.observations()
   line = Slopes.new(quotes).trend_line() else panic("the times differ")
   wild = line.wild_quotes(quotes, Multiple(1)) else panic("the multiple isn't negative")
 
-  :ok(_, _, peak) = Process.resource_usage() else panic("the system reports its memory")
-  Console.print("{name}, {count} observations: {peak / count} bytes each")
-  if peak > most_per_observation * count + most_besides { return 1 }
+  if not run.is_within(most_per_observation) { return 1 }
 
   fault = fault_in(quotes, line, wild) else return 0
   Console.print(fault)

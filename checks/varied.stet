@@ -9,7 +9,7 @@ import ../engine/search { Search }
 import ../engine/series { Series }
 import ../engine/slope { Observation, Slope }
 import ./compare { is_same }
-import ./recount { count_below, has_rank, same_time_pairs }
+import ./recount { count_above, count_below, has_rank, same_time_pairs }
 
 // Its argument is the number of markets to try.
 fn main() -> u8 {
@@ -54,8 +54,7 @@ fn passes_recount(points: [Observation], seed: Int) -> Bool {
   var rng = random.new(~seed)
   near = match rng.below(3) {
     0 => count_below(points, 0, 1)
-    1 => count
-      - count_below(points.map(point => Observation { ..point, price: -point.price }), 0, 1)
+    1 => count - count_above(points, 0, 1)
     else => rng.below(count)
   }
 

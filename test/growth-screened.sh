@@ -1,8 +1,9 @@
 #!/bin/sh
 # The work of fitting and screening may grow no faster than n log n.
 set -e
+. checks/markets.sh
 . checks/work.sh
-for market in ticks walk wild noisy daily flat straight nearly_straight huge; do
+for market in $markets; do
   check_after_slope screen find_median ":$market"
 done
 exit $status

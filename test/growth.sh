@@ -1,6 +1,7 @@
 #!/bin/sh
 # The work of `Slopes.new` may grow no faster than n log n.
 set -e
+. checks/markets.sh
 . checks/work.sh
 
 # Below 2^19 observations, a sketch is short enough for a cheaper kind of sort.
@@ -11,7 +12,7 @@ check() {
 }
 
 for outage in no_outage opening closing; do check ":ticks, :$outage"; done
-for market in ticks walk wild noisy daily flat straight nearly_straight huge; do
+for market in $markets; do
   check ":$market, :flickering"
 done
 exit $status

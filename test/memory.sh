@@ -1,7 +1,8 @@
 #!/bin/sh
 # The same limit for each observation has to do at both sizes, so nothing grows with the pairs.
 set -e
+. checks/markets.sh
 stet build checks/memory.stet -o tmp/memory
-for market in ticks walk wild noisy daily flat straight nearly_straight huge; do
+for market in $markets; do
   for count in 100000 2000000; do tmp/memory $market $count; done
 done
