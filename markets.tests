@@ -34,16 +34,3 @@ pub fn Market.observations(self, count: Size, edit rng: random.Rng) -> List<Obse
     Observation { time, price }
   })
 }
-
-// A price that rests at 0, with spikes that a sketch takes to be commoner than they are. The last
-// quote is so much later that its slopes are nearly 0.
-pub fn spiked(edit rng: random.Rng) -> List<Observation> {
-  (period, width, until) = (8 * rng.between(1, 3), rng.between(1, 3), rng.between(20, 400))
-  (phase, bits) = (rng.below(8), rng.between(24, 31))
-  early = List.filled_by(399, time => {
-    is_spike = ((time + phase) % period < width and time < until) or (time % 25 == 12 and time < 99)
-    Observation { time, price: if is_spike { 1 << rng.between(bits - 4, bits) } else { 0 } }
-  })
-
-  early + [Observation { time: 1 << rng.between(44, 50), price: 1 }]
-}

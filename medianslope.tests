@@ -1,4 +1,5 @@
 import random
+import ./checks/inputs/spiked { Spiked }
 import ./markets
 import ./plain
 
@@ -123,7 +124,7 @@ test "neither the seed nor the order of the quotes changes an answer" (market: M
 test "a slope of 0 isn't mistaken for one that's nearly 0" {
   set_time_limit(120s)
   var rng = random.new(each(0..40))
-  points = markets.spiked(edit rng)
+  points = Spiked { spike_bits: (24, 31), last_time_bits: (44, 50) }.observations(edit rng)
   falling = points.sum(a => points.count(b => a.time < b.time and a.price > b.price))
   expect Slopes.new(points).at_rank(falling).map(found => "{found}") == "0"
 }

@@ -5,6 +5,7 @@ import random
 import ../engine/quick { Guide }
 import ../engine/series { Series }
 import ../engine/slope { Observation, Slope }
+import ./inputs/scales { any_scale }
 
 // Its argument is the number of markets to try.
 fn main() -> u8 {
@@ -60,9 +61,6 @@ fn some_ranks(sorted: [Ratio], edit rng: random.Rng) -> List<Int> {
     (near + any_scale(8, edit rng) * rng.between(-1, 1)).clamp(0, count - 1)
   })
 }
-
-// Returns a number from 1 to 2^bits, which is as likely to have few bits as many.
-fn any_scale(bits: Int, edit rng: random.Rng) -> Int { 1 + rng.below(1 << rng.between(0, bits)) }
 
 // The widths are often those where the packing changes.
 fn any_market(count: Size, edit rng: random.Rng) -> List<Observation> {

@@ -7,9 +7,11 @@ import random
 import ../engine/quick { Guide }
 import ../engine/search { Search }
 import ../engine/series { Series }
-import ../engine/slope { Observation, Slope }
+import ../engine/slope { Observation }
 import ./compare { is_same }
-import ./recount { count_above, count_below, has_rank, same_time_pairs }
+import ./inputs/scales { any_scale }
+import ./inputs/spiked { Spiked }
+import ./recount { count_above, count_below, has_rank, same_time_pairs, upside_down }
 
 // Its argument is the number of markets to try.
 fn main() -> u8 {
@@ -62,9 +64,6 @@ fn passes_recount(points: [Observation], seed: Int) -> Bool {
   slopes.at_rank(rank, seed) is some(slope) and has_rank(points, count, slope, rank)
 }
 
-// Returns a number from 1 to 2^bits, which is as likely to have few bits as many.
-fn any_scale(bits: Int, edit rng: random.Rng) -> Int { 1 + rng.below(1 << rng.between(0, bits)) }
-
 // A walk, perhaps with a trend, noise, bursts, shared times and wild quotes.
 fn any_market(count: Size, edit rng: random.Rng) -> List<Observation> {
   long_gap = any_scale(62 - count.bit_width(), edit rng)
@@ -93,19 +92,9 @@ fn any_market(count: Size, edit rng: random.Rng) -> List<Observation> {
   points
 }
 
-// A price that rests at 0 between regular spikes, which mislead a sketch. The last quote is so much
-// later that its slopes are nearly 0.
+// Its spikes point up or down.
 fn any_spiked_market(seed: Int) -> List<Observation> {
   var rng = random.new(seed)
-  (period, width, until) = (8 * rng.between(1, 3), rng.between(1, 3), rng.between(20, 400))
-  (phase, bits, sign) = (rng.below(8), rng.between(16, 31), 2 * rng.below(2) - 1)
-  early = List.filled_by(399, time => {
-    is_spike = ((time + phase) % period < width and time < until) or (time % 25 == 12 and time < 99)
-    Observation {
-      time,
-      price: if is_spike { sign * (1 << rng.between(bits - 4, bits)) } else { 0 },
-    }
-  })
-
-  early + [Observation { time: 1 << rng.between(36, 52), price: sign }]
+  points = Spiked { spike_bits: (16, 31), last_time_bits: (36, 52) }.observations(edit rng)
+  if rng.chance(0.5) { points } else { upside_down(points) }
 }
