@@ -2,11 +2,11 @@
 
 part proofs/laws
 
-import ./engine/fans { is_in_order }
+import ./engine/counting { count_across, count_pairs }
 import ./engine/fraction
-import ./engine/pairs { count_across, count_pairs }
 import ./engine/ranks { all_slopes, count_below, count_up_to, has_rank }
 import ./engine/slope { Slope, has_slope, share_time }
+import ./engine/slope_pairs { is_in_order }
 import ./engine/trend { Limits, is_wild_list }
 import ./medianslope { Fraction, Observation, Pair, SlopePairs, Slopes, TrendLine, WildQuote }
 
@@ -150,22 +150,22 @@ spec fn pairs_with(firsts: [Observation], seconds: [Observation], slope: Fractio
 }
 
 // The count that a caller is told, the pairs that it then goes through, and the slopes it asked.
-pub data Listing { slopes: Slopes, count: Int, pairs: List<Pair> }
+pub data ListedPairs { slopes: Slopes, count: Int, pairs: List<Pair> }
 
 // None of these depends on the quick search being right. For the slope itself, see `slope_at`.
-pub fn pairs_behind(points: [Observation], rank: Int, seed: Int) -> Listing? {
+pub fn pairs_behind(points: [Observation], rank: Int, seed: Int) -> ListedPairs? {
   claim (result is not none) == (0 <= rank < slope_count(points))
-  claim if result is some(listing) {
-    listing.count == listing.pairs.size and is_in_order(listing.pairs)
+  claim if result is some(behind) {
+    behind.count == behind.pairs.size and is_in_order(behind.pairs)
   }
 
-  claim if result is some(listing) and listing.slopes.at_rank(rank, seed) is some(slope) {
-    is_permutation(listing.pairs, pairs_with(points, points, slope))
+  claim if result is some(behind) and behind.slopes.at_rank(rank, seed) is some(slope) {
+    is_permutation(behind.pairs, pairs_with(points, points, slope))
   }
 
   // There's a pair for each rank that has the slope, so a right slope never has an empty list.
-  claim if result is some(listing) and listing.slopes.at_rank(rank, seed) is some(slope) {
-    listing.count
+  claim if result is some(behind) and behind.slopes.at_rank(rank, seed) is some(slope) {
+    behind.count
       == slopes_up_to(points, slope.rise(), slope.run())
         - slopes_below(points, slope.rise(), slope.run())
   }
@@ -179,7 +179,7 @@ pub fn pairs_behind(points: [Observation], rank: Int, seed: Int) -> Listing? {
     pairs_are_the_callers(slopes, points, found, slope)
   }
 
-  Listing { count: found.count(), pairs: listed, slopes }
+  ListedPairs { count: found.count(), pairs: listed, slopes }
 }
 
 // A trend line, and the slopes that it was asked of.

@@ -3,7 +3,7 @@
 import random
 import ./engine/slope { Observation }
 
-pub type Market =
+pub type QuickMarket =
   | ticks      // A walk in cents with wild quotes, at nanosecond timestamps.
   | bursts     // The same, but most quotes come within nanoseconds of another.
   | scattered  // Prices that are spread evenly.
@@ -12,7 +12,7 @@ pub type Market =
   | centuries  // Times that use nearly all of an Int, and prices that use all of 32 bits.
   | far_wild   // Prices that differ by 1, so far from the rest that an F32 can't tell them apart.
 
-pub fn Market.observations(self, count: Size, edit rng: random.Rng) -> List<Observation> {
+pub fn QuickMarket.observations(self, count: Size, edit rng: random.Rng) -> List<Observation> {
   var clock = 1_799_418_600_000_000_000, level = 1_870_000
   List.filled_by(count, at => {
     is_burst = self is :bursts and rng.below(10) != 0

@@ -4,13 +4,13 @@
 
 pub module
 
-import ./engine/fans
 import ./engine/fraction
 import ./engine/quick { Guide }
 import ./engine/ranks { all_slopes, has_rank }
 import ./engine/search { Search }
 import ./engine/series { Series }
 import ./engine/slope { Slope }
+import ./engine/slope_pairs
 import ./engine/trend
 
 // A price at a time. Each is a whole number of any unit, such as cents and milliseconds.
@@ -20,13 +20,13 @@ pub type Observation = slope.Observation
 pub type Fraction = fraction.Fraction
 
 // Two observations at different times, as `earlier` and `later`.
-pub type Pair = fans.Pair
+pub type Pair = slope_pairs.Pair
 
 // The pairs that have one slope. They can be counted, and gone through in order.
-pub type SlopePairs = fans.SlopePairs
+pub type SlopePairs = slope_pairs.SlopePairs
 
 // A place among those pairs, which gives the rest of them one at a time.
-pub type PairIter = fans.PairIter
+pub type PairIter = slope_pairs.PairIter
 
 // The line of the median slope through the middle of some observations.
 pub type TrendLine = trend.TrendLine
@@ -86,7 +86,7 @@ internal spec fn Slopes.are_pairs_of(self, pairs: SlopePairs, found: Fraction) -
   any slope: Slope {
     slope.run > 0
       and fraction.is_value_of(found, slope)
-      and fans.are_pairs_of(pairs.all(), @series.quotes, slope)
+      and slope_pairs.are_pairs_of(pairs.all(), @series.quotes, slope)
   }
 }
 
@@ -139,14 +139,14 @@ pub fn Slopes.at_rank(self, rank: Int, seed: Int = 0) -> Fraction? {
 // The seed affects only the running time.
 pub fn Slopes.pairs_at_rank(self, rank: Int, seed: Int = 0) -> SlopePairs? {
   claim (result is not none) == (0 <= rank < @count())
-  claim if result is some(pairs) { fans.is_in_order(pairs.all()) }
+  claim if result is some(pairs) { slope_pairs.is_in_order(pairs.all()) }
   claim if result is some(pairs) and @at_rank(rank, seed) is some(found) {
     @are_pairs_of(pairs, found)
   }
 
   if rank < 0 or rank >= @count() { return none }
 
-  fans.pairs_of(@series, @find(rank, rank, seed).0)
+  slope_pairs.pairs_of(@series, @find(rank, rank, seed).0)
 }
 
 // Returns the observations' trend line. It's none if there's no median slope. The seed affects only

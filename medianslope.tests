@@ -1,6 +1,6 @@
 import random
 import ./checks/inputs/spiked { Spiked }
-import ./markets
+import ./markets { QuickMarket }
 import ./plain
 
 fn observed(quotes: [(Int, Int)]) -> List<Observation> {
@@ -64,9 +64,18 @@ test "it agrees with sorting every slope" (quotes: List<(Int, Int)>, seed: Int) 
   expect_plain_answers(quotes, seed)
 }
 
-type Market = scattered | wild | few_prices | few_times | straight | nearly_straight | huge | ends
+// Small markets to compare with the plain version, most with heavy ties or extreme Ints.
+type AwkwardMarket =
+  | scattered
+  | wild
+  | few_prices
+  | few_times
+  | straight
+  | nearly_straight
+  | huge
+  | ends
 
-fn quote(market: Market, at: Int, edit rng: random.Rng) -> (Int, Int) {
+fn quote(market: AwkwardMarket, at: Int, edit rng: random.Rng) -> (Int, Int) {
   ends = [Int.min_value(), Int.min_value() + 1, -1, 0, Int.max_value() - 1, Int.max_value()]
   match market {
     :scattered => (rng.below(1000), rng.below(1000))
@@ -82,25 +91,25 @@ fn quote(market: Market, at: Int, edit rng: random.Rng) -> (Int, Int) {
 
 test "it agrees in each kind of market, with too many slopes to list at once" (seed: Int) {
   set_time_limit(120s)
-  market = each(Market.all)
+  market = each(AwkwardMarket.all)
   var rng = random.new(seed)
   size = 30 + rng.below(50)
   expect_plain_answers(List.filled_by(size, at => quote(market, at, edit rng)), seed)
 }
 
-fn quotes_of(market: markets.Market, count: Size, seed: Int) -> List<(Int, Int)> {
+fn quotes_of(market: QuickMarket, count: Size, seed: Int) -> List<(Int, Int)> {
   var rng = random.new(seed)
   market.observations(count, edit rng).map(point => (point.time, point.price))
 }
 
 test "it agrees in the markets that the quick search is for" (seed: Int) {
   set_time_limit(120s)
-  expect_plain_answers(quotes_of(each(markets.Market.all), 16 + seed.floor_mod(50), seed), seed)
+  expect_plain_answers(quotes_of(each(QuickMarket.all), 16 + seed.floor_mod(50), seed), seed)
 }
 
 test "it agrees for a quiet instrument, which has enough quotes to be sketched" {
   set_time_limit(120s)
-  expect_plain_answers(quotes_of(each(markets.Market.ticks, markets.Market.bursts), 420, 1), 0)
+  expect_plain_answers(quotes_of(each(QuickMarket.ticks, QuickMarket.bursts), 420, 1), 0)
 }
 
 test "the middle two slopes can each be in a large tie" (seed: Int) {
@@ -109,7 +118,10 @@ test "the middle two slopes can each be in a large tie" (seed: Int) {
   expect Slopes.new(observed(quotes)).median(seed).map(median => "{median}") == "1/2"
 }
 
-test "neither the seed nor the order of the quotes changes an answer" (market: Market, seed: Int) {
+test "neither the seed nor the order of the quotes changes an answer" (
+  market: AwkwardMarket,
+  seed: Int,
+) {
   var rng = random.new(seed)
   var quotes = List.filled_by(120, at => quote(market, at, edit rng))
   slopes = Slopes.new(observed(quotes))
@@ -235,7 +247,7 @@ test "the line agrees with the plain version's" (
 
 test "the line agrees in each kind of market" (seed: Int) {
   set_time_limit(120s)
-  market = each(Market.all)
+  market = each(AwkwardMarket.all)
   var rng = random.new(seed)
   size = 2 + rng.below(24)
   quotes = List.filled_by(size + 4, at => quote(market, at, edit rng))
@@ -314,7 +326,7 @@ test "the wild quotes agree with the plain version's" (
 
 test "the wild quotes agree in each kind of market" (seed: Int) {
   set_time_limit(120s)
-  market = each(Market.all)
+  market = each(AwkwardMarket.all)
   var rng = random.new(seed)
   size = 2 + rng.below(16)
   quotes = List.filled_by(size + 8, at => quote(market, at, edit rng))
@@ -397,7 +409,7 @@ fn expect_plain_pairs(quotes: [(Int, Int)], seed: Int) {
 
 test "the pairs agree in each kind of market" (seed: Int) {
   set_time_limit(120s)
-  market = each(Market.all)
+  market = each(AwkwardMarket.all)
   var rng = random.new(seed)
   size = 2 + rng.below(30)
   expect_plain_pairs(List.filled_by(size, at => quote(market, at, edit rng)), seed)
@@ -405,7 +417,7 @@ test "the pairs agree in each kind of market" (seed: Int) {
 
 test "the pairs agree in the markets that the quick search is for" (seed: Int) {
   set_time_limit(120s)
-  expect_plain_pairs(quotes_of(each(markets.Market.all), 16 + seed.floor_mod(20), seed), seed)
+  expect_plain_pairs(quotes_of(each(QuickMarket.all), 16 + seed.floor_mod(20), seed), seed)
 }
 
 fn rank_text(quotes: [(Int, Int)], rank: Int, seed: Int = 0) -> Text? {

@@ -1,4 +1,4 @@
-// Made-up markets of any size, for timing and for checks/million.stet.
+// Made-up markets of any size, for the benchmarks and the checks.
 
 import medianslope { Observation }
 import random

@@ -11,7 +11,7 @@ import ./series { Series }
 import ./slope { Slope }
 import ./span { Span }
 import ./tilt { Side, Tilt, count_noise, reversed_without_slope }
-import ./window { Listing, window_around }
+import ./window { Shortlist, window_around }
 
 // The first sort or the second nearly always does it.
 const max_sorts = 10
@@ -70,14 +70,14 @@ fn Approach.try_windows(edit self, tilt: Tilt, sorted: Ordering, edit budget: Bu
 
     // If even a sort's first window is too crowded, a better aim is unlikely to help.
     is_first = attempt == 0
-    listing = Listing.new(@series, tilt, sorted, @next_window(), edit budget)
+    shortlist = Shortlist.new(@series, tilt, sorted, @next_window(), edit budget)
       else return if is_first { :give_up } else { :sort_again }
 
-    if listing.find(@series, @ranks.start, @ranks.end - 1) is some((steeper, other)) {
+    if shortlist.find(@series, @ranks.start, @ranks.end - 1) is some((steeper, other)) {
       return :found(steeper, other)
     }
 
-    @learn_from_miss(listing, is_first)
+    @learn_from_miss(shortlist, is_first)
   }
 
   :sort_again
@@ -99,8 +99,8 @@ fn Approach.margin(self) -> F64 {
   1.5 * @aim.doubt * distance + 3.0 * distance.sqrt() + count_noise(@series) + 8.0
 }
 
-fn Approach.learn_from_miss(edit self, listing: Listing, is_first: Bool) {
-  miss = F64(@ranks.start - listing.steeper - listing.size() / 2)
+fn Approach.learn_from_miss(edit self, shortlist: Shortlist, is_first: Bool) {
+  miss = F64(@ranks.start - shortlist.steeper - shortlist.size() / 2)
 
   // A sort's count is rough where many keys are tied. A first window that misses by more than the
   // sort did shows that, and says nothing about the density.

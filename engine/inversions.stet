@@ -5,7 +5,7 @@
 
 part proofs/inversions
 
-import ./pairs { count_across, count_pairs }
+import ./counting { count_across, count_pairs }
 import ./sampler { Sampler }
 
 // Runs of up to this many words are sorted without merging.
@@ -15,7 +15,7 @@ const block_size = 32
 const max_size = 1 << 32
 
 // The positions of two words.
-pub type Pair = (u32, u32)
+pub type Positions = (u32, u32)
 
 pub inline fn position(word: u64, mask: u32) -> u32 { u32.wrap(word) & mask }
 
@@ -36,14 +36,14 @@ pub spec fn is_ascending(words: [u64]) -> Bool {
 
 pub spec fn is_flipped(a: u64, b: u64) -> Bool { a > b }
 
-pub spec fn is_flip_of(a: u64, b: u64, mask: u32, pair: Pair) -> Bool {
+pub spec fn is_flip_of(a: u64, b: u64, mask: u32, pair: Positions) -> Bool {
   a > b and position(a, mask) == pair.0 and position(b, mask) == pair.1
 }
 
 // The number of pairs that are out of order, and the number of those that have given positions.
 pub spec fn flips(words: [u64]) -> Int { count_pairs(words, is_flipped) }
 
-pub spec fn flips_of(words: [u64], mask: u32, pair: Pair) -> Int {
+pub spec fn flips_of(words: [u64], mask: u32, pair: Positions) -> Int {
   count_pairs(words, (a, b) => is_flip_of(a, b, mask, pair))
 }
 
@@ -54,14 +54,14 @@ internal fn sort(
   edit scratch: [u64],
   mask: u32,
   edit sampler: Sampler,
-  edit picked: List<Pair>,
+  edit picked: List<Positions>,
 ) {
   require scratch.size >= words.size
   proved require every at, word in words { position(word, mask) == at }
   proved require words.size <= max_size, sampler.can_count(flips(words))
   claim is_ascending(words) and is_permutation(words, old words)
   claim sampler.follows(old sampler, flips(old words), picked.size - old picked.size)
-  claim every pair: Pair {
+  claim every pair: Positions {
     picked.count_of(pair) <= (old picked).count_of(pair) + flips_of(old words, mask, pair)
   }
 
@@ -83,7 +83,7 @@ internal fn sort(
   proof no_flips(words, mask)
 }
 
-fn sort_blocks(edit words: [u64], mask: u32, edit sampler: Sampler, edit picked: List<Pair>) {
+fn sort_blocks(edit words: [u64], mask: u32, edit sampler: Sampler, edit picked: List<Positions>) {
   proved require every at, word in words { position(word, mask) == at }
   proved require sampler.can_count(flips(words))
   claim has_runs(words, 0, words.size, block_size, mask) and is_permutation(words, old words)
@@ -101,7 +101,7 @@ fn sort_blocks(edit words: [u64], mask: u32, edit sampler: Sampler, edit picked:
 
     end = min(start + block_size, words.size)
     spec (before, was_picked) = (words, picked)
-    proof pairs.within_part(words, start, end, is_flipped)
+    proof counting.within_part(words, start, end, is_flipped)
     sort_block(edit words[start..end], mask, edit sampler, edit picked)
     proof part_is_sorted(picked, was_picked, words, before, start, end, mask)
     proof run_is_added(words, before, start, block_size, mask)
@@ -116,7 +116,7 @@ fn merge_pass(
   width: Int,
   mask: u32,
   edit sampler: Sampler,
-  edit picked: List<Pair>,
+  edit picked: List<Positions>,
 ) {
   require 0 < width < words.size <= scratch.size
   proved require has_runs(words, 0, words.size, width, mask)
@@ -136,7 +136,7 @@ fn merge_pass(
 
     end = min(start + 2 * width, words.size)
     spec (before, was_picked) = (words, picked)
-    proof pairs.within_part(words, start, end, is_flipped)
+    proof counting.within_part(words, start, end, is_flipped)
     proof next_two_runs(words, start, width, mask)
     merge_runs(
       edit words[start..end],
@@ -163,7 +163,7 @@ inline fn merge_runs(
   first_right: Int,
   mask: u32,
   edit sampler: Sampler,
-  edit picked: List<Pair>,
+  edit picked: List<Positions>,
 ) {
   require 0 < middle < words.size <= scratch.size
   proved require are_two_runs(words[..middle], words[middle..], first_right, mask)
@@ -193,7 +193,7 @@ inline fn merge_runs(
   }
 }
 
-fn sort_block(edit words: [u64], mask: u32, edit sampler: Sampler, edit picked: List<Pair>) {
+fn sort_block(edit words: [u64], mask: u32, edit sampler: Sampler, edit picked: List<Positions>) {
   proved require is_distinct(words)
   proved require sampler.can_count(flips(words))
   claim is_ascending(words) and is_permutation(words, old words)
@@ -249,7 +249,12 @@ simd fn rank_sort(words: [u64], edit ranked: [u64; block_size]) -> Int {
   passed.sum()
 }
 
-fn insertion_sort(edit words: [u64], mask: u32, edit sampler: Sampler, edit picked: List<Pair>) {
+fn insertion_sort(
+  edit words: [u64],
+  mask: u32,
+  edit sampler: Sampler,
+  edit picked: List<Positions>,
+) {
   proved require sampler.can_count(flips(words))
   claim is_ascending(words) and is_permutation(words, old words)
   claim sampler.follows(old sampler, flips(old words), picked.size - old picked.size)
@@ -265,7 +270,7 @@ fn insertion_sort(edit words: [u64], mask: u32, edit sampler: Sampler, edit pick
     proof prefixes_grow(before, old words, from)
     proof permutation_transitive(words[..from + 1], before[..from + 1], (old words)[..from + 1])
     proof word_is_inserted(old words, before[..from], to, mask)
-    proof pairs.within_part(old words, 0, from + 1, is_flipped)
+    proof counting.within_part(old words, 0, from + 1, is_flipped)
     offer_passed(words[to + 1..from + 1], word, mask, edit sampler, edit picked)
   }
 }
@@ -295,19 +300,19 @@ inline fn offer_passed(
   word: u64,
   mask: u32,
   edit sampler: Sampler,
-  edit picked: List<Pair>,
+  edit picked: List<Positions>,
 ) {
   proved require every other in passed { other > word }
   proved require sampler.can_count(passed.size)
   claim sampler.follows(old sampler, passed.size, picked.size - old picked.size)
-  claim every pair: Pair {
+  claim every pair: Positions {
     picked.count_of(pair) <= (old picked).count_of(pair) + passes_of(passed, word, mask, pair)
   }
 
   spec var done = 0
   while sampler.wants_any(passed.size) {
     invariant 0 <= done <= min(passed.size, sampler.next_pick - sampler.seen)
-    invariant every pair: Pair {
+    invariant every pair: Positions {
       picked.count_of(pair)
         <= (old picked).count_of(pair) + passes_of(passed[..done], word, mask, pair)
     }
@@ -408,7 +413,7 @@ fn offer_merged(
   first_right: Int,
   mask: u32,
   edit sampler: Sampler,
-  edit picked: List<Pair>,
+  edit picked: List<Positions>,
 ) {
   proved require are_two_runs(left, right, first_right, mask),
     merged == merged_from(left, right, 0, 0)
@@ -432,7 +437,7 @@ fn offer_merged(
     is_right = position(word, mask) >= first_right
     proof next_is_offered(left, right, taken, _at - taken, first_right, mask)
     proof if is_right {
-      pairs.across_prefix(left, right, _at - taken + 1, is_flipped)
+      counting.across_prefix(left, right, _at - taken + 1, is_flipped)
     }
 
     passed = left[taken..taken + only_if(is_right, left.size - taken)]

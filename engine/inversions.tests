@@ -8,7 +8,7 @@ fn words_of(keys: [u16]) -> List<u64> {
 
 fn sort_keys(keys: [u16], take sampler: Sampler) -> Sorted {
   var words = words_of(keys), scratch = List.filled(keys.size, u64(0))
-  var picked = List<Pair>()
+  var picked = List<Positions>()
   sort(edit words, edit scratch, 0xffff, edit sampler, edit picked)
   Sorted { words, count: sampler.seen, reported: picked.map(((a, b)) => (Int(a), Int(b))) }
 }

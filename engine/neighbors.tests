@@ -1,11 +1,11 @@
 import random
-import ../markets { Market }
+import ../markets { QuickMarket }
 import ./exact
 import ./slope { Observation }
 import ./tilt { Side }
 
 test "a gauge is as wide as the proofs of its margins need" (
-  market: Market,
+  market: QuickMarket,
   side: Side,
   seed: Int,
 ) {

@@ -1,6 +1,6 @@
 import random
 import ../checks/compare { is_same }
-import ../markets { Market }
+import ../markets { QuickMarket }
 import ./budget { cost_of_sort }
 import ./search { Search }
 import ./slope { Observation }
@@ -13,7 +13,7 @@ fn agrees(series: Series, guide: Guide, rank: Int, seed: Int) -> Bool {
   true
 }
 
-test "any answer that it gives is the thorough search's" (market: Market, seed: Int) {
+test "any answer that it gives is the thorough search's" (market: QuickMarket, seed: Int) {
   set_time_limit(120s)
   var rng = random.new(seed)
   series =
@@ -24,7 +24,10 @@ test "any answer that it gives is the thorough search's" (market: Market, seed: 
 
 test "it answers for the quartiles of ordinary markets, with sketches and without" {
   set_time_limit(120s)
-  market = each(Market.ticks, Market.bursts, Market.scattered, Market.steep, Market.centuries)
+  market = each(
+    QuickMarket.ticks, QuickMarket.bursts, QuickMarket.scattered, QuickMarket.steep,
+    QuickMarket.centuries,
+  )
   var rng = random.new(1)
   series = Series.new(market.observations(each(150, 900, 3300), edit rng))
   guide = Guide.new(series) else panic("these markets suit it")
@@ -36,7 +39,7 @@ test "it answers for the quartiles of ordinary markets, with sketches and withou
 test "it's exact on each side of the level slopes, even if the guide misleads it" {
   set_time_limit(120s)
   var rng = random.new(2)
-  series = Series.new(Market.ticks.observations(450, edit rng))
+  series = Series.new(QuickMarket.ticks.observations(450, edit rng))
   level = level_ranks(series)
   var guide = Guide.new(series) else panic("this market suits it")
   wrong = each(0, series.slope_count)
@@ -62,7 +65,10 @@ test "it answers when a sort's count is far from a window's" {
   for rank in [20_500, 21_900, 25_100] { expect agrees(series, guide, rank, 0) }
 }
 
-test "it gives up once its budget is spent, however its tries miss" (market: Market, seed: Int) {
+test "it gives up once its budget is spent, however its tries miss" (
+  market: QuickMarket,
+  seed: Int,
+) {
   set_time_limit(120s)
   var rng = random.new(seed)
   series = Series.new(market.observations(100, edit rng))

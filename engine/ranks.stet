@@ -1,6 +1,6 @@
 // What it means for a slope to have a rank, for claims to use. Nothing here is compiled.
 
-import ./pairs { count_pairs, list_pairs }
+import ./counting { count_pairs, list_pairs }
 import ./slope { Observation, Slope, has_slope, slope_of, straight_down, straight_up }
 
 // The slope of each pair that was observed at different times.
@@ -50,8 +50,8 @@ pub spec fn pairs_with(points: [Observation], slope: Slope) -> Int {
 pub proof fn slopes_are_finite(points: [Observation]) {
   claim are_finite(all_slopes(points)) and all_slopes(points).size == count_pairs(points, has_slope)
 
-  pairs.listed(points, has_slope, slope_of, _ => true, has_slope)
-  pairs.listed(points, has_slope, slope_of, slope => slope.run > 0, has_slope)
+  counting.listed(points, has_slope, slope_of, _ => true, has_slope)
+  counting.listed(points, has_slope, slope_of, slope => slope.run > 0, has_slope)
   prove all_slopes(points).count(slope => slope.run > 0) == all_slopes(points).size
 }
 
@@ -69,8 +69,8 @@ pub proof fn in_any_order(
 
   claim all_slopes(points).count(keep) == count_pairs(order, test)
 
-  pairs.listed(points, has_slope, slope_of, keep, test)
-  pairs.symmetric(order, points, test)
+  counting.listed(points, has_slope, slope_of, keep, test)
+  counting.symmetric(order, points, test)
 }
 
 pub proof fn copies_in_any_order(points: [Observation], order: [Observation], slope: Slope) {

@@ -7,7 +7,7 @@
 part proofs/search
 
 import random
-import ./pairs { is_drawn_from }
+import ./counting { is_drawn_from }
 import ./ranks {
   all_slopes, are_finite, copies_between, count_below, count_between, count_up_to, has_rank,
   is_between,

@@ -4,7 +4,7 @@ part proofs/series
 
 import masks
 import parallel
-import ./pairs { count_pairs }
+import ./counting { count_pairs }
 import ./ruler { Bounds }
 import ./slope { Observation, distance, has_slope, share_time }
 

@@ -1,11 +1,11 @@
 import random
-import ../markets { Market }
+import ../markets { QuickMarket }
 import ./tilt { count_steeper }
 
 test "its ranks are within a few pairs per point of the real ones" {
   (side, seed) = (each(Side.all), each(0..4))
   var rng = random.new(seed)
-  series = Series.new(Market.ticks.observations(4000, edit rng))
+  series = Series.new(QuickMarket.ticks.observations(4000, edit rng))
   sketch = Sketch.new(series, 8)
 
   steepness = 1e-11

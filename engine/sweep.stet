@@ -7,8 +7,8 @@
 part proofs/sweep, proofs/stable
 
 import sha256 { Sha256 }
-import ./inversions { Pair, flips, flips_of, is_ascending, is_flip_of, is_flipped, position }
-import ./pairs { count_pairs }
+import ./counting { count_pairs }
+import ./inversions { Positions, flips, flips_of, is_ascending, is_flip_of, is_flipped, position }
 import ./ranks {
   all_slopes, copies_between, count_below, count_between, count_up_to, is_between, pairs_with,
 }
@@ -46,7 +46,7 @@ pub type Sweep {
     and @words.size == @order.size
     and @spares.can_hold(@order.size)
 
-type Spares { points: List<Observation>, words: List<u64>, picked: List<Pair> }
+type Spares { points: List<Observation>, words: List<u64>, picked: List<Positions> }
 
 spec fn Spares.can_hold(self, size: Int) -> Bool { @points.size >= size and @words.size >= size }
 
@@ -93,7 +93,7 @@ pub fn Sweep.sample_all(self, edit sampler: Sampler, edit sample: List<Slope>) {
   }
 
   proof straight_down_is_by_time(@order)
-  var later = 0, picked = List<Pair>()
+  var later = 0, picked = List<Positions>()
   for at in 0..@order.size {
     invariant at <= later <= @order.size and picked.size == old sampler.room - sampler.room
     invariant every k in at..later { @order[k].time == @order[at].time }
@@ -125,7 +125,7 @@ inline fn offer_later(
   start: Int,
   end: Int,
   edit sampler: Sampler,
-  edit picked: List<Pair>,
+  edit picked: List<Positions>,
 ) {
   proved require 0 <= at < start <= end <= max_observations,
     end == points.size,
@@ -448,7 +448,7 @@ fn sort_by_word(
 
 // Adds the slope of each pair. Sampled points are far apart in memory, so it's faster to collect
 // their positions first, and fetch them ahead here.
-fn add_slopes(points: [Observation], picked: [Pair], edit slopes: List<Slope>) {
+fn add_slopes(points: [Observation], picked: [Positions], edit slopes: List<Slope>) {
   proved require are_slopes(points, picked)
   claim slopes == old slopes + slopes_at(points, picked)
 

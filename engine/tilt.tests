@@ -1,11 +1,11 @@
 import random
-import ../markets { Market }
+import ../markets { QuickMarket }
 import ./exact
 import ./slope { Observation }
 
 type Count = Int where 10 <= it <= 150
 
-test "the ranks of the level slopes are exact" (market: Market, count: Count, seed: Int) {
+test "the ranks of the level slopes are exact" (market: QuickMarket, count: Count, seed: Int) {
   var rng = random.new(seed)
   points = market.observations(count, edit rng)
   series = Series.new(points)
@@ -16,7 +16,7 @@ test "the ranks of the level slopes are exact" (market: Market, count: Count, se
   expect level_ranks(series) == Span { start, end }
 }
 
-test "an order is off by no more than its blur" (market: Market, side: Side, seed: Int) {
+test "an order is off by no more than its blur" (market: QuickMarket, side: Side, seed: Int) {
   var rng = random.new(seed)
   series = Series.new(market.observations(200, edit rng))
   tilt = Tilt.new(series, side, F64(1 << rng.below(62)) / F64(1 << 62) * F64(1 << rng.below(30)))

@@ -4,9 +4,9 @@ part proofs/trend
 
 import big { Integer }
 import parallel
+import ./counting
 import ./fraction { Fraction, in_lowest_terms }
 import ./middle { are_middle, is_twice_median, twice_median, values }
-import ./pairs
 import ./slope { Observation }
 
 // The line whose price is (offset + rise × time) / run. Its prices and residuals are whole numbers

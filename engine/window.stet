@@ -16,7 +16,7 @@ import ./tilt { Side, Tilt, reversed_without_slope, to_float }
 
 // Every slope in the window is listed, with perhaps some from just outside it. `steeper` counts the
 // slopes that aren't listed, and are steeper than the window.
-pub type Listing { pub readonly steeper: Int, parts: List<Part>, window: Window, side: Side }
+pub type Shortlist { pub readonly steeper: Int, parts: List<Part>, window: Window, side: Side }
 
 // The pairs that start in one part of the order.
 type Part {
@@ -49,13 +49,13 @@ pub fn window_around(middle: F64, radius: F64) -> Window {
 
 // It's none if the window is too crowded: too many points are level with each other, or too many
 // pairs are in or near it. Either way, it pays for the work that it did.
-pub fn Listing.new(
+pub fn Shortlist.new(
   series: Series,
   tilt: Tilt,
   sorted: Ordering,
   window: Window,
   edit budget: Budget,
-) -> Listing? {
+) -> Shortlist? {
   require window.middle * narrowest <= window.radius <= window.middle
 
   gauge = Gauge.new(series, tilt, window)
@@ -72,7 +72,7 @@ pub fn Listing.new(
   for scan in take scans { parts.push(try take scan.part) }
 
   change = parts.sum(part => part.change) - reversed_without_slope(series, tilt.side)
-  Listing { steeper: sorted.reversed + change, parts, window, side: tilt.side }
+  Shortlist { steeper: sorted.reversed + change, parts, window, side: tilt.side }
 }
 
 // Compares each point in `first..end` of the order with its neighbors.
@@ -135,11 +135,11 @@ simd fn Part.judge(edit self, series: Series, side: Side, window: Window) {
   @depths = depths[..kept].map(depth => u16(depth.to_int_clamped(0, max_depth)))
 }
 
-pub fn Listing.size(self) -> Int { @parts.sum(part => part.pairs.size) }
+pub fn Shortlist.size(self) -> Int { @parts.sum(part => part.pairs.size) }
 
 // Returns the slopes that have `first` and `last` steeper ones before them, if both are in the
 // window. They should be near each other, since all those between them are compared exactly.
-pub fn Listing.find(self, series: Series, first: Int, last: Int) -> (Slope, Slope)? {
+pub fn Shortlist.find(self, series: Series, first: Int, last: Int) -> (Slope, Slope)? {
   require first <= last
 
   size = @size()
@@ -198,7 +198,7 @@ simd fn Part.add_slopes(self, series: Series, least: u16, most: u16, edit slopes
 // A slope from outside the window may have unlisted ones on either side, so its rank isn't known.
 // The sign is tested by itself, because the subtraction can round a slope that's just past 0 into a
 // window that ends there, and slopes of 0 aren't listed.
-fn Listing.select(self, edit slopes: [Slope], place: Int) -> Slope? {
+fn Shortlist.select(self, edit slopes: [Slope], place: Int) -> Slope? {
   index = if @side is :falling { place } else { slopes.size - 1 - place }
   sorted.select_nth(edit slopes, index, Slope.is_below)
   found = slopes[index]

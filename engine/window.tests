@@ -1,6 +1,6 @@
 import random
 import ../checks/compare { is_same }
-import ../markets { Market }
+import ../markets { QuickMarket }
 import ./exact
 import ./helpers { list_slopes }
 import ./slope { Observation }
@@ -12,19 +12,19 @@ fn steepest_first(points: [Observation], side: Side) -> List<Slope> {
   slopes
 }
 
-fn try_listing(series: Series, tilt: Tilt, window: Window) -> Listing? {
+fn try_shortlist(series: Series, tilt: Tilt, window: Window) -> Shortlist? {
   var budget = Budget.new(series.points.size)
-  Listing.new(series, tilt, tilt.sort(series.points), window, edit budget)
+  Shortlist.new(series, tilt, tilt.sort(series.points), window, edit budget)
 }
 
-fn listing_of(series: Series, tilt: Tilt, window: Window) -> Listing {
-  try_listing(series, tilt, window) else panic("the window isn't crowded")
+fn shortlist_of(series: Series, tilt: Tilt, window: Window) -> Shortlist {
+  try_shortlist(series, tilt, window) else panic("the window isn't crowded")
 }
 
 test "it finds the slopes in a window, and never gives a wrong one" (side: Side, seed: Int) {
   set_time_limit(120s)
   var rng = random.new(seed)
-  points = each(Market.all).observations(20 + rng.below(25), edit rng)
+  points = each(QuickMarket.all).observations(20 + rng.below(25), edit rng)
   series = Series.new(points)
   slopes = steepest_first(points, side)
   falling = slopes.count(slope => side.steepness(slope) > 0.0)
@@ -35,16 +35,16 @@ test "it finds the slopes in a window, and never gives a wrong one" (side: Side,
   tilt = Tilt.new(series, side, side.steepness(slopes[if rng.chance(0.3) { rank } else { from }]))
   middle = side.steepness(slopes[rank])
   window = Window { middle, radius: middle / F64(1 << rng.between(1, 36)) }
-  listing = listing_of(series, tilt, window)
+  shortlist = shortlist_of(series, tilt, window)
 
-  expect listing.find(series, rank, rank) is not none
-  for first in max(listing.steeper - 1, 0)..min(
-    listing.steeper + listing.size() + 1,
+  expect shortlist.find(series, rank, rank) is not none
+  for first in max(shortlist.steeper - 1, 0)..min(
+    shortlist.steeper + shortlist.size() + 1,
     slopes.size - 1,
   ) {
     is_inside =
       slopes[first..first + 2].all(slope => (side.steepness(slope) - middle).abs() <= window.radius)
-    found = listing.find(series, first, first + 1)
+    found = shortlist.find(series, first, first + 1)
     expect (found is not none) == is_inside
     if found is some((a, b)) {
       expect is_same(a, slopes[first]) and is_same(b, slopes[first + 1])
@@ -66,9 +66,9 @@ test "it looks as far ahead as it has to, from one stretch or part into the next
   )
   tilt = Tilt.new(series, :falling, 2.1)
   window = Window { middle: 2.0, radius: 0.00001 }
-  listing = listing_of(series, tilt, window)
-  expect listing.steeper == count * (count - 1) / 2
-  expect listing.size() == count
+  shortlist = shortlist_of(series, tilt, window)
+  expect shortlist.steeper == count * (count - 1) / 2
+  expect shortlist.size() == count
 }
 
 test "it lists none of a tie that's outside the window, though floats leave it in doubt" {
@@ -79,15 +79,15 @@ test "it lists none of a tie that's outside the window, though floats leave it i
   (middle, steeper) = each((1.25 / F64(1 << 20), 1225), (0.75 / F64(1 << 20), 1275))
   tilt = Tilt.new(series, :falling, middle)
   window = Window { middle, radius: middle / 8.0 }
-  listing = listing_of(series, tilt, window)
-  expect listing.size() == 0 and listing.steeper == steeper
+  shortlist = shortlist_of(series, tilt, window)
+  expect shortlist.size() == 0 and shortlist.steeper == steeper
 }
 
 test "it gives up on points that are all in line" {
   series = Series.new(List.filled_by(each(300, 5000), time => Observation { time, price: -time }))
   tilt = Tilt.new(series, :falling, 1.0)
   window = Window { middle: 1.0, radius: 0.1 }
-  expect try_listing(series, tilt, window) is none
+  expect try_shortlist(series, tilt, window) is none
 }
 
 test "it pays more for points that are nearer to a line, even if it gives up" {
@@ -98,7 +98,7 @@ test "it pays more for points that are nearer to a line, even if it gives up" {
     tilt = Tilt.new(series, :falling, 1.0)
     window = Window { middle: 1.0, radius: 0.001 }
     var budget = Budget.new(300)
-    _ = Listing.new(series, tilt, tilt.sort(series.points), window, edit budget)
+    _ = Shortlist.new(series, tilt, tilt.sort(series.points), window, edit budget)
     Budget.new(300).left - budget.left
   })
 
@@ -111,8 +111,8 @@ test "a window that reaches 0 doesn't rank a slope that's just past it" {
   quotes = [(0, 0), (1, 0), (1 << 60, 1)]
   series = Series.new(quotes.map(((time, price)) => Observation { time, price }))
   tilt = Tilt.new(series, :falling, 1.0)
-  listing = listing_of(series, tilt, Window { middle: 1.0, radius: 1.0 })
-  expect listing.find(series, 0, 0) is none
+  shortlist = shortlist_of(series, tilt, Window { middle: 1.0, radius: 1.0 })
+  expect shortlist.find(series, 0, 0) is none
 }
 
 // Bands of points that each lie as close to a line of this steepness as whole prices can. So many
@@ -154,10 +154,10 @@ test "each pair is listed or rightly counted, however near it is to an end of th
   }
 
   tilt = Tilt.new(series, side, trial)
-  listing = listing_of(series, tilt, window)
+  shortlist = shortlist_of(series, tilt, window)
 
   listed =
-    listing.parts.flat_map(part => part.pairs.map(((a, b)) => (Int(min(a, b)), Int(max(a, b)))))
+    shortlist.parts.flat_map(part => part.pairs.map(((a, b)) => (Int(min(a, b)), Int(max(a, b)))))
   is_listed = Set.of(listed)
   expect is_listed.size == listed.size
 
@@ -175,7 +175,7 @@ test "each pair is listed or rightly counted, however near it is to an end of th
     }
   }
 
-  expect listing.steeper == steeper
+  expect shortlist.steeper == steeper
 }
 
 test "it ranks slopes that floats put in the wrong order, across two bins of depth" (seed: Int) {
@@ -190,8 +190,8 @@ test "it ranks slopes that floats put in the wrong order, across two bins of dep
   middle = 1000.0 / F64(step)
   tilt = Tilt.new(series, :falling, middle)
   window = Window { middle, radius: middle * narrowest }
-  listing = listing_of(series, tilt, window)
+  shortlist = shortlist_of(series, tilt, window)
   for rank, slope in steepest_first(points, :falling) {
-    expect listing.find(series, rank, rank) is some((found, _)) and is_same(found, slope)
+    expect shortlist.find(series, rank, rank) is some((found, _)) and is_same(found, slope)
   }
 }

@@ -10,15 +10,15 @@ proof fn slopes_are_counted(quotes: [Observation], points: [Observation]) {
 
   prove count_across(points, points, is_earlier)
       == points.sum(a => points.count(b => a.time < b.time)) by {
-    pairs.by_columns(points, points, is_earlier)
+    counting.by_columns(points, points, is_earlier)
   }
 
   prove count_across(points, points, is_earlier) == count_pairs(points, has_slope) by {
-    pairs.both_ways(points, is_earlier)
-    pairs.shared_out(points, has_slope, is_earlier, (a, b) => is_earlier(b, a))
+    counting.both_ways(points, is_earlier)
+    counting.shared_out(points, has_slope, is_earlier, (a, b) => is_earlier(b, a))
   }
 
-  pairs.symmetric(quotes, points, has_slope)
+  counting.symmetric(quotes, points, has_slope)
 }
 
 proof fn the_rest_share_a_time(quotes: [Observation], points: [Observation]) {
@@ -28,17 +28,17 @@ proof fn the_rest_share_a_time(quotes: [Observation], points: [Observation]) {
 
   prove count_across(points, points, share_time)
       == points.sum(a => points.count(b => a.time == b.time)) by {
-    pairs.by_columns(points, points, share_time)
+    counting.by_columns(points, points, share_time)
   }
 
   prove count_across(points, points, share_time)
       == 2 * count_pairs(points, share_time) + points.size by {
-    pairs.twice(points, share_time)
+    counting.twice(points, share_time)
     prove points.count(a => share_time(a, a)) == points.size
   }
 
-  pairs.symmetric(quotes, points, has_slope)
-  pairs.all_pass_one(points, has_slope, share_time)
+  counting.symmetric(quotes, points, has_slope)
+  counting.all_pass_one(points, has_slope, share_time)
 }
 
 spec fn is_below(a: Observation, b: Observation, rise: Int, run: Int) -> Bool {
@@ -55,10 +55,10 @@ proof fn below_is_pairs(points: [Observation], rise: Int, run: Int) {
 
   prove count_across(points, points, (a, b) => is_below(a, b, rise, run))
       == slopes_below(points, rise, run) by {
-    pairs.by_columns(points, points, (a, b) => is_below(a, b, rise, run))
+    counting.by_columns(points, points, (a, b) => is_below(a, b, rise, run))
   }
 
-  pairs.one_way(
+  counting.one_way(
     points,
     (a, b) => is_below(a, b, rise, run),
     (a, b) => is_below(a, b, rise, run) or is_below(b, a, rise, run),
@@ -71,10 +71,10 @@ proof fn up_to_is_pairs(points: [Observation], rise: Int, run: Int) {
 
   prove count_across(points, points, (a, b) => is_up_to(a, b, rise, run))
       == slopes_up_to(points, rise, run) by {
-    pairs.by_columns(points, points, (a, b) => is_up_to(a, b, rise, run))
+    counting.by_columns(points, points, (a, b) => is_up_to(a, b, rise, run))
   }
 
-  pairs.one_way(
+  counting.one_way(
     points,
     (a, b) => is_up_to(a, b, rise, run),
     (a, b) => is_up_to(a, b, rise, run) or is_up_to(b, a, rise, run),
@@ -200,8 +200,16 @@ proof fn counts_in_any_order(points: [Observation], order: [Observation], rise: 
   below_is_pairs(order, rise, run)
   up_to_is_pairs(points, rise, run)
   up_to_is_pairs(order, rise, run)
-  pairs.symmetric(points, order, (a, b) => is_below(a, b, rise, run) or is_below(b, a, rise, run))
-  pairs.symmetric(points, order, (a, b) => is_up_to(a, b, rise, run) or is_up_to(b, a, rise, run))
+  counting.symmetric(
+    points,
+    order,
+    (a, b) => is_below(a, b, rise, run) or is_below(b, a, rise, run),
+  )
+  counting.symmetric(
+    points,
+    order,
+    (a, b) => is_up_to(a, b, rise, run) or is_up_to(b, a, rise, run),
+  )
 }
 
 proof fn copies_from_one(earlier: Observation, points: [Observation], slope: Fraction, pair: Pair) {
@@ -238,7 +246,7 @@ proof fn copies_from(firsts: [Observation], points: [Observation], slope: Fracti
 
 proof fn partners_have_exact_slope(a: Observation, b: Observation, slope: Slope, found: Fraction) {
   require slope.run > 0, fraction.is_value_of(found, slope)
-  claim fans.is_partner(a, b, slope) == has_exact_slope(a, b, found)
+  claim slope_pairs.is_partner(a, b, slope) == has_exact_slope(a, b, found)
 }
 
 proof fn same_pairs(
@@ -248,7 +256,7 @@ proof fn same_pairs(
   slope: Slope,
   found: Fraction,
 ) {
-  require is_permutation(quotes, points), fans.are_pairs_of(listed, quotes, slope)
+  require is_permutation(quotes, points), slope_pairs.are_pairs_of(listed, quotes, slope)
   require slope.run > 0, fraction.is_value_of(found, slope)
   claim is_permutation(listed, pairs_with(points, points, found))
 
@@ -275,7 +283,7 @@ proof fn pairs_are_the_callers(
   prove every slope: Slope {
     if slope.run > 0
         and fraction.is_value_of(found, slope)
-        and fans.are_pairs_of(given.all(), slopes.observations(), slope) {
+        and slope_pairs.are_pairs_of(given.all(), slopes.observations(), slope) {
       is_permutation(given.all(), pairs_with(points, points, found))
     }
   } by {
@@ -308,7 +316,7 @@ proof fn size_from(firsts: [Observation], points: [Observation], slope: Fraction
 
   if firsts.last() is some(last) {
     size_from(firsts[..firsts.size - 1], points, slope)
-    pairs.count_shared_out(
+    counting.count_shared_out(
       points,
       b => is_up_to(last, b, rise, run),
       b => is_below(last, b, rise, run),

@@ -2,36 +2,42 @@
 
 part of inversions
 
-spec fn passes_of(passed: [u64], word: u64, mask: u32, pair: Pair) -> Int {
+spec fn passes_of(passed: [u64], word: u64, mask: u32, pair: Positions) -> Int {
   passed.count(other => is_flip_of(other, word, mask, pair))
 }
 
-spec fn flips_across(left: [u64], right: [u64], mask: u32, pair: Pair) -> Int {
+spec fn flips_across(left: [u64], right: [u64], mask: u32, pair: Positions) -> Int {
   count_across(left, right, (a, b) => is_flip_of(a, b, mask, pair))
 }
 
 // Each new pick is a pair that was out of order in `before`, and no longer is in `words`.
-spec fn has_picked(picked: [Pair], was: [Pair], words: [u64], before: [u64], mask: u32) -> Bool {
-  every pair: Pair {
+spec fn has_picked(
+  picked: [Positions],
+  was: [Positions],
+  words: [u64],
+  before: [u64],
+  mask: u32,
+) -> Bool {
+  every pair: Positions {
     picked.count_of(pair) + flips_of(words, mask, pair)
       <= was.count_of(pair) + flips_of(before, mask, pair)
   }
 }
 
-spec fn has_picked_from(picked: [Pair], was: [Pair], before: [u64], mask: u32) -> Bool {
-  every pair: Pair {
+spec fn has_picked_from(picked: [Positions], was: [Positions], before: [u64], mask: u32) -> Bool {
+  every pair: Positions {
     picked.count_of(pair) <= was.count_of(pair) + flips_of(before, mask, pair)
   }
 }
 
 spec fn has_picked_across(
-  picked: [Pair],
-  was: [Pair],
+  picked: [Positions],
+  was: [Positions],
   left: [u64],
   right: [u64],
   mask: u32,
 ) -> Bool {
-  every pair: Pair {
+  every pair: Positions {
     picked.count_of(pair) <= was.count_of(pair) + flips_across(left, right, mask, pair)
   }
 }
@@ -39,34 +45,34 @@ spec fn has_picked_across(
 proof fn no_flips(words: [u64], mask: u32) {
   require is_ascending(words)
   claim flips(words) == 0
-  claim every pair: Pair { flips_of(words, mask, pair) == 0 }
+  claim every pair: Positions { flips_of(words, mask, pair) == 0 }
 }
 
 proof fn part_is_reordered(words: [u64], before: [u64], start: Int, end: Int, mask: u32) {
-  require pairs.is_reordered(words, before, start, end), is_ascending(words[start..end])
+  require counting.is_reordered(words, before, start, end), is_ascending(words[start..end])
   claim flips(words) == flips(before) - flips(before[start..end])
-  claim every pair: Pair {
+  claim every pair: Positions {
     flips_of(words, mask, pair)
       == flips_of(before, mask, pair) - flips_of(before[start..end], mask, pair)
   } by {
-    pairs.reordered(words, before, start, end, (a, b) => is_flip_of(a, b, mask, pair))
-    pairs.none_pass(words[start..end], (a, b) => is_flip_of(a, b, mask, pair))
+    counting.reordered(words, before, start, end, (a, b) => is_flip_of(a, b, mask, pair))
+    counting.none_pass(words[start..end], (a, b) => is_flip_of(a, b, mask, pair))
   }
 
-  pairs.reordered(words, before, start, end, is_flipped)
-  pairs.none_pass(words[start..end], is_flipped)
+  counting.reordered(words, before, start, end, is_flipped)
+  counting.none_pass(words[start..end], is_flipped)
 }
 
 proof fn part_is_sorted(
-  picked: [Pair],
-  was: [Pair],
+  picked: [Positions],
+  was: [Positions],
   words: [u64],
   before: [u64],
   start: Int,
   end: Int,
   mask: u32,
 ) {
-  require pairs.is_reordered(words, before, start, end), is_ascending(words[start..end])
+  require counting.is_reordered(words, before, start, end), is_ascending(words[start..end])
   require has_picked_from(picked, was, before[start..end], mask)
   claim is_permutation(words, before) and has_picked(picked, was, words, before, mask)
   claim flips(words) == flips(before) - flips(before[start..end])
@@ -101,7 +107,7 @@ proof fn run_is_added(words: [u64], before: [u64], start: Int, width: Int, mask:
   spec end = min(start + width, words.size)
 
   require has_runs(before, 0, start, width, mask), start % width == 0
-  require pairs.is_reordered(words, before, start, end), is_ascending(words[start..end])
+  require counting.is_reordered(words, before, start, end), is_ascending(words[start..end])
   require has_positions(before[start..end], start, mask)
 
   claim has_runs(words, 0, start + width, width, mask)
@@ -199,7 +205,7 @@ proof fn passes_are_flips(words: [u64], passed: [Int], start: Int) {
     (word, rest) = (words[start], words[start + 1..])
     passes_are_flips(words, passed, start + 1)
     lower_is_count(words, start + 1, words.size, word)
-    pairs.first_with_rest(word, rest, is_flipped)
+    counting.first_with_rest(word, rest, is_flipped)
   }
 }
 
@@ -211,7 +217,7 @@ spec fn is_split(run: [u64], at: Int, word: u64) -> Bool {
 proof fn split_counts(run: [u64], at: Int, word: u64, mask: u32) {
   require is_split(run, at, word)
   claim run.count(other => is_flipped(other, word)) == run.size - at
-  claim every pair: Pair {
+  claim every pair: Positions {
     passes_of(run[at..], word, mask, pair) <= passes_of(run, word, mask, pair)
   }
 }
@@ -230,7 +236,7 @@ proof fn word_is_inserted(words: [u64], run: [u64], at: Int, mask: u32) {
   spec earlier = words[..run.size]
   spec word = words[run.size]
   claim flips(words[..run.size + 1]) == flips(earlier) + run.size - at
-  claim every pair: Pair {
+  claim every pair: Positions {
     flips_of(earlier, mask, pair) + passes_of(run[at..], word, mask, pair)
       <= flips_of(words[..run.size + 1], mask, pair)
   }
@@ -240,7 +246,7 @@ proof fn word_is_inserted(words: [u64], run: [u64], at: Int, mask: u32) {
 
 proof fn one_more_pass(passed: [u64], done: Int, place: Int, word: u64, mask: u32) {
   require 0 <= done <= place < passed.size
-  claim every pair: Pair {
+  claim every pair: Positions {
     passes_of(passed[..done], word, mask, pair) + Int(is_flip_of(passed[place], word, mask, pair))
       <= passes_of(passed[..place + 1], word, mask, pair)
   }
@@ -423,7 +429,7 @@ proof fn next_is_offered(left: [u64], right: [u64], i: Int, j: Int, first_right:
       and is_split(left, i, word)
       and count_across(left, right[..j + 1], is_flipped)
         == count_across(left, right[..j], is_flipped) + left.size - i
-      and every pair: Pair {
+      and every pair: Positions {
         flips_across(left, right[..j], mask, pair) + passes_of(left[i..], word, mask, pair)
           <= flips_across(left, right[..j + 1], mask, pair)
       }
@@ -459,14 +465,14 @@ proof fn overlap_is_enough(
 
   claim is_ascending(words) and is_permutation(words, before)
   claim flips(before) == count_across(left, right, is_flipped)
-  claim every pair: Pair {
+  claim every pair: Positions {
     flips_of(before, mask, pair) == flips_across(left, right, mask, pair)
   }
 
   merged = merged_from(left, right, 0, 0)
   merge_is_sorted(left, right, 0, 0)
   prove identical(words[start..end], merged) and identical(before[start..end], left + right)
-  pairs.reordered_whole(words, before, start, end)
+  counting.reordered_whole(words, before, start, end)
   part_is_reordered(words, before, start, end, mask)
   no_flips(words, mask)
   flips_are_across(left, right, mask)
@@ -475,13 +481,13 @@ proof fn overlap_is_enough(
 proof fn flips_are_across(left: [u64], right: [u64], mask: u32) {
   require is_ascending(left), is_ascending(right)
   claim flips(left + right) == count_across(left, right, is_flipped)
-  claim every pair: Pair {
+  claim every pair: Positions {
     flips_of(left + right, mask, pair) == flips_across(left, right, mask, pair)
   } by {
-    pairs.joined(left, right, (a, b) => is_flip_of(a, b, mask, pair))
+    counting.joined(left, right, (a, b) => is_flip_of(a, b, mask, pair))
   }
 
-  pairs.joined(left, right, is_flipped)
+  counting.joined(left, right, is_flipped)
   no_flips(left, mask)
   no_flips(right, mask)
 }

@@ -70,9 +70,9 @@ proof fn whole_range_is_listed(
   ranks.ranks_between(slopes, found, high.slope)
   ranks.ranks_of_equals(slopes, found)
   sample_has_three_parts(sample, slopes, low.slope, high.slope, found)
-  pairs.drawn_count(sample, slopes, slope => is_between(slope, low.slope, found))
-  pairs.drawn_count(sample, slopes, slope => is_between(slope, found, high.slope))
-  pairs.drawn_count(
+  counting.drawn_count(sample, slopes, slope => is_between(slope, low.slope, found))
+  counting.drawn_count(sample, slopes, slope => is_between(slope, found, high.slope))
+  counting.drawn_count(
     sample,
     slopes,
     slope => not slope.lies_below(found) and not found.lies_below(slope),

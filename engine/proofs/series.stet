@@ -97,7 +97,7 @@ proof fn one_time_reordered(
   start: Int,
   end: Int,
 ) {
-  require before.size == given.size, pairs.is_reordered(after, before, start, end), start < end
+  require before.size == given.size, counting.is_reordered(after, before, start, end), start < end
   require every at in start..end { given[at].time == given[start].time }
   claim is_permutation(timed(given, after), timed(given, before))
 
@@ -252,8 +252,8 @@ proof fn slopes_are_the_other_pairs(quotes: [Observation], given: [Observation])
   claim count_pairs(quotes, has_slope)
     == given.size * (given.size - 1) / 2 - count_pairs(given, share_time)
 
-  pairs.symmetric(quotes, given, has_slope)
-  pairs.all_pass_one(given, has_slope, share_time)
+  counting.symmetric(quotes, given, has_slope)
+  counting.all_pass_one(given, has_slope, share_time)
 }
 
 // Packing a part at a time
@@ -350,8 +350,8 @@ proof fn two_parts_share_no_time(given: [Observation], cut: Int, end: Int) {
   claim count_pairs(given[..end], share_time)
     == count_pairs(given[..cut], share_time) + count_pairs(given[cut..end], share_time)
 
-  pairs.joined(given[..cut], given[cut..end], share_time)
-  pairs.none_across(given[..cut], given[cut..end], share_time)
+  counting.joined(given[..cut], given[cut..end], share_time)
+  counting.none_across(given[..cut], given[cut..end], share_time)
 }
 
 // Unpacking

@@ -279,24 +279,24 @@ proof fn word_sort_crosses(
     prove compare_as_points(unsorted[i], unsorted[j], before, ruler, shift, mask)
   }
 
-  pairs.alike(
+  counting.alike(
     before,
     (a, b) => is_crossed(a, b, slope, only),
     unsorted,
     (x, y) => words_cross(x, y, before, slope, only, mask),
   )
-  pairs.shared_out(
+  counting.shared_out(
     unsorted,
     (x, y) => words_cross(x, y, before, slope, only, mask),
     (x, y) => x > y and words_cross(x, y, before, slope, only, mask),
     (x, y) => words_cross(min(x, y), max(x, y), before, slope, only, mask),
   )
-  pairs.symmetric(
+  counting.symmetric(
     words,
     unsorted,
     (x, y) => words_cross(min(x, y), max(x, y), before, slope, only, mask),
   )
-  pairs.alike(
+  counting.alike(
     points,
     (a, b) => is_crossed(a, b, slope, only),
     words,
@@ -332,13 +332,13 @@ proof fn flips_are_crossings(
   claim flips(words) <= crossings(points, slope, none)
 
   flipped_words_cross(words, points, ruler, shift, mask)
-  pairs.alike(
+  counting.alike(
     points,
     (a, b) => is_crossed(a, b, slope, none),
     words,
     (x, y) => words_cross(x, y, points, slope, none, mask),
   )
-  pairs.shared_out(
+  counting.shared_out(
     words,
     (x, y) => words_cross(x, y, points, slope, none, mask),
     is_flipped,
@@ -346,22 +346,22 @@ proof fn flips_are_crossings(
   )
 }
 
-spec fn flipped_pairs(words: [u64], mask: u32) -> [Pair] {
-  pairs.list_pairs(words, is_flipped, (x, y) => (position(x, mask), position(y, mask)))
+spec fn flipped_pairs(words: [u64], mask: u32) -> [Positions] {
+  counting.list_pairs(words, is_flipped, (x, y) => (position(x, mask), position(y, mask)))
 }
 
-spec fn are_flips(picked: [Pair], words: [u64], mask: u32) -> Bool {
-  every pair: Pair { picked.count_of(pair) <= flips_of(words, mask, pair) }
+spec fn are_flips(picked: [Positions], words: [u64], mask: u32) -> Bool {
+  every pair: Positions { picked.count_of(pair) <= flips_of(words, mask, pair) }
 }
 
-proof fn picks_are_drawn(picked: [Pair], words: [u64], mask: u32) {
+proof fn picks_are_drawn(picked: [Positions], words: [u64], mask: u32) {
   require are_flips(picked, words, mask)
-  claim pairs.is_drawn_from(picked, flipped_pairs(words, mask))
+  claim counting.is_drawn_from(picked, flipped_pairs(words, mask))
 
   prove every pair in picked {
     flipped_pairs(words, mask).count_of(pair) == flips_of(words, mask, pair)
   } by {
-    pairs.listed(
+    counting.listed(
       words,
       is_flipped,
       (x, y) => (position(x, mask), position(y, mask)),
@@ -372,7 +372,7 @@ proof fn picks_are_drawn(picked: [Pair], words: [u64], mask: u32) {
 }
 
 proof fn picks_are_slopes(
-  picked: [Pair],
+  picked: [Positions],
   unsorted: [u64],
   before: [Observation],
   pass: Pass,
@@ -392,12 +392,12 @@ proof fn picks_are_slopes(
   }
 
   prove every pair in picked { is_slope(before, pair) } by {
-    pairs.none_pass(unsorted, (a, b) => is_flip_of(a, b, mask, pair))
+    counting.none_pass(unsorted, (a, b) => is_flip_of(a, b, mask, pair))
   }
 }
 
 proof fn picks_of_one_slope(
-  picked: [Pair],
+  picked: [Positions],
   unsorted: [u64],
   before: [Observation],
   ruler: Ruler,
@@ -414,15 +414,19 @@ proof fn picks_of_one_slope(
   flipped_words_cross(unsorted, before, ruler, shift, mask)
   picks_are_drawn(picked, unsorted, mask)
 
-  pairs.drawn_count(picked, flipped_pairs(unsorted, mask), pair => slope_at(before, pair) == found)
-  pairs.listed(
+  counting.drawn_count(
+    picked,
+    flipped_pairs(unsorted, mask),
+    pair => slope_at(before, pair) == found,
+  )
+  counting.listed(
     unsorted,
     is_flipped,
     (x, y) => (position(x, mask), position(y, mask)),
     pair => slope_at(before, pair) == found,
     (x, y) => x > y and slope_at(before, (position(x, mask), position(y, mask))) == found,
   )
-  pairs.alike(
+  counting.alike(
     unsorted,
     (x, y) => x > y and slope_at(before, (position(x, mask), position(y, mask))) == found,
     unsorted,
@@ -435,7 +439,7 @@ proof fn word_sort_is_sampled(
   before: [Observation],
   words: [u64],
   unsorted: [u64],
-  picked: [Pair],
+  picked: [Positions],
   sample: [Slope],
   was: [Slope],
   ruler: Ruler,
@@ -453,7 +457,7 @@ proof fn word_sort_is_sampled(
 
   flipped_words_cross(unsorted, before, ruler, shift, mask)
   word_sort_crosses(points, before, words, unsorted, ruler, shift, mask, none)
-  pairs.alike(
+  counting.alike(
     unsorted,
     is_flipped,
     unsorted,
@@ -530,8 +534,8 @@ proof fn group_is_a_tie(tied: [Observation], pass: Pass) {
     coarse_heights_keep_order(pass.ruler, tied[0], point, 0)
   }
 
-  pairs.none_pass(tied, (a, b) => is_crossed(a, b, slope, none))
-  pairs.alike(tied, has_slope, tied, (a, b) => has_slope(a, b) and is_level(slope, a, b))
+  counting.none_pass(tied, (a, b) => is_crossed(a, b, slope, none))
+  counting.alike(tied, has_slope, tied, (a, b) => has_slope(a, b) and is_level(slope, a, b))
 }
 
 proof fn crossings_add_up(low: [Observation], high: [Observation], slope: Slope, only: Slope?) {
@@ -540,10 +544,10 @@ proof fn crossings_add_up(low: [Observation], high: [Observation], slope: Slope,
     == crossings(low, slope, only) + crossings(high, slope, only)
   claim level_slopes(low + high, slope) == level_slopes(low, slope) + level_slopes(high, slope)
 
-  pairs.joined(low, high, (a, b) => is_crossed(a, b, slope, only))
-  pairs.none_across(low, high, (a, b) => is_crossed(a, b, slope, only))
-  pairs.joined(low, high, (a, b) => has_slope(a, b) and is_level(slope, a, b))
-  pairs.none_across(low, high, (a, b) => has_slope(a, b) and is_level(slope, a, b))
+  counting.joined(low, high, (a, b) => is_crossed(a, b, slope, only))
+  counting.none_across(low, high, (a, b) => is_crossed(a, b, slope, only))
+  counting.joined(low, high, (a, b) => has_slope(a, b) and is_level(slope, a, b))
+  counting.none_across(low, high, (a, b) => has_slope(a, b) and is_level(slope, a, b))
 }
 
 proof fn group_has_few_pairs(points: [Observation], start: Int, end: Int, slope: Slope) {
@@ -647,5 +651,5 @@ proof fn pass_is_done(
   claim has_sampled(sample, was, before, slope)
     and level_slopes(rough, slope) == level_slopes(before, slope)
 
-  pairs.symmetric(rough, before, (a, b) => has_slope(a, b) and is_level(slope, a, b))
+  counting.symmetric(rough, before, (a, b) => has_slope(a, b) and is_level(slope, a, b))
 }

@@ -87,19 +87,19 @@ spec fn point_at(points: [Observation], at: Int) -> Observation {
   points.get(at) else Observation { time: 0, price: 0 }
 }
 
-spec fn slope_at(points: [Observation], pair: Pair) -> Slope {
+spec fn slope_at(points: [Observation], pair: Positions) -> Slope {
   slope_of(point_at(points, pair.0), point_at(points, pair.1))
 }
 
-spec fn slopes_at(points: [Observation], picked: [Pair]) -> [Slope] {
+spec fn slopes_at(points: [Observation], picked: [Positions]) -> [Slope] {
   picked.map(pair => slope_at(points, pair))
 }
 
-spec fn is_slope(points: [Observation], pair: Pair) -> Bool {
+spec fn is_slope(points: [Observation], pair: Positions) -> Bool {
   pair.0 < points.size and pair.1 < points.size and has_slope(points[pair.0], points[pair.1])
 }
 
-spec fn are_slopes(points: [Observation], picked: [Pair]) -> Bool {
+spec fn are_slopes(points: [Observation], picked: [Positions]) -> Bool {
   every pair in picked { is_slope(points, pair) }
 }
 
@@ -118,7 +118,7 @@ proof fn partners_only_grow(points: [Observation], at: Int, start: Int, done: In
 
 proof fn one_more_partner(
   points: [Observation],
-  picked: [Pair],
+  picked: [Positions],
   at: Int,
   start: Int,
   done: Int,
@@ -144,7 +144,7 @@ proof fn first_point_is_done(points: [Observation], at: Int, later: Int) {
     partners(points[at], points[later..], slope) + pairs_with(points[at + 1..], slope)
       <= pairs_with(points[at..], slope)
   } by {
-    pairs.first_with_rest(
+    counting.first_with_rest(
       points[at],
       points[at + 1..],
       (a, b) => has_slope(a, b) and slope_of(a, b) == slope,
@@ -252,7 +252,7 @@ proof fn tie_is_left(
 
   spec tie = ties[done]
 
-  require pairs.is_reordered(order, before, tie.start, tie.end),
+  require counting.is_reordered(order, before, tie.start, tie.end),
     is_lined_up(order[tie.start..tie.end], slope, is_forward)
 
   claim has_left(order, was, ties, done + 1, slope, is_forward)
@@ -406,7 +406,7 @@ proof fn crossings_are_pairs_between(order: [Observation], from: Slope, to: Slop
   require crosses_between(order, from, to), only is none
   claim crossings(order, to, only) == pairs_between(order, from, to)
 
-  pairs.alike(
+  counting.alike(
     order,
     (a, b) => is_crossed(a, b, to, only),
     order,
@@ -444,14 +444,14 @@ proof fn crossings_of_one_slope(
   only: Slope? = found
   if is_between(found, from, to) {
     ranks.copies_in_any_order(quotes, order, found)
-    pairs.alike(
+    counting.alike(
       order,
       (a, b) => is_crossed(a, b, to, only),
       order,
       (a, b) => has_slope(a, b) and slope_of(a, b) == found,
     )
   } else {
-    pairs.none_pass(order, (a, b) => is_crossed(a, b, to, only))
+    counting.none_pass(order, (a, b) => is_crossed(a, b, to, only))
   }
 }
 

@@ -80,13 +80,13 @@ pub proof fn fitted_line_halves(line: TrendLine, quotes: [Observation]) {
     gap_is_residual(line, quote)
   }
 
-  pairs.count_alike(
+  counting.count_alike(
     quotes,
     quote => line.scaled_residual(quote) > 0,
     heights,
     height => 2 * height > offset,
   )
-  pairs.count_alike(
+  counting.count_alike(
     quotes,
     quote => line.scaled_residual(quote) < 0,
     heights,
@@ -221,7 +221,7 @@ proof fn outliers_are_wild(
   prove every at in 0..quotes.size {
     wild.count(found => found.position == at) == Int(is_wild(line, quotes[at], limits))
   } by {
-    pairs.count_alike(
+    counting.count_alike(
       wild,
       found => found.position == at,
       outliers,

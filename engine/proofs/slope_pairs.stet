@@ -1,6 +1,6 @@
 // The list of pairs that some fans stand for, and lemmas on it.
 
-part of fans
+part of slope_pairs
 
 // The pair of `earlier` with each partner in turn, `copies` times over.
 spec fn spread(earlier: Observation, copies: u32, partners: [Observation]) -> [Pair] {

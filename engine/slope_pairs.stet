@@ -4,7 +4,7 @@
 // million can lie on one line, so their pairs are never stored. Each observation just has a fan,
 // which says where the later ones on its line are.
 
-part proofs/fans
+part proofs/slope_pairs
 
 import ./series { Series, end_of_time, max_observations }
 import ./slope { Observation, Slope }
