@@ -127,7 +127,6 @@ fn merge_pass(
 
   var start = 0
   while start + width < words.size {
-    invariant is_permutation(words, old words)
     invariant sampler.follows(
       old sampler,
       flips(old words) - flips(words),
@@ -227,10 +226,6 @@ simd fn rank_sort(words: [u64], edit ranked: [u64; block_size]) -> Int {
     invariant every k in 0..block_size { passed[k] == lower_in(words, k + 1, at, words[k]) }
 
     for k in 0..block_size {
-      invariant every i in 0..block_size {
-        ranks[i] == lower_in(words, 0, at + Int(i < k), words[i])
-      }
-
       ranks[k] += Int(word < row[k])
       passed[k] += Int((word < row[k]) & (at > k))
     }
@@ -262,6 +257,8 @@ fn insertion_sort(
 
   for from in 0..words.size {
     invariant is_ascending(words[..from]) and is_permutation(words[..from], (old words)[..from])
+
+    // The rest haven't been touched yet.
     invariant words[from..] == (old words)[from..]
 
     spec before = words
@@ -354,6 +351,7 @@ fn merge(left: [u64], right: [u64], edit out: [u64]) -> Int {
   var i = 0, j = 0, i_end = left.size, j_end = right.size, kept = 0
   spec whole = merged_from(left, right, 0, 0)
   while i < i_end and j < j_end {
+    // Each end has taken just the words that belong at that end of the whole merge.
     invariant is_cut(left, right, i, j)
       and is_cut(left, right, i_end, j_end)
       and i <= i_end

@@ -241,7 +241,6 @@ fn leave_ties(edit order: [Observation], ties: [Span], is_upward: Bool, slope: P
   claim is_permutation(order, old order) and is_lined_up(order, slope, not is_upward)
 
   for _done, tie in ties {
-    invariant is_permutation(order, old order)
     invariant has_left(order, old order, ties, _done, slope, not is_upward)
 
     spec before = order
@@ -316,6 +315,7 @@ fn sort(
   spec (seen, room, next_pick, sampled) = (sampler.seen, sampler.room, sampler.next_pick, sample)
   var start = 0, level = 0
   while start < points.size {
+    // `start` is always where a group begins, so no group is sorted in two pieces.
     invariant is_boundary(rough, start, pass.ruler, bits_left)
     invariant points[start..] == rough[start..]
       and every k in start..points.size { words[k] == rough_words[k] }

@@ -199,7 +199,7 @@ proof fn counts_in_any_order(points: [Observation], order: [Observation], rise: 
   below_is_pairs(points, rise, run)
   below_is_pairs(order, rise, run)
   up_to_is_pairs(points, rise, run)
-  up_to_is_pairs(order, rise, run)
+  up_to_is_pairs(order, rise, run)  // Each of the four sides needs its own step.
   counting.symmetric(
     points,
     order,

@@ -6,13 +6,8 @@ proof fn width_is_enough(number: U128) {
   claim number.value() < pow2(number.bit_width())
 
   word_fits_its_width(number.high)
-  word_fits_its_width(number.low)
-  if number.high > 0 {
-    prove number.bit_width() == 64 + number.high.bit_width()
-    pow2_of_sum(64, number.high.bit_width())
-  } else {
-    prove number.bit_width() == number.low.bit_width()
-  }
+  word_fits_its_width(number.low)  // This is the whole proof if the high word is 0.
+  if number.high > 0 { pow2_of_sum(64, number.high.bit_width()) }
 }
 
 proof fn word_fits_its_width(word: u64) {

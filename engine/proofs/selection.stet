@@ -40,10 +40,6 @@ proof fn sorting_gives_place<T: Ranked>(items: [T], unsorted: [T], place: Int) {
 
   found = items[place]
   never_precedes_both_ways(found, found)
-  prove count_before(items[place..], found) == 0
-  prove count_not_after(items[..place + 1], found) == place + 1
-  prove count_before(items, found) <= place
-  prove count_not_after(items, found) > place
 }
 
 proof fn parts_keep_places<T: Ranked>(

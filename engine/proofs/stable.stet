@@ -235,9 +235,6 @@ proof fn word_sort_is_stable(
           == (ruler.coarse(points[j], shift) == ruler.coarse(points[i], shift))
         and can_pass(points[i], points[j], ruler.slope, pass.is_forward)
     }
-  } by {
-    (a, b) = (position(words[i], mask), position(words[j], mask))
-    prove a >= b or can_pass(before[a], before[b], ruler.slope, pass.is_forward)
   }
 }
 

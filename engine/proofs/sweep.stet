@@ -143,12 +143,6 @@ proof fn first_point_is_done(points: [Observation], at: Int, later: Int) {
   claim every slope: Slope {
     partners(points[at], points[later..], slope) + pairs_with(points[at + 1..], slope)
       <= pairs_with(points[at..], slope)
-  } by {
-    counting.first_with_rest(
-      points[at],
-      points[at + 1..],
-      (a, b) => has_slope(a, b) and slope_of(a, b) == slope,
-    )
   }
 }
 
@@ -261,11 +255,7 @@ proof fn tie_is_left(
   prove is_tie_at(tie, was, 0, slope) and every k in 0..done { ties[k].end <= tie.start }
   height = slope.height_of(was[tie.start])
   permutation_all(tied, before[tie.start..tie.end], point => slope.height_of(point) == height)
-  prove every at in tie.start + 1..tie.end {
-    is_in_tie_order(order[at - 1], order[at], is_forward)
-  } by {
-    prove precedes(tied[at - 1 - tie.start], tied[at - tie.start], slope, is_forward)
-  }
+  prove every at in tie.start + 1..tie.end { is_in_tie_order(order[at - 1], order[at], is_forward) }
 }
 
 proof fn all_ties_are_left(
@@ -290,9 +280,6 @@ proof fn other_times_are_slopes(points: [Observation], at: Int, others: Int) {
   require 0 <= others <= at < points.size,
     every k in 0..at { has_slope(points[k], points[at]) == (k < others) }
   claim count_pairs(points[..at + 1], has_slope) == count_pairs(points[..at], has_slope) + others
-
-  last = points[at]
-  prove points[others..at].count(point => has_slope(point, last)) == 0
 }
 
 // A move

@@ -39,6 +39,8 @@ pub proof fn fits_in_any_order(line: TrendLine, quotes: [Observation], order: [O
 
   // The heights and the distances are only reordered, so each keeps its median.
   permutation_map(quotes, order, quote => line.scaled_residual(quote).abs())
+
+  // The scatter is the median of the distances, and the intercept that of the heights.
   median_in_any_order(
     line.scatter,
     line.distances_to(quotes),
@@ -149,6 +151,8 @@ proof fn larger_limit_decides(line: TrendLine, limits: Limits, quotient: Int, re
     // The gap and the distance differ only in their units, so they pass the same limits.
     gap_is_residual(line, quote)
     comparison_rescales(gap, run, distance, line.scale(), limits.floor, 1)
+
+    // That was the floor, and this is multiple × scatter.
     comparison_rescales(
       gap,
       run,
