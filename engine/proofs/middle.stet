@@ -2,6 +2,17 @@
 
 part of middle
 
+spec fn is_least_above(numbers: [Int], least: Int, floor: Int) -> Bool {
+  least > floor
+    and numbers.has(least)
+    and every number in numbers { number <= floor or number >= least }
+}
+
+proof fn next_has_next_rank(numbers: [Int], lower: Int, upper: Int) {
+  require is_least_above(numbers, upper, lower)
+  claim has_rank(numbers, upper, numbers.count(number => number <= lower))
+}
+
 // Two lists that have the same values, in different units, have the same median.
 pub proof fn median_rescales(
   numbers: [Int],
