@@ -25,6 +25,8 @@ pub proof fn joined<T: Exact>(left: [T], right: [T], test: fn(T, T) -> Bool) {
     earlier = right[..right.size - 1]
     joined(left, earlier, test)
     prove identical((left + right)[..left.size + right.size - 1], left + earlier)
+
+    // The last item pairs with those before it on both sides of the join.
     count_join(left, earlier, item => test(item, last))
   }
 }
